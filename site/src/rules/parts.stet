@@ -1,0 +1,41 @@
+// A car's parts, and the changes that are made to them.
+import json { Json }
+
+pub type Parts = Set<Text>
+
+// What was done to one car to get another. Swapping a part removes one and fits another.
+pub data Change { removed: Parts = Set(), fitted: Parts = Set() }
+pub Change is Json
+
+pub fn Change.size(self) -> Int { @removed.size + @fitted.size }
+
+pub fn Change.reversed(self) -> Change { Change { removed: @fitted, fitted: @removed } }
+
+// A change fits a car if all that it removes is on the car, and nothing that it fits is there yet.
+pub fn Change.fits(self, parts: Parts) -> Bool {
+  claim result == every part: Text {
+    (if @removed.has(part) { parts.has(part) }) and (if @fitted.has(part) { not parts.has(part) })
+  }
+
+  parts.has_all(@removed) and not parts.has_any(@fitted)
+}
+
+// Whether `after` is exactly `before` with the change applied, said one part at a time.
+pub spec fn is_applied(before: Parts, change: Change, after: Parts) -> Bool {
+  every part: Text {
+    after.has(part)
+      == (change.fitted.has(part) or (before.has(part) and not change.removed.has(part)))
+  }
+}
+
+pub fn Change.applied_to(self, parts: Parts) -> Parts {
+  claim is_applied(parts, self, result)
+
+  parts.difference(@removed).union(@fitted)
+}
+
+pub fn change_between(before: Parts, after: Parts) -> Change {
+  claim result.fits(before) and is_applied(before, result, after)
+
+  Change { removed: before.difference(after), fitted: after.difference(before) }
+}
