@@ -1,0 +1,38 @@
+// Shorthand for building small seasons in tests.
+import time
+import ./family { Area, ConfigId }
+import ./parts { Change, Parts }
+import ./runs { Reading, SessionId }
+import ./season { Season, Settings }
+
+pub fn new_season() -> Season {
+  Season(Settings { title: "Test season" }, "Launch", Parts.of(["old wing", "floor"]))
+}
+
+// Adds a child of `parent` that has these parts fitted too, and is named after them.
+pub fn fit(
+  edit season: Season,
+  parent: ConfigId,
+  parts: [Text],
+  area: Area = :several,
+) -> ConfigId {
+  name = "{parts.join("+")} on {season.family.name(parent)}"
+  season.add_config(name, parent, Change { fitted: Set.of(parts) }, area)
+}
+
+pub fn take_off(edit season: Season, parent: ConfigId, parts: [Text]) -> ConfigId {
+  name = "{parts.join("+")} off {season.family.name(parent)}"
+  season.add_config(name, parent, Change { removed: Set.of(parts) }, :several)
+}
+
+// Logs a session from each run's configuration and downforce. Every run's drag is 100.
+pub fn log_session(
+  edit season: Season,
+  reference: ConfigId,
+  runs: [(ConfigId, Reading)],
+) -> ignorable SessionId {
+  date = time.Date.of(2027, 1, 4) else panic("that's a date")
+  session = season.add_session("Session", date, reference)
+  for (config, downforce) in runs { _ = season.log_run(session, config, downforce, 100) }
+  session
+}
