@@ -1,0 +1,93 @@
+import ./evidence { gather }
+import ./family { baseline }
+import ./fixtures { fit, log_session, new_season }
+import ./lens { Lens }
+import ./runs { Reading }
+import ./season { Season }
+
+const fin = 1
+const fence = 2
+
+fn season_of(sessions: [(ConfigId, List<(ConfigId, Reading)>)]) -> Season {
+  var season = new_season()
+  _ = fit(edit season, baseline, ["fin"])
+  _ = fit(edit season, fin, ["fence"])
+  for (reference, runs) in sessions { log_session(edit season, reference, runs) }
+  season
+}
+
+fn finding(season: Season, from: ConfigId, to: ConfigId) -> Finding? {
+  compare(gather(season.sessions, Lens {}), from, to)?.finding
+}
+
+test "a gain is the mean of its repeats, and their gap is the scatter" {
+  season = season_of([(0, [(0, 400), (fin, 402), (fin, 403.2), (0, 403)])])
+  expect finding(season, 0, fin) == Finding(1.1, 0.2, false)
+  expect finding(season, fin, 0) == Finding(-1.1, 0.2, false)
+  expect finding(season, fin, fence) is none
+}
+
+test "one run has no scatter to be judged by" {
+  season = season_of([(0, [(0, 400), (fin, 409), (0, 400)])])
+  expect finding(season, 0, fin)?.verdict == :unrepeated
+}
+
+test "two cars are compared through a shared reference, even on different days" {
+  season =
+    season_of([(0, [(0, 400), (fin, 401), (0, 400)]), (0, [(0, 420), (fence, 423), (0, 420)])])
+  expect finding(season, fin, fence) == Finding(2, none, false)
+}
+
+test "a reference run in the next session doesn't close this one" {
+  season = season_of([(0, [(0, 400), (fin, 405)]), (0, [(0, 400), (0, 400.1), (0, 400)])])
+  expect finding(season, 0, fin) == Finding(5, 0.1, true)
+}
+
+test "a provisional run moves neither a settled gain nor the scatter" {
+  season = season_of([(0, [(0, 400), (fin, 401), (fin, 401.2), (0, 400), (fin, 450)])])
+  expect finding(season, 0, fin) == Finding(1.1, 0.2, false)
+}
+
+test "a gain over a parent whose only run is provisional is provisional" {
+  season = season_of([(0, [(0, 400), (fence, 403), (0, 400), (fin, 401)])])
+  expect finding(season, fin, fence) == Finding(2, none, true)
+}
+
+test "a quiet season doesn't excuse a part whose own repeats disagree" {
+  quiet: List<(ConfigId, Reading)> = List.filled(30, (0, Amount.units(40_000)))
+  season = season_of([(0, quiet), (0, [(0, 400), (fin, 400.1), (fin, 401.1), (0, 400)])])
+  expect gather(season.sessions, Lens {}).scatter == 0.19
+  expect finding(season, 0, fin) == Finding(0.6, 1, false)
+}
+
+test "a comparison that's repeated the other way round has to agree too" {
+  season = season_of([
+    (0, [(0, 400), (0, 400), (fin, 402), (0, 400)]),
+    (fin, [(fin, 400), (0, 400), (fin, 400)]),
+  ])
+  expect finding(season, 0, fin) == Finding(1, 2, false)
+}
+
+type Car = Int where 0 <= it <= 2
+
+test "drift and day-to-day offsets change no settled gain" (
+  logged: List<(Car, List<(Car, i8)>, i16, i8)>,
+) {
+  var still = season_of([]), drifting = season_of([])
+  for (reference, runs, offset, slope) in logged {
+    var plain = List<(ConfigId, Reading)>(), drifted = List<(ConfigId, Reading)>()
+    for place, (car, hundredths) in runs {
+      plain.push((car, Amount.units(hundredths)))
+      drifted.push((car, Amount.units(Int(hundredths) + offset + Int(slope) * place)))
+    }
+
+    log_session(edit still, reference, plain)
+    log_session(edit drifting, reference, drifted)
+  }
+
+  for (from, to) in [(0, fin), (fin, fence), (0, fence)] {
+    if finding(still, from, to) is some(found) and not found.is_provisional {
+      expect finding(drifting, from, to) == found
+    }
+  }
+}
