@@ -2,7 +2,10 @@
 import time
 import ./family { Area, ConfigId }
 import ./parts { Change, Parts }
-import ./runs { Reading, SessionId }
+import ./evidence { gather }
+import ./lens { Lens }
+import ./runs { Amount, Reading, SessionId }
+import ./trials { Trials, run_trials }
 import ./season { Season, Settings }
 
 pub fn new_season() -> Season {
@@ -35,4 +38,32 @@ pub fn log_session(
   session = season.add_session("Session", date, reference)
   for (config, downforce) in runs { _ = season.log_run(session, config, downforce, 100) }
   session
+}
+
+// Logs a session in which `config` scores `gain` over `reference`, twice and 0.10 apart. If every
+// session is one of these, the scatter is 0.10 too.
+pub fn measure(edit season: Season, reference: ConfigId, config: ConfigId, gain: Amount) {
+  log_session(edit season, reference, [
+    (reference, 400),
+    (config, 399.95 + gain),
+    (config, 400.05 + gain),
+    (reference, 400),
+  ])
+}
+
+// Fits these parts to `parent`, and measures them against it.
+pub fn try_out(
+  edit season: Season,
+  parent: ConfigId,
+  parts: [Text],
+  gain: Amount,
+  area: Area = :several,
+) -> ignorable ConfigId {
+  config = fit(edit season, parent, parts, area)
+  measure(edit season, parent, config, gain)
+  config
+}
+
+pub fn trials_of(season: Season) -> Trials {
+  run_trials(season.family, gather(season.sessions, Lens {}))
 }

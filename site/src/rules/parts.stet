@@ -39,3 +39,15 @@ pub fn change_between(before: Parts, after: Parts) -> Change {
 
   Change { removed: before.difference(after), fitted: after.difference(before) }
 }
+
+// Whether this change is some or all of a larger one.
+pub fn Change.is_within(self, larger: Change) -> Bool {
+  larger.removed.has_all(@removed) and larger.fitted.has_all(@fitted)
+}
+
+pub fn Change.same_as(self, other: Change) -> Bool { @is_within(other) and other.is_within(self) }
+
+// What's left of this change once `done` has been made.
+pub fn Change.without(self, done: Change) -> Change {
+  Change { removed: @removed.difference(done.removed), fitted: @fitted.difference(done.fitted) }
+}
