@@ -1,0 +1,127 @@
+// Totals the gains along the adopted branch, and checks the total against the whole car.
+import ./combinations { Combination }
+import ./comparison { Comparison, compare }
+import ./evidence { Evidence }
+import ./family { ConfigId, baseline }
+import ./runs { Amount }
+import ./scatter { total_of }
+import ./season { Season }
+import ./trials { Trials }
+import ./verdict { Finding }
+
+// One adopted configuration. `finding` is its gain over its parent, and `promise` is what its
+// changes gained when they were first tried. They differ only for a combination.
+pub data Step { key config: ConfigId, finding: Finding?, promise: Finding? }
+
+// A step counts for nothing until it has been measured between references.
+pub fn Step.booked(self) -> Amount {
+  if @finding is some(found) and not found.is_provisional { found.gain } else { 0 }
+}
+
+pub fn Step.is_booked(self) -> Bool { @finding is some(found) and not found.is_provisional }
+
+pub fn Step.promised(self) -> Amount {
+  if @is_booked() { @promise?.gain else 0 } else { 0 }
+}
+
+// A direct comparison of the baseline with the car as it stood after `depth` steps. `surplus` is
+// how far that beat the promises of those steps.
+pub data Check { config: ConfigId, depth: Size, whole_car: Comparison, surplus: Finding }
+
+pub data Ledger { steps: List<Step>, check: Check? }
+
+pub fn booked_in(steps: [Step]) -> Amount {
+  claim result == steps.sum(step => {
+    if step.finding is some(found) and found.verdict != :provisional {
+      found.gain
+    } else {
+      Amount.units(0)
+    }
+  })
+
+  steps.sum(step => step.booked())
+}
+
+pub fn promised_in(steps: [Step]) -> Amount { steps.sum(step => step.promised()) }
+
+pub fn draw_up(
+  season: Season,
+  evidence: Evidence,
+  trials: Trials,
+  combinations: [Combination],
+) -> Ledger {
+  claim result.steps.map(step => step.config) == season.family.lineage(season.current)[1..]
+  claim every step in result.steps { step.finding == trials.finding(step.config) }
+
+  steps = season.family.lineage(season.current)[1..].map(config => {
+    finding = trials.finding(config)
+    Step { config, finding, promise: promise_of(config, combinations) else finding }
+  })
+
+  Ledger { check: latest_check(steps, evidence), steps }
+}
+
+fn promise_of(config: ConfigId, combinations: [Combination]) -> Finding? {
+  for combination in combinations {
+    if combination.config == config and not combination.is_undoing { return combination.promised() }
+  }
+
+  none
+}
+
+// The first step is always measured against the baseline, so it's no check on a longer branch.
+fn latest_check(steps: [Step], evidence: Evidence) -> Check? {
+  first_depth = if steps.size == 1 { 1 } else { 2 }
+  for depth in reverse first_depth..=steps.size {
+    config = steps[depth - 1].config
+    whole_car = compare(evidence, baseline, config) else continue
+    return Check {
+      config,
+      depth,
+      surplus: surplus_over(steps[..depth], whole_car.finding),
+      whole_car,
+    }
+  }
+
+  none
+}
+
+fn surplus_over(steps: [Step], whole_car: Finding) -> Finding {
+  claim if steps.any(step => not step.is_booked()) or whole_car.is_provisional {
+    result.verdict == :provisional
+  }
+
+  promises = steps.filter_map(step => (try step.promise).reversed())
+  total = total_of([whole_car] + promises)
+  Finding(
+    total.gain,
+    total.scatter,
+    total.is_provisional or steps.any(step => not step.is_booked()),
+  )
+}
+
+// The answer to the season's question, which is whether its gains add up on the whole car.
+pub type Answer =
+  | nothing_adopted
+  | unchecked
+  | too_early
+  | falls_short
+  | no_real_gain
+  | adds_up
+  | exceeds
+
+pub fn Ledger.answer(self) -> Answer {
+  claim if result is :adds_up | :exceeds {
+    @check is some(check) and check.whole_car.finding.verdict == :gain
+  }
+
+  if @steps.is_empty() { return :nothing_adopted }
+  check = @check else return :unchecked
+  match check.surplus.verdict {
+    :provisional | :unrepeated => :too_early
+    :loss => :falls_short
+    _ if check.whole_car.finding.verdict != :gain => :no_real_gain
+    :noise => :adds_up
+    :gain => :exceeds
+  }
+}

@@ -1,0 +1,83 @@
+import ./combinations { find_combinations }
+import ./evidence { gather }
+import ./fixtures { fit, log_session, measure, new_season, trials_of, try_out }
+import ./lens { Lens }
+
+fn ledger_of(season: Season) -> Ledger {
+  trials = trials_of(season)
+  draw_up(
+    season,
+    gather(season.sessions, Lens {}),
+    trials,
+    find_combinations(season.family, trials),
+  )
+}
+
+// Two steps are adopted, of 1.00 and 0.50, and a larger gain is left on a side branch.
+fn two_steps() -> Season {
+  var season = new_season()
+  fin = try_out(edit season, baseline, ["fin"], 1)
+  try_out(edit season, fin, ["scoop"], 4)
+  fence = try_out(edit season, fin, ["fence"], 0.5)
+  season.adopt(fence)
+  season
+}
+
+test "only the adopted branch is totalled" {
+  ledger = ledger_of(two_steps())
+  expect booked_in(ledger.steps) == 1.5 and promised_in(ledger.steps) == 1.5
+  expect ledger.answer() == :unchecked
+  expect ledger_of(new_season()).answer() == :nothing_adopted
+}
+
+fn answer_when_whole_car_gains(gain: Amount) -> Answer {
+  var season = two_steps()
+  measure(edit season, season.current, baseline, -gain)
+  ledger_of(season).answer()
+}
+
+test "the whole car decides whether the season adds up" {
+  expect answer_when_whole_car_gains(1.31) == :falls_short
+  expect answer_when_whole_car_gains(1.32) == :adds_up
+  expect answer_when_whole_car_gains(1.68) == :adds_up
+  expect answer_when_whole_car_gains(1.69) == :exceeds
+}
+
+test "a season of noise that matches a whole car of noise hasn't added up to anything" {
+  var season = new_season()
+  fin = try_out(edit season, baseline, ["fin"], 0.05)
+  season.adopt(fin)
+  expect ledger_of(season).answer() == :no_real_gain
+}
+
+test "a provisional or unmeasured step isn't booked, and holds up the answer" {
+  var season = two_steps()
+  vane = fit(edit season, season.current, ["vane"])
+  log_session(edit season, season.current, [(season.current, 400), (vane, 409)])
+  flap = fit(edit season, vane, ["flap"])
+  season.adopt(flap)
+  measure(edit season, baseline, flap, 1.5)
+  ledger = ledger_of(season)
+  expect booked_in(ledger.steps) == 1.5 and promised_in(ledger.steps) == 1.5
+  expect ledger.answer() == :too_early
+}
+
+test "a check covers only the steps that had been adopted when it was run" {
+  var season = two_steps()
+  measure(edit season, baseline, season.current, 1.5)
+  vane = try_out(edit season, season.current, ["vane"], 2)
+  season.adopt(vane)
+  ledger = ledger_of(season)
+  expect ledger.check?.depth == 2 and ledger.answer() == :adds_up
+}
+
+test "a combination promises what its members gained apart" {
+  var season = new_season()
+  try_out(edit season, baseline, ["fin"], 1)
+  try_out(edit season, baseline, ["fence"], 0.8)
+  both = try_out(edit season, baseline, ["fence", "fin"], 1.1)
+  season.adopt(both)
+  ledger = ledger_of(season)
+  expect booked_in(ledger.steps) == 1.1 and promised_in(ledger.steps) == 1.8
+  expect ledger.answer() == :falls_short
+}
