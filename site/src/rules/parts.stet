@@ -51,3 +51,8 @@ pub fn Change.same_as(self, other: Change) -> Bool { @is_within(other) and other
 pub fn Change.without(self, done: Change) -> Change {
   Change { removed: @removed.difference(done.removed), fitted: @fitted.difference(done.fitted) }
 }
+
+// Whether a car with these parts has this change made to it already.
+pub fn Change.is_made_on(self, parts: Parts) -> Bool {
+  parts.has_all(@fitted) and not parts.has_any(@removed)
+}

@@ -1,0 +1,144 @@
+// Ranks old decisions by how much reversing each could win, and how much the car has changed since.
+import ./combinations { Combination }
+import ./decisions { Decision, Trial, list_decisions }
+import ./family { Area, ConfigId, Family }
+import ./parts { Change }
+import ./runs { Amount }
+import ./season { Season }
+import ./trials { Trials }
+import ./verdict { Finding }
+
+pub data Retest {
+  // Where the change was first logged.
+  key config: ConfigId,
+  is_adopted: Bool,
+  reversal: Change,
+  // The change's gain, by the best evidence that there is.
+  finding: Finding?,
+  // The adopted combination that it was part of, if that lost some of its gain.
+  vanished_in: ConfigId?,
+  // The most that reversing the decision could plausibly win.
+  stake: Amount,
+  // How many other decisions have changed the car since, and how many of those are in the same
+  // area.
+  changes_since: Int,
+  changes_nearby: Int,
+}
+
+// Each later change adds a quarter to the stake's weight, or a half if it's in the same area.
+pub fn Retest.priority(self) -> Amount {
+  (@stake * (4 + @changes_since + @changes_nearby)).div(4, :half_even)
+}
+
+fn Retest.is_on_trust(self) -> Bool { @finding?.verdict is none | some(:provisional | :unrepeated) }
+
+// A change that has been tried on today's car is no old decision, unless it was adopted on trust.
+fn Retest.is_worthwhile(self) -> Bool {
+  if @is_adopted and @is_on_trust() { return true }
+  @finding is not none and @changes_since > 0 and @stake > 0
+}
+
+// Returns the most pressing first.
+pub fn rank_retests(
+  season: Season,
+  trials: Trials,
+  combinations: [Combination],
+  scatter: Amount?,
+) -> List<Retest> {
+  claim every i in 1..result.size { result[i - 1].priority() >= result[i].priority() }
+
+  family = season.family
+  branch = family.lineage(season.current)
+  decisions = list_decisions(family, season.current, combinations)
+  losses = combinations.filter(
+    found => found.outcome() == :vanished and not found.is_undoing and branch.has(found.config)
+  )
+
+  var retests = List<Retest>()
+  for decision in decisions {
+    trial = best_trial(decision, decisions, family, trials)
+    finding = trials.finding(trial.config)
+      .map(found => if trial.is_undoing { found.reversed() } else { found })
+    loss = if decision.is_adopted { loss_involving(trial.config, losses) } else { none }
+    since = areas_changed_since(trial, decision, decisions, family)
+    retest = Retest {
+      config: decision.first.id,
+      is_adopted: decision.is_adopted,
+      reversal: decision.reversal(),
+      finding,
+      vanished_in: loss?.config,
+      stake: stake_of(decision.is_adopted, finding, scatter) + (loss?.shortfall else 0),
+      changes_since: since.size,
+      changes_nearby: since.count(area => area == decision.first.area and area != :several),
+    }
+
+    if retest.is_worthwhile() { retests.push(retest) }
+  }
+
+  retests.sorted_by(retest => -retest.priority())
+}
+
+// The settled trial whose car was most like today's, or else the first that measured anything.
+fn best_trial(decision: Decision, decisions: [Decision], family: Family, trials: Trials) -> Trial {
+  settled = decision.trials.filter(trial => trials.settled(trial.config) is not none)
+  nearest = settled.min_by(
+    trial => (areas_changed_since(trial, decision, decisions, family).size, -trial.config)
+  )
+  nearest
+    else decision.trials.first_where(trial => trials.finding(trial.config) is not none)
+    else decision.trials[0]
+}
+
+// The area of each other decision in which the trial's car differed from today's.
+fn areas_changed_since(
+  trial: Trial,
+  decision: Decision,
+  decisions: [Decision],
+  family: Family,
+) -> List<Area> {
+  parts = family.config(trial.config).parts
+  var areas = List<Area>()
+  for other in decisions {
+    if other.first.id != decision.first.id and other.was_different_on(parts) {
+      areas.push(other.first.area)
+    }
+  }
+
+  areas
+}
+
+// What reversing was measured to win, plus twice the scatter for what the measurement may have
+// missed. If the measurement can't be trusted, the whole of it is at stake.
+fn stake_of(is_adopted: Bool, finding: Finding?, season_scatter: Amount?) -> Amount {
+  margin = (finding?.scatter else season_scatter else 0) * 2
+  found = finding else return margin
+  if found.verdict is :provisional | :unrepeated { return margin + found.gain.abs() }
+  if is_adopted { margin - found.gain } else { margin + found.gain }
+}
+
+data Loss { config: ConfigId, shortfall: Amount }
+
+// Nothing says which member lost its gain, so each is suspected of the whole shortfall.
+fn loss_involving(member: ConfigId, losses: [Combination]) -> Loss? {
+  for loss in losses {
+    if loss.members.any(other => other.config == member) {
+      return Loss { config: loss.config, shortfall: -loss.surplus().gain }
+    }
+  }
+
+  none
+}
+
+pub fn Retest.reason(self) -> Text {
+  if @vanished_in is not none { return "Part of a combination that lost gain" }
+  decided = if @is_adopted { "Adopted" } else { "Left off" }
+  found = @finding else return "{decided} without being measured"
+  match (found.verdict, @is_adopted) {
+    (:provisional, _) => "{decided} on a provisional run"
+    (:unrepeated, _) => "{decided} with no repeats to judge by"
+    (:noise, _) => "{decided} on a result within scatter"
+    (:loss, true) => "Adopted at a real loss"
+    (:gain, false) => "Left off despite a real gain"
+    (:gain, true) | (:loss, false) => "{decided} on a thin margin"
+  }
+}

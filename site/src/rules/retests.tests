@@ -1,0 +1,94 @@
+import ./analysis { analyze }
+import ./family { baseline }
+import ./fixtures { fit, log_session, measure, new_season, take_off, try_out }
+import ./lens { Lens }
+
+fn listed(season: Season) -> List<Text> {
+  analyze(season, Lens {}).retests
+    .map(retest => "{retest.config}: {retest.reason()}, {retest.stake}, {retest.priority()}")
+}
+
+fn adopt(
+  edit season: Season,
+  part: Str,
+  gain: Amount,
+  area: Area = :several,
+) -> ignorable ConfigId {
+  config = try_out(edit season, season.current, [part], gain, area: area)
+  season.adopt(config)
+  config
+}
+
+test "doubtful decisions are named, and clear ones are left alone" {
+  var season = new_season()
+  adopt(edit season, "sure", 2)
+  lucky = adopt(edit season, "lucky", 0.04)
+  try_out(edit season, season.current, ["dud"], -2)
+  shelved = try_out(edit season, season.current, ["shelved"], 0.6)
+  adopt(edit season, "latest", 0.04)
+  expect listed(season) == [
+    "{shelved}: Left off despite a real gain, 0.80, 1.00",
+    "{lucky}: Adopted on a result within scatter, 0.16, 0.20",
+  ]
+}
+
+test "a later change in the same area counts double" {
+  var season = new_season()
+  wing = try_out(edit season, baseline, ["flap"], 0, area: :rear_wing)
+  floor = try_out(edit season, baseline, ["fence"], 0, area: :floor)
+  adopt(edit season, "edge", 2, area: :floor)
+  expect listed(season) == [
+    "{floor}: Left off on a result within scatter, 0.20, 0.30",
+    "{wing}: Left off on a result within scatter, 0.20, 0.25",
+  ]
+}
+
+test "the members of an adopted combination are suspected of its shortfall" {
+  var season = new_season()
+  fin = try_out(edit season, baseline, ["fin"], 1)
+  fence = try_out(edit season, baseline, ["fence"], 0.8)
+  both = try_out(edit season, baseline, ["fence", "fin"], 0.9)
+  season.adopt(both)
+  expect listed(season) == [
+    "{fence}: Part of a combination that lost gain, 0.30, 0.38",
+    "{fin}: Part of a combination that lost gain, 0.10, 0.12",
+  ]
+}
+
+test "a retest on today's car settles a decision, but only once it's bracketed" {
+  var season = new_season()
+  lucky = adopt(edit season, "lucky", 0.04)
+  today = adopt(edit season, "sure", 2)
+  bare = take_off(edit season, today, ["lucky"])
+  log_session(edit season, today, [(today, 400), (bare, 400)])
+  expect listed(season) == ["{lucky}: Adopted on a result within scatter, 0.16, 0.20"]
+  measure(edit season, today, bare, 0.05)
+  expect listed(season).is_empty()
+
+  // The retest is the best evidence from now on, and it says that the part costs 0.05.
+  adopt(edit season, "next", 2)
+  expect listed(season) == ["{lucky}: Adopted on a result within scatter, 0.25, 0.31"]
+}
+
+test "a change adopted on trust is named at once" {
+  var season = new_season()
+  today = adopt(edit season, "sure", 2)
+  hasty = fit(edit season, today, ["hasty"])
+  log_session(edit season, today, [(today, 400), (hasty, 401)])
+  blind = fit(edit season, hasty, ["blind"])
+  season.adopt(blind)
+  expect listed(season) == [
+    "{hasty}: Adopted on a provisional run, 1.20, 1.50",
+    "{blind}: Adopted without being measured, 0.20, 0.20",
+  ]
+}
+
+test "a part that has since been replaced isn't worth retesting" {
+  var season = new_season()
+  lucky = adopt(edit season, "lucky", 0.04)
+  swap = Change { removed: Set.of(["lucky"]), fitted: Set.of(["better"]) }
+  better = season.add_config("Better", lucky, swap, :floor)
+  measure(edit season, lucky, better, 2)
+  season.adopt(better)
+  expect listed(season).is_empty()
+}
