@@ -72,3 +72,20 @@ fn repeat_gaps(marks: [Mark]) -> List<Gap> {
 pub fn Evidence.own_scatter(self, config: ConfigId) -> Amount? {
   scatter_of(@gaps.filter(gap => gap.config == config).map(gap => gap.size))
 }
+
+// Keeps only the marks from sessions in which both cars ran. The scatter is still the season's.
+pub fn Evidence.back_to_back(
+  self,
+  sessions: [Session],
+  one: ConfigId,
+  other: ConfigId,
+) -> Evidence {
+  claim result.scatter == @scatter and every mark in result.corrected { @corrected.has(mark) }
+
+  has_both = sessions.map(session => session.involves(one) and session.involves(other))
+  Evidence {
+    ..self,
+    corrected: @corrected.filter(mark => has_both[mark.spot.session]),
+    provisional: @provisional.filter(mark => has_both[mark.spot.session]),
+  }
+}

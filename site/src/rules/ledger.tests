@@ -81,3 +81,11 @@ test "a combination promises what its members gained apart" {
   expect booked_in(ledger.steps) == 1.1 and promised_in(ledger.steps) == 1.8
   expect ledger.answer() == :falls_short
 }
+
+test "two cars that only shared a reference haven't been checked against each other" {
+  var season = two_steps()
+  measure(edit season, season.current, baseline, -1.5)
+  vane = try_out(edit season, season.current, ["vane"], 2)
+  season.adopt(vane)
+  expect ledger_of(season).check?.depth == 2
+}

@@ -1,0 +1,35 @@
+// Shared by the page tests.
+import json
+import test_tabs { BrowserTab, open_blank_tab }
+import ../rules/family { Entry, baseline }
+import ../rules/fixtures { measure, new_season, try_out }
+import ../rules/season { Season }
+
+pub fn open_with(season: Season, screen: Str = "ledger") -> BrowserTab {
+  tab = open_blank_tab()
+  tab.visit("/")
+  tab.store(:local, "season", json.encode(season))
+  tab.visit("/?view={screen}")
+  tab
+}
+
+// A season that's small enough to work out by hand, in which the scatter is 0.10 throughout.
+//
+//   Launch ─ fence+fin 1.10 ─ vane 0.05 ─ flap 0.60, which is adopted, and 1.50 up on Launch
+//          ├ fin 1.00
+//          └ fence 0.80
+pub fn worked_season() -> Season {
+  var season = new_season()
+  try_out(edit season, baseline, ["fin"], 1, area: :floor)
+  try_out(edit season, baseline, ["fence"], 0.8, area: :floor)
+  both = try_out(edit season, baseline, ["fence", "fin"], 1.1, area: :floor)
+  vane = try_out(edit season, both, ["vane"], 0.05, area: :bodywork)
+  flap = try_out(edit season, vane, ["flap"], 0.6, area: :floor)
+  season.adopt(flap)
+  measure(edit season, flap, baseline, -1.5)
+  for entry in season.family.entries()[1..] {
+    season.amend_config(Entry { ..entry, name: entry.change.fitted.keys().join("+") })
+  }
+
+  season
+}

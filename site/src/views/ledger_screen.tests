@@ -1,0 +1,41 @@
+import test_tabs { css }
+import ../rules/fixtures { new_season, try_out }
+import ./helpers { open_with, worked_season }
+
+with test_tabs
+
+test "the answer sets the promises against the whole car" {
+  tab = open_with(worked_season())
+  expect tab.texts(css("h1")) == ["The gains don't add up."]
+  expect tab.texts(css(".totals .figure")) == ["+2.45", "+1.75", "+1.50 ± 0.10"]
+  expect tab.texts(css(".explanation")) == [
+    "0.95 pts of what the parts promised is missing from the whole car. Scatter could explain only 0.23.",
+  ]
+  expect tab.attribute(css(".totals .lost"), "style") == "left: 61.2%; width: 38.8%;"
+}
+
+test "steps adopted since the check are kept out of its totals" {
+  var season = worked_season()
+  scoop = try_out(edit season, season.current, ["scoop"], 2)
+  season.adopt(scoop)
+  tab = open_with(season)
+  expect tab.texts(css(".totals .figure")) == ["+2.45", "+1.75", "+1.50 ± 0.10"]
+  expect tab.texts(css(".later"))
+    == ["This covers the car up to flap. Not yet checked: 1 later step, booked at +2.00."]
+}
+
+test "a season with no check, or nothing adopted, says what to do next" {
+  var season = worked_season()
+  season.remove_session(season.sessions[5].id)
+  tab = open_with(season)
+  expect tab.texts(css("h1")) == ["The whole car hasn't been checked."]
+  expect tab.texts(css(".totals .figure")) == ["+2.45", "+1.75", "Not yet"]
+  expect open_with(new_season()).texts(css("h1")) == ["Nothing has been adopted yet."]
+}
+
+test "judging by drag finds no gain in a season whose drag never moved" {
+  tab = open_with(worked_season())
+  tab.click("Drag saved")
+  expect tab.texts(css("h1")) == ["The whole car shows no real gain."]
+  expect tab.is_visible("Measured on the whole car (within scatter)")
+}
