@@ -18,7 +18,8 @@
 [data-verdict="loss"] { --tone: var(--loss) }
 [data-verdict="provisional"] { --tone: var(--provisional) }
 
-main.flow { max-width: 76rem }
+main.flow { --gap: 1.5rem; max-width: 76rem }
+hgroup p { max-width: 52rem }
 
 .figure {
   font-variant-numeric: tabular-nums;
@@ -28,3 +29,5 @@ main.flow { max-width: 76rem }
 }
 
 .lede { max-width: 46rem; color: var(--muted-foreground) }
+
+td.chart .track { width: min(38vw, 32rem) }

@@ -2,7 +2,7 @@
 import ./combinations { Combination }
 import ./comparison { Comparison, compare }
 import ./evidence { Evidence }
-import ./family { ConfigId, baseline }
+import ./family { Area, ConfigId, Family, baseline }
 import ./runs { Amount, Session }
 import ./scatter { total_of }
 import ./season { Season }
@@ -127,4 +127,10 @@ pub fn Ledger.answer(self) -> Answer {
     :noise => :adds_up
     :gain => :exceeds
   }
+}
+
+// What the steps in one area have booked between them, or none if there are no such steps.
+pub fn Ledger.booked_in_area(self, family: Family, area: Area) -> Finding? {
+  steps = @steps.filter(step => step.is_booked() and family.entry(step.config).area == area)
+  if steps.is_empty() { none } else { total_of(steps.filter_map(step => step.finding)) }
 }

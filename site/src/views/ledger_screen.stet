@@ -1,9 +1,23 @@
 // The first screen, which says whether the season adds up.
 import ../state
 import ./answer { SeasonAnswer }
+import ./car { Car }
+import ./steps { Steps }
 
 pub view LedgerScreen() {
+  ledger = state.analysis.ledger
+
   <div class="hero dark">
-    <SeasonAnswer ledger={state.analysis.ledger}/>
+    <SeasonAnswer ledger={ledger}/>
+    <Car ledger={ledger}/>
+  </div>
+  <div class="stack">
+    <hgroup>
+      <h2>"The adopted branch"</h2>
+      <p>
+        "Each step is measured against the one before. A dashed outline is a gain that was promised, and isn't booked."
+      </p>
+    </hgroup>
+    <Steps steps={ledger.steps}/>
   </div>
 }

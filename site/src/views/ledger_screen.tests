@@ -1,5 +1,5 @@
-import test_tabs { css }
-import ../rules/fixtures { new_season, try_out }
+import test_tabs { css, in_row }
+import ../rules/fixtures { fit, log_session, new_season, try_out }
 import ./helpers { open_with, worked_season }
 
 with test_tabs
@@ -38,4 +38,29 @@ test "judging by drag finds no gain in a season whose drag never moved" {
   tab.click("Drag saved")
   expect tab.texts(css("h1")) == ["The whole car shows no real gain."]
   expect tab.is_visible("Measured on the whole car (within scatter)")
+}
+
+test "each step shows its verdict, its gain and the running total" {
+  tab = open_with(worked_season())
+  expect tab.texts(css(".steps a")) == ["fence+fin", "vane", "flap"]
+  expect tab.texts(css(".steps .verdict")) == ["Real gain", "Within scatter", "Real gain"]
+  expect tab.texts(css(".steps .figure")) == ["+1.10", "+1.10", "+0.05", "+1.15", "+0.60", "+1.75"]
+
+  // The scale runs to 1.80, which is what the first step promised.
+  expect tab.attribute(css(".steps .outline"), "style") == "left: 0%; width: 100%;"
+  expect tab.attribute(in_row("flap", css(".solid")), "style") == "left: 63.9%; width: 33.3%;"
+}
+
+test "a provisional step is shown, but isn't added to any total" {
+  var season = worked_season()
+  scoop = fit(edit season, season.current, ["scoop"], area: :floor)
+  log_session(edit season, season.current, [(season.current, 400), (scoop, 402)])
+  season.adopt(scoop)
+  tab = open_with(season)
+  expect tab.texts(css(".steps .verdict")).last() == "Provisional"
+  expect tab.texts(css(".steps .figure"))[6..] == ["+2.00", "+1.75"]
+  expect tab.texts(css(".zone text")) == [
+    "Bodywork", "+0.05", "Front wing", "–", "Front corner", "–",
+    "Floor", "+1.70", "Diffuser", "–", "Rear wing", "–",
+  ]
 }
