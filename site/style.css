@@ -31,3 +31,22 @@ hgroup p { max-width: 52rem }
 .lede { max-width: 46rem; color: var(--muted-foreground) }
 
 td.chart .track { width: min(38vw, 32rem) }
+
+/* A chart is laid out in percentages, so its text keeps its size. The axis hangs into the padding. */
+.plot { overflow-x: auto; padding-inline-start: 3.5rem }
+.plot > svg { display: block; width: 100%; max-width: none; overflow: visible }
+
+.legend { display: flex; flex-wrap: wrap; gap: 0.25rem 1rem; margin: 0; padding: 0; list-style: none; font-size: 0.82rem; color: var(--muted-foreground) }
+.legend > li { margin: 0 }
+.legend > li::before {
+  content: "";
+  display: inline-block;
+  box-sizing: border-box;
+  width: 0.7rem;
+  height: 0.7rem;
+  margin-inline-end: 0.35rem;
+  border: 2px solid var(--tone, var(--foreground));
+  border-radius: 50%;
+  background: var(--tone, var(--foreground));
+  vertical-align: -0.05rem;
+}

@@ -1,6 +1,9 @@
 // A run-by-run log for a wind tunnel, which shows whether a season of small gains adds up.
 import icons { Icon }
 import site
+import widgets/tooltips
+import ./place
+import ./views/log_screen { LogScreen }
 import ./rules/lens { Measure }
 import ./state
 import ./views/ledger_screen { LedgerScreen }
@@ -8,15 +11,36 @@ import ./views/ledger_screen { LedgerScreen }
 const config = site.Config { base: "./" }
 
 view Page() {
+  <title>"{place.screen.label} · Wind Tunnel Gain Ledger"</title>
   <div class="shell">
     <header>
-      <a class="brand" href="?view=ledger"><Icon name={icons.wind}/>"Gain Ledger"</a>
+      <a class="brand" href={place.of_screen(:ledger)}><Icon name={icons.wind}/>"Gain Ledger"</a>
+      <nav aria-label="Screens">
+        for screen in place.Screen.all {
+          <a href={place.of_screen(screen)} aria-current={if screen == place.screen { "page" }}>
+            <ScreenIcon screen={screen}/>
+            {screen.label}
+          </a>
+        }
+      </nav>
+      <div class="row"></div>
     </header>
     <main class="flow">
       <SeasonBar/>
-      <LedgerScreen/>
+      match place.screen {
+        :ledger => <LedgerScreen/>
+        :log => <LogScreen/>
+      }
     </main>
+    <tooltips.Tooltips/>
   </div>
+}
+
+view ScreenIcon(screen: place.Screen) {
+  match screen {
+    :ledger => <Icon name={icons.scale}/>
+    :log => <Icon name={icons.clipboard_list}/>
+  }
 }
 
 view SeasonBar() {

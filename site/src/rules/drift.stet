@@ -95,3 +95,12 @@ pub fn standing_of(session: Session, place: Size, lens: Lens) -> Standing {
 pub fn standings(session: Session, lens: Lens) -> List<Standing> {
   List.filled_by(session.runs.size, place => standing_of(session, place, lens))
 }
+
+// A test run's gain over the reference car, whether it's corrected or only rough.
+pub fn Standing.gain(self) -> Amount? {
+  match self {
+    :corrected(gain) => gain
+    :provisional(rough_gain) => rough_gain
+    :reference(_) | :struck_out => none
+  }
+}

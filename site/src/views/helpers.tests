@@ -2,7 +2,8 @@
 import json
 import test_tabs { BrowserTab, open_blank_tab }
 import ../rules/family { Entry, baseline }
-import ../rules/fixtures { measure, new_season, try_out }
+import ../rules/fixtures { log_session, measure, new_season, try_out }
+import ../rules/parts { Change }
 import ../rules/season { Season }
 
 pub fn open_with(season: Season, screen: Str = "ledger") -> BrowserTab {
@@ -31,5 +32,17 @@ pub fn worked_season() -> Season {
     season.amend_config(Entry { ..entry, name: entry.change.fitted.keys().join("+") })
   }
 
+  season
+}
+
+// One session, in which downforce drifts up by 1.00 a run and drag by 0.10.
+pub fn drifting_season() -> Season {
+  var season = new_season()
+  fin = season.add_config("Fin", baseline, Change { fitted: Set.of(["fin"]) }, :floor)
+  session = log_session(edit season, baseline, [])
+  _ = season.log_run(session, baseline, 400, 100)
+  _ = season.log_run(session, fin, 402, 100.3)
+  _ = season.log_run(session, baseline, 402, 100.2)
+  _ = season.log_run(session, fin, 404, 100.5)
   season
 }

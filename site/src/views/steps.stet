@@ -31,10 +31,12 @@ const columns: List<data_table.Column> = [
 fn reach(row: Row, step: Step) -> Amount { row.before + (step.promise?.gain else 0) }
 
 pub view Steps(steps: List<Step>) {
+  var query = data_table.Query { page_size: 100 }
   live rows = rows_for(steps)
   live scale =
     scale_for(@rows.map(row => row.after) + @rows.map(row => reach(row, steps[row.index])))
-  live table = data_table.table(@rows, row => "{row.index}", columns, is_paged: false)
+  live table =
+    data_table.table(@rows, row => "{row.index}", columns, @query, on.query: @query = value)
 
   <data_table.Table
     table={@table}
@@ -55,6 +57,7 @@ pub view Steps(steps: List<Step>) {
       }
     }
   </data_table.Table>
+  if @table.page_count > 1 { <data_table.Footer table={@table}/> }
 }
 
 view Climb(row: Row, step: Step, scale: Scale) {

@@ -1,0 +1,62 @@
+// The run log, one session at a time.
+import locale
+import ../place
+import ../rules/drift
+import ../rules/runs { Session }
+import ../state
+import ./drift_chart { DriftChart }
+import ./run_table { RunTable }
+
+fn count_provisional(session: Session) -> Int {
+  drift.standings(session, state.lens).count(standing => standing is :provisional(_))
+}
+
+pub view LogScreen() {
+  sessions = state.season.sessions
+
+  if sessions.is_empty() {
+    <div class="empty">
+      <h1>"No sessions yet"</h1>
+      <p>
+        "A session is one unbroken spell in the tunnel, with one reference car that you rerun now and then."
+      </p>
+    </div>
+    return
+  }
+
+  shown = sessions.find_where(session => session.id == place.session) else sessions.size - 1
+
+  <div class="log">
+    <nav class="sessions" aria-label="Sessions">
+      for index, session in reverse sessions {
+        <a href={place.of_session(session.id)} aria-current={if index == shown { "page" }}>
+          <strong>"{index + 1}. {session.title}"</strong>
+          <small>
+            "{locale.date(session.date, :month_and_day)} · {session.runs.size.with_noun("run")}"
+          </small>
+          provisional = count_provisional(session)
+          if provisional > 0 { <small class="warning">"{provisional} provisional"</small> }
+        </a>
+      }
+    </nav>
+    <SessionLog key={sessions[shown].id} session={sessions[shown]} index={shown}/>
+  </div>
+}
+
+view SessionLog(session: Session, index: Size) {
+  <div class="stack session">
+    <div class="row">
+      <hgroup>
+        <h1>{session.title}</h1>
+        <p>
+          "{locale.date(session.date)} · The reference car is "
+          <a href={place.of_config(session.reference)}>{state.name_of(session.reference)}</a>
+        </p>
+      </hgroup>
+    </div>
+    if session.runs.any(run => not run.is_struck_out) {
+      <DriftChart session={session} index={index}/>
+    }
+    <RunTable session={session} index={index}/>
+  </div>
+}

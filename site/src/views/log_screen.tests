@@ -1,0 +1,53 @@
+import test_tabs { BrowserTab, css }
+import ../rules/fixtures { new_season }
+import ./helpers { drifting_season, open_with, worked_season }
+
+with test_tabs
+
+test "each run shows its gain on the reference, with the drift taken out" {
+  tab = open_with(drifting_season(), screen: "log")
+  expect tab.texts(css(".runs .figure")) == ["–", "+1.00", "–", "+2.00"]
+  expect tab.texts(css(".runs .status")) == ["Reference", "Corrected", "Reference", "Provisional"]
+  tab.click("Drag saved")
+  expect tab.texts(css(".runs .figure")) == ["–", "−0.20", "–", "−0.30"]
+  tab.click("Net")
+  expect tab.texts(css(".runs .figure")) == ["–", "+0.40", "–", "+1.10"]
+}
+
+fn of_points(tab: BrowserTab, part: Str, attribute: Str) -> List<Text> {
+  List.filled_by(
+    4,
+    i => tab.attribute(css("g.point:nth-of-type({i + 1}) {part}"), attribute) else "",
+  )
+}
+
+// The axis runs from 24 pixels down to 236, so on the first plot each unit is 53 pixels.
+test "the chart plots the readings, and then the gains" {
+  tab = open_with(drifting_season(), screen: "log")
+  expect tab.texts(css(".tick")) == ["400.00", "401.00", "402.00", "403.00", "404.00"]
+  expect of_points(tab, "circle", "cy") == ["236", "130", "130", "24"]
+  expect of_points(tab, ".stem", "y1") == ["236", "183", "130", "130"]
+  expect tab.texts(css(".point.provisional text")) == ["+2.00"]
+  tab.click("Drift removed")
+  expect of_points(tab, "circle", "cy") == ["236", "130", "236", "24"]
+}
+
+test "drag is plotted as the balance read it" {
+  tab = open_with(drifting_season(), screen: "log")
+  tab.click("Drag saved")
+  expect tab.texts(css(".tick")).first() == "100.00" and tab.texts(css(".tick")).last() == "100.50"
+  expect of_points(tab, ".stem", "y1") == ["236", "194", "151", "151"]
+}
+
+test "the log opens on the latest session, and Back returns to it" {
+  tab = open_with(worked_season(), screen: "log")
+  expect tab.texts(css("text.run")) == ["6.01", "6.02", "6.03", "6.04"]
+  tab.click(css("strong", text: "2. Session"))
+  expect tab.texts(css(".runs a")) == ["Launch", "fence", "fence", "Launch"]
+  tab.back()
+  expect tab.texts(css(".runs a")) == ["flap", "Launch", "Launch", "flap"]
+}
+
+test "an empty log says what a session is" {
+  expect open_with(new_season(), screen: "log").texts(css("h1")) == ["No sessions yet"]
+}

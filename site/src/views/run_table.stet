@@ -1,0 +1,69 @@
+// One session's runs, in the order that they were made.
+import fields
+import extra/data_table
+import ../place
+import ../rules/drift { Standing }
+import ../rules/evidence { Spot }
+import ../rules/runs { Amount, Session }
+import ../state
+import ./figures { signed }
+
+data Row { place: Int, label: Text, name: Text, downforce: Amount, drag: Amount }
+Row is fields.Fields
+
+const columns: List<data_table.Column> = [
+  data_table.column("label", "Run", sortable: false),
+  data_table.column("name", "Configuration", sortable: false, cell_class: "wrap"),
+  data_table.column("downforce", "Downforce", sortable: false),
+  data_table.column("drag", "Drag", sortable: false),
+  data_table.column("gain", "Gain on reference", numeric: true, has_data: false),
+  data_table.column("standing", "Standing", has_data: false),
+]
+
+table standing_label(standing: Standing) -> Str {
+  :struck_out     => "Struck out"
+  :reference(_)   => "Reference"
+  :corrected(_)   => "Corrected"
+  :provisional(_) => "Provisional"
+}
+
+pub view RunTable(session: Session, index: Size) {
+  var query = data_table.Query { page_size: 100 }
+  live standings = drift.standings(session, state.lens)
+  live rows = List.filled_by(session.runs.size, place => {
+    run = session.runs[place]
+    label = Spot { session: index, place }.label()
+    Row { place, label, name: state.name_of(run.config), downforce: run.downforce, drag: run.drag }
+  })
+
+  live table = data_table.table(@rows, row => row.label, columns, @query, on.query: @query = value)
+
+  <data_table.Table table={@table} label="Runs" class="runs" empty="No runs yet.">
+    view cell(row, field) {
+      run = session.runs.get(row.place) else return
+      standing = @standings.get(row.place) else return
+      match field {
+        "label" => "{row.label}"
+        "name" => {
+          <a href={place.of_config(run.config)}>{row.name}</a>
+          if not run.note.is_empty() { <small class="note">{run.note}</small> }
+        }
+        "downforce" => <span class="reading" class.struck={run.is_struck_out}>
+          "{row.downforce}"
+        </span>
+        "drag" => <span class="reading" class.struck={run.is_struck_out}>"{row.drag}"</span>
+        "gain" => <span class="figure" class.warning={standing is :provisional(_)}>
+          if standing.gain() is some(gain) { {signed(gain)} } else { "–" }
+        </span>
+        else => <span
+          class="status"
+          class.reference={standing is :reference(_)}
+          class.warning={standing is :provisional(_)}
+        >
+          {standing_label(standing)}
+        </span>
+      }
+    }
+  </data_table.Table>
+  if @table.page_count > 1 { <data_table.Footer table={@table}/> }
+}
