@@ -50,3 +50,6 @@ td.chart .track { width: min(38vw, 32rem) }
   background: var(--tone, var(--foreground));
   vertical-align: -0.05rem;
 }
+
+/* A button that's kept away from the others in a form's footer. */
+footer > .apart { margin-inline-end: auto }

@@ -1,7 +1,11 @@
 // A run-by-run log for a wind tunnel, which shows whether a season of small gains adds up.
 import icons { Icon }
 import site
+import widgets/shortcuts
+import widgets/toasts
 import widgets/tooltips
+import ./views/session_dialog { SessionDialog }
+import ./views/undo_buttons { UndoButtons }
 import ./place
 import ./views/log_screen { LogScreen }
 import ./rules/lens { Measure }
@@ -10,9 +14,26 @@ import ./views/ledger_screen { LedgerScreen }
 
 const config = site.Config { base: "./" }
 
+type Shortcut = undo | redo
+
+const commands: List<shortcuts.Command<Shortcut>> = [
+  shortcuts.Command { id: :undo, label: "Undo", keys: "mod+z" },
+  shortcuts.Command { id: :redo, label: "Redo", keys: "mod+shift+z" },
+]
+
 view Page() {
+  var listener = shortcuts.Listener()
+
+  fn press(key: KeyEvent) {
+    shortcut = @listener.press(key, commands) else return
+    match shortcut {
+      :undo => state.undo_change()
+      :redo => state.redo_change()
+    }
+  }
+
   <title>"{place.screen.label} · Wind Tunnel Gain Ledger"</title>
-  <div class="shell">
+  <div class="shell" on.keydown={press(event)}>
     <header>
       <a class="brand" href={place.of_screen(:ledger)}><Icon name={icons.wind}/>"Gain Ledger"</a>
       <nav aria-label="Screens">
@@ -23,7 +44,7 @@ view Page() {
           </a>
         }
       </nav>
-      <div class="row"></div>
+      <div class="row"><UndoButtons/></div>
     </header>
     <main class="flow">
       <SeasonBar/>
@@ -32,6 +53,8 @@ view Page() {
         :log => <LogScreen/>
       }
     </main>
+    <SessionDialog/>
+    <toasts.ToastList/>
     <tooltips.Tooltips/>
   </div>
 }

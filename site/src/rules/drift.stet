@@ -104,3 +104,7 @@ pub fn Standing.gain(self) -> Amount? {
     :reference(_) | :struck_out => none
   }
 }
+
+pub fn last_reference(session: Session) -> Size? {
+  session.runs.find_last_where(run => run.config == session.reference and not run.is_struck_out)
+}

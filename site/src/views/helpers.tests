@@ -46,3 +46,10 @@ pub fn drifting_season() -> Season {
   _ = season.log_run(session, fin, 404, 100.5)
   season
 }
+
+pub fn log_run(tab: BrowserTab, config: Str, downforce: Str) {
+  tab.type("Configuration", config)
+  tab.type("Downforce (pts)", downforce)
+  tab.type("Drag (pts)", "100")
+  tab.click("Log run")
+}

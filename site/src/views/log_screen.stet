@@ -1,11 +1,14 @@
 // The run log, one session at a time.
+import icons { Icon }
 import locale
 import ../place
 import ../rules/drift
 import ../rules/runs { Session }
 import ../state
 import ./drift_chart { DriftChart }
+import ./run_form { RunForm }
 import ./run_table { RunTable }
+import ./session_dialog { edit_session, start_session }
 
 fn count_provisional(session: Session) -> Int {
   drift.standings(session, state.lens).count(standing => standing is :provisional(_))
@@ -20,6 +23,7 @@ pub view LogScreen() {
       <p>
         "A session is one unbroken spell in the tunnel, with one reference car that you rerun now and then."
       </p>
+      <button class="primary" on.click={start_session()}>"New session"</button>
     </div>
     return
   }
@@ -28,6 +32,7 @@ pub view LogScreen() {
 
   <div class="log">
     <nav class="sessions" aria-label="Sessions">
+      <button on.click={start_session()}><Icon name={icons.plus}/>"New session"</button>
       for index, session in reverse sessions {
         <a href={place.of_session(session.id)} aria-current={if index == shown { "page" }}>
           <strong>"{index + 1}. {session.title}"</strong>
@@ -53,10 +58,14 @@ view SessionLog(session: Session, index: Size) {
           <a href={place.of_config(session.reference)}>{state.name_of(session.reference)}</a>
         </p>
       </hgroup>
+      <button class="ghost end" on.click={edit_session(session)}>
+        <Icon name={icons.pencil}/>"Edit session"
+      </button>
     </div>
     if session.runs.any(run => not run.is_struck_out) {
       <DriftChart session={session} index={index}/>
     }
+    <RunForm session={session} index={index}/>
     <RunTable session={session} index={index}/>
   </div>
 }
