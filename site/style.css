@@ -53,3 +53,7 @@ td.chart .track { width: min(38vw, 32rem) }
 
 /* A button that's kept away from the others in a form's footer. */
 footer > .apart { margin-inline-end: auto }
+
+/* Two fields side by side. */
+.pair { display: grid; grid-template-columns: repeat(2, minmax(0, 1fr)); gap: 0.75rem; align-items: start }
+.pair :is(input, select) { width: 100%; min-width: 0 }

@@ -4,11 +4,13 @@ import extra/data_table
 import ../place
 import ../rules/drift { Standing }
 import ../rules/evidence { Spot }
-import ../rules/runs { Amount, Session }
+import ../rules/runs { Amount, RunId, Session }
 import ../state
 import ./figures { signed }
+import ./run_dialog { RunDialog }
+import ./run_menu { RunMenu }
 
-data Row { place: Int, label: Text, name: Text, downforce: Amount, drag: Amount }
+data Row { id: RunId, place: Int, label: Text, name: Text, downforce: Amount, drag: Amount }
 Row is fields.Fields
 
 const columns: List<data_table.Column> = [
@@ -18,6 +20,7 @@ const columns: List<data_table.Column> = [
   data_table.column("drag", "Drag", sortable: false),
   data_table.column("gain", "Gain on reference", numeric: true, has_data: false),
   data_table.column("standing", "Standing", has_data: false),
+  data_table.actions_column("Actions"),
 ]
 
 table standing_label(standing: Standing) -> Str {
@@ -29,14 +32,23 @@ table standing_label(standing: Standing) -> Str {
 
 pub view RunTable(session: Session, index: Size) {
   var query = data_table.Query { page_size: 100 }
+  var editing: RunId? = none
+
   live standings = drift.standings(session, state.lens)
   live rows = List.filled_by(session.runs.size, place => {
     run = session.runs[place]
     label = Spot { session: index, place }.label()
-    Row { place, label, name: state.name_of(run.config), downforce: run.downforce, drag: run.drag }
+    Row {
+      id: run.id,
+      place,
+      label,
+      name: state.name_of(run.config),
+      downforce: run.downforce,
+      drag: run.drag,
+    }
   })
 
-  live table = data_table.table(@rows, row => row.label, columns, @query, on.query: @query = value)
+  live table = data_table.table(@rows, row => "{row.id}", columns, @query, on.query: @query = value)
 
   <data_table.Table table={@table} label="Runs" class="runs" empty="No runs yet.">
     view cell(row, field) {
@@ -55,6 +67,13 @@ pub view RunTable(session: Session, index: Size) {
         "gain" => <span class="figure" class.warning={standing is :provisional(_)}>
           if standing.gain() is some(gain) { {signed(gain)} } else { "–" }
         </span>
+        "actions" => <RunMenu
+          run={run}
+          name={row.label}
+          is_first={row.place == 0}
+          is_last={row.place == session.runs.size - 1}
+          on.amend={@editing = run.id}
+        />
         else => <span
           class="status"
           class.reference={standing is :reference(_)}
@@ -66,4 +85,12 @@ pub view RunTable(session: Session, index: Size) {
     }
   </data_table.Table>
   if @table.page_count > 1 { <data_table.Footer table={@table}/> }
+  if session.runs.find_where(run => run.id == @editing) is some(at) {
+    <RunDialog
+      key={@editing}
+      run={session.runs[at]}
+      label={@rows[at].label}
+      on.close={@editing = none}
+    />
+  }
 }

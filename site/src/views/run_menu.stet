@@ -1,0 +1,34 @@
+// What can be done to a run that has been logged.
+import icons { Icon }
+import widgets/menus { Menu, MenuItem }
+import widgets/toasts
+import ../rules/runs { Run, RunId }
+import ../state
+
+fn toggle_struck_out(run: Run, label: Str) {
+  amended = Run { ..run, is_struck_out: not run.is_struck_out }
+  verb = if run.is_struck_out { "restoring" } else { "striking out" }
+  state.change_or_tell("{verb} run {label}", it => it.amend_run(amended))
+}
+
+fn move(id: RunId, label: Str, is_earlier: Bool) {
+  state.change_or_tell("moving run {label}", it => it.move_run(id, is_earlier))
+}
+
+fn delete(id: RunId, label: Str) {
+  toasts.show("Deleted run {label}. Undo brings it back.")
+  state.change_or_tell("deleting run {label}", it => it.remove_run(id))
+}
+
+pub view RunMenu(run: Run, name: Str, is_first: Bool, is_last: Bool, on.amend) {
+  <Menu class="ghost icon small" aria-label="Change run {name}">
+    view label() { <Icon name={icons.ellipsis}/> }
+    <MenuItem on.click={on.amend()}>"Edit…"</MenuItem>
+    <MenuItem on.click={toggle_struck_out(run, name)}>
+      if run.is_struck_out { "Restore" } else { "Strike out" }
+    </MenuItem>
+    <MenuItem disabled={is_first} on.click={move(run.id, name, true)}>"Move earlier"</MenuItem>
+    <MenuItem disabled={is_last} on.click={move(run.id, name, false)}>"Move later"</MenuItem>
+    <MenuItem class="danger" on.click={delete(run.id, name)}>"Delete"</MenuItem>
+  </Menu>
+}
