@@ -57,3 +57,5 @@ footer > .apart { margin-inline-end: auto }
 /* Two fields side by side. */
 .pair { display: grid; grid-template-columns: repeat(2, minmax(0, 1fr)); gap: 0.75rem; align-items: start }
 .pair :is(input, select) { width: 100%; min-width: 0 }
+
+dialog.roomy { width: 38rem }

@@ -10,6 +10,7 @@ import ./place
 import ./views/log_screen { LogScreen }
 import ./rules/lens { Measure }
 import ./state
+import ./views/config_dialog { ConfigDialog }
 import ./views/ledger_screen { LedgerScreen }
 
 const config = site.Config { base: "./" }
@@ -53,6 +54,7 @@ view Page() {
         :log => <LogScreen/>
       }
     </main>
+    <ConfigDialog/>
     <SessionDialog/>
     <toasts.ToastList/>
     <tooltips.Tooltips/>

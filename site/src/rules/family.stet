@@ -14,7 +14,7 @@ pub table Area | label: Str {
   bodywork     | "Bodywork"
   diffuser     | "Diffuser"
   rear_wing    | "Rear wing"
-  several      | "Several areas"
+  several      | "Other or several"
 }
 
 // What's logged about a configuration. The baseline's change fits its parts to an empty car.

@@ -91,7 +91,7 @@ pub view Car(ledger: Ledger) {
     <figcaption>
       "Booked in each area"
       if ledger.booked_in_area(family, :several) is some(rest) {
-        ", with {signed(rest.gain)} more across several"
+        ", with {signed(rest.gain)} more elsewhere"
       }
     </figcaption>
   </figure>

@@ -3,9 +3,10 @@ import ../rules/family { ConfigId }
 import ../rules/runs { Reading }
 import ../state { Problem }
 
-// An option for each configuration but `except`, with the newest first.
-pub view ConfigOptions(except: ConfigId? = none) {
-  for entry in reverse state.season.family.entries() if entry.id != except {
+// An option for each configuration, with the newest first.
+pub view ConfigOptions(except: ConfigId? = none, older_than: ConfigId? = none) {
+  for entry in reverse state.season.family.entries()
+      if entry.id != except and entry.id < (older_than else Int.max_value()) {
     <option value={entry.id}>{entry.name}</option>
   }
 }

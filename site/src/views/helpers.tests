@@ -53,3 +53,8 @@ pub fn log_run(tab: BrowserTab, config: Str, downforce: Str) {
   tab.type("Drag (pts)", "100")
   tab.click("Log run")
 }
+
+pub fn fit_part(tab: BrowserTab, part: Str) {
+  tab.type("Fit", part)
+  tab.press("enter")
+}

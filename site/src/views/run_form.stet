@@ -1,5 +1,8 @@
 // The form that logs a session's next run.
+import icons { Icon }
+import ../rules/config_draft { ConfigDraft }
 import ../rules/drift
+import ./config_dialog { open_config }
 import ../rules/evidence { Spot }
 import ../rules/family { ConfigId }
 import ../rules/runs { Reading, Session }
@@ -38,7 +41,16 @@ pub view RunForm(session: Session, index: Size) {
     aria-label="Next run"
     on.submit={log_run() catch refusal { @problem = refusal.message }}
   >
-    <div class="row"><h2>"Run {@label}"</h2><Advice session={session}/></div>
+    <div class="row">
+      <h2>"Run {@label}"</h2><Advice session={session}/>
+      <button
+        type="button"
+        class="ghost small end"
+        on.click={open_config(ConfigDraft { parent: session.reference })}
+      >
+        <Icon name={icons.plus}/>"New configuration"
+      </button>
+    </div>
     <div class="fields">
       <label>
         "Configuration"

@@ -1,0 +1,1 @@
+.preview { --gap: 0.4rem }
