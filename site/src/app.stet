@@ -10,6 +10,7 @@ import ./place
 import ./views/log_screen { LogScreen }
 import ./rules/lens { Measure }
 import ./state
+import ./views/tree_screen { TreeScreen }
 import ./views/config_dialog { ConfigDialog }
 import ./views/ledger_screen { LedgerScreen }
 
@@ -52,6 +53,7 @@ view Page() {
       match place.screen {
         :ledger => <LedgerScreen/>
         :log => <LogScreen/>
+        :tree => <TreeScreen/>
       }
     </main>
     <ConfigDialog/>
@@ -65,6 +67,7 @@ view ScreenIcon(screen: place.Screen) {
   match screen {
     :ledger => <Icon name={icons.scale}/>
     :log => <Icon name={icons.clipboard_list}/>
+    :tree => <Icon name={icons.git_branch}/>
   }
 }
 

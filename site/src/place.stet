@@ -6,12 +6,14 @@ import ./rules/runs { SessionId }
 pub table Screen | label: Str {
   ledger         | "Ledger"
   log            | "Run log"
+  tree           | "Family tree"
 }
 
 pub live screen = Screen.from_name(router.query("view") else "") else :ledger
 
 // An old link may name something that has been deleted, so look these up before using them.
 pub live session = router.query("session")?.to_int()
+pub live config = router.query("config")?.to_int()
 
 pub fn of_screen(screen: Screen) -> Href { "?view={screen.name}" }
 

@@ -2,6 +2,7 @@
 import ./comparison { Comparison, compare }
 import ./evidence { Evidence }
 import ./family { ConfigId, Family }
+import ./runs { Amount }
 import ./verdict { Finding }
 
 // A configuration has no entry here until it can be compared with its parent.
@@ -33,4 +34,16 @@ pub fn Trials.settled(self, id: ConfigId) -> Finding? {
 
   found = try @finding(id)
   if found.is_provisional { none } else { found }
+}
+
+// How far each configuration is above the baseline, going by the steps that lead to it. It includes
+// provisional steps, so it's for drawing and not for totals.
+pub fn Trials.levels(self, family: Family) -> Map<ConfigId, Amount> {
+  var levels = Map<ConfigId, Amount>()
+  for id, config in family.configs {
+    below = if config.entry.parent is some(parent) { levels[parent] } else { 0 }
+    levels[id] = below + (@finding(id)?.gain else 0)
+  }
+
+  levels
 }

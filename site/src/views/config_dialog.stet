@@ -54,8 +54,7 @@ view ConfigForm(first: ConfigDraft) {
           label="Take off"
           chosen={@draft.removed}
           offered={@before}
-          allows_new={false}
-          on.change={@draft.removed = value}
+          on.change={@draft.removed = respell(value, @known)}
         />
       }
       <PartsField
@@ -63,7 +62,6 @@ view ConfigForm(first: ConfigDraft) {
         label="Fit"
         chosen={@draft.fitted}
         offered={@known.difference(@before)}
-        allows_new={true}
         on.change={@draft.fitted = respell(value, @known)}
       />
       <div class="pair">

@@ -53,3 +53,10 @@ test "a part that's typed but not entered is still fitted" {
   tab.click("Add configuration")
   expect tab.count(css("#next-config option", text: "scoop")) == 1
 }
+
+test "a part to take off that's misspelled isn't silently left on" {
+  tab = open_dialog("Launch")
+  tab.type("Take off", "old wnig")
+  tab.click("Add configuration")
+  expect tab.texts(role(:alert)) == ["old wnig can't be taken off, since it isn't on that car."]
+}

@@ -21,7 +21,6 @@ pub view PartsField(
   label: Str,
   chosen: [Text],
   offered: Parts,
-  allows_new: Bool,
   on.change: List<Text>,
 ) {
   var search = ""
@@ -33,8 +32,8 @@ pub view PartsField(
       id={id}
       chosen={as_options(chosen)}
       options={as_options(@matches)}
-      allows_custom={allows_new}
-      placeholder={if allows_new { "Type a part, then Enter" } else { "Pick a part" }}
+      allows_custom={true}
+      placeholder="Pick a part, or type one"
       on.search={@search = value}
       on.change={on.change(value.map(option => Text(option.value)))}
     />

@@ -1,0 +1,99 @@
+// The family tree as it grew. Each configuration has a column, and stands as high as its gains.
+import ../place
+import ../rules/family { ConfigId, Entry }
+import ../rules/verdict { Finding }
+import ../state
+import ./axis { GridLines, axis_for }
+import ./figures { signed }
+
+const height = 400
+const name_room = 104
+const longest_name = 21
+
+data Node { key id: ConfigId, entry: Entry, x: F64, y: F64, finding: Finding?, is_adopted: Bool }
+
+fn shortened(name: Str) -> Text {
+  if name.size <= longest_name { name } else { "{name.first_bytes(longest_name - 1)}…" }
+}
+
+fn tip_for(node: Node) -> Text {
+  found = node.finding else return node.entry.name
+  "{node.entry.name}: {signed(found.gain)}, {found.verdict.label.lower_ascii()}"
+}
+
+pub view TreeChart(selected: ConfigId) {
+  (family, trials) = (state.season.family, state.analysis.trials)
+  levels = trials.levels(family)
+  axis = axis_for(levels.values(), height)
+  branch = family.lineage(state.season.current)
+  nodes = Map.of(family.entries(), entry => {
+    column = levels.position(entry.id) else panic("every configuration has a level")
+    x = (F64(column) + 0.7) * 100.0 / (F64(levels.size) + 0.2)
+    (
+      entry.id,
+      Node {
+        id: entry.id,
+        entry,
+        x,
+        y: axis.y(levels[entry.id]),
+        finding: trials.finding(entry.id),
+        is_adopted: branch.has(entry.id),
+      },
+    )
+  })
+
+  <figure class="card stack">
+    <ul class="legend">
+      <li data-verdict="gain">"Real gain"</li>
+      <li data-verdict="loss">"Real loss"</li>
+      <li data-verdict="noise">"Not shown to be real"</li>
+      <li data-verdict="provisional">"Provisional"</li>
+      <li class="trunk">"Adopted branch"</li>
+    </ul>
+    <div class="plot">
+      <svg
+        height={height + name_room}
+        style.min-width="{nodes.size * 28}px"
+        role="group"
+        aria-label="Family tree"
+      >
+        <GridLines axis={axis}/>
+        for node in nodes.values().sorted_by(it => it.is_adopted) {
+          parent = nodes[node.entry.parent else continue]
+          <Edge parent={parent} child={node}/>
+        }
+        for id, node in nodes key id { <Leaf node={node} is_selected={id == selected}/> }
+      </svg>
+    </div>
+  </figure>
+}
+
+// An edge runs level with the parent, and then rises or falls by the child's gain.
+view Edge(parent: Node, child: Node) {
+  <g
+    class="edge"
+    class.adopted={child.is_adopted}
+    class.unsure={child.finding?.is_provisional else true}
+  >
+    <line x1="{parent.x}%" x2="{child.x}%" y1={parent.y} y2={parent.y}/>
+    <line class="rise" x1="{child.x}%" x2="{child.x}%" y1={parent.y} y2={child.y}/>
+  </g>
+}
+
+// The inner <svg> moves the origin to the node's column, which a transform can't do by percent.
+view Leaf(node: Node, is_selected: Bool) {
+  <svg
+    x="{node.x}%"
+    class="node"
+    class.adopted={node.is_adopted}
+    class.selected={is_selected}
+    data-verdict={node.finding?.verdict else :noise}
+  >
+    <a href={place.of_config(node.id)} aria-label={tip_for(node)}>
+      <line class="guide" y1={node.y} y2={height}/>
+      <circle class="ring" cy={node.y} r="12" data-tip={tip_for(node)}/>
+      <circle class="dot" cy={node.y} r={if node.is_adopted { 7 } else { 5 }}/>
+      <text transform="translate(4 {height + 10}) rotate(-50)">{shortened(node.entry.name)}</text>
+    </a>
+  </svg>
+}

@@ -1,0 +1,47 @@
+import test_tabs { css, role }
+import ./helpers { drifting_season, open_with, worked_season }
+
+with test_tabs
+
+// The axis runs from 2.00 at 24 pixels to 0 at 376, so each unit is 176 pixels.
+test "each configuration stands as high as the gains that lead to it" {
+  tab = open_with(worked_season(), screen: "tree")
+  expect tab.texts(css(".node.adopted text")) == ["Launch", "fence+fin", "vane", "flap"]
+  heights =
+    List.filled_by(6, i => tab.attribute(css(".node:nth-of-type({i + 1}) .dot"), "cy") else "")
+  expect heights == ["376", "200", "235", "182", "174", "68"]
+
+  // The last edge is flap's, which rises from the level of vane.
+  expect tab.attribute(css(".edge:last-of-type .rise"), "y1") == "174"
+  expect tab.count(css(".edge.adopted")) == 3 and tab.count(css(".edge")) == 5
+}
+
+test "picking a configuration shows its parts and the runs behind its gain" {
+  tab = open_with(worked_season(), screen: "tree")
+  expect tab.texts(css(".panel h2")) == ["flap Today's car"]
+  tab.click(css(".node text", text: "vane"))
+  expect tab.texts(css(".parts li")) == ["+ vane", "fence", "fin", "floor", "old wing"]
+  expect tab.texts(css(".samples li")) == ["Run 4.02 0.00", "Run 4.03 +0.10"]
+  tab.click("Run 4.03")
+  expect tab.texts(css(".runs a")) == ["fence+fin", "vane", "vane", "fence+fin"]
+}
+
+test "the panel gives downforce, drag and net together" {
+  tab = open_with(drifting_season(), screen: "tree&config=1")
+  expect tab.texts(css(".gains .figure")) == ["+1.00", "−0.20", "+0.40"]
+  expect tab.count(css(".gains .verdict", text: "Scatter unknown")) == 3
+}
+
+test "the list hangs the other trials from the adopted branch" {
+  tab = open_with(worked_season(), screen: "tree")
+  tab.click(role(:tab, "List"))
+  expect tab.texts(css(".outline .name.adopted")) == ["Launch", "fence+fin", "vane", "flap"]
+  expect tab.texts(css(".outline .figure")) == ["+1.00", "+0.80", "+1.10", "+0.05", "+0.60"]
+  tab.click(css(".outline .name", text: "fence"))
+  expect tab.texts(css(".panel h2")) == ["fence"]
+}
+
+test "a link to a configuration that has gone shows today's car" {
+  expect open_with(worked_season(), screen: "tree&config=999").texts(css(".panel h2"))
+    == ["flap Today's car"]
+}
