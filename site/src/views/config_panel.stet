@@ -6,6 +6,7 @@ import ../rules/family { Config, ConfigId }
 import ../rules/lens { Lens, Measure }
 import ../rules/parts { Change }
 import ../state
+import ./config_actions { ConfigActions }
 import ./figures { Gain, Scatter, VerdictBadge, signed }
 import ./parts_views { PartsList }
 
@@ -32,6 +33,7 @@ pub view ConfigPanel(config: Config) {
         }
       </p>
     </hgroup>
+    <ConfigActions entry={entry}/>
     if entry.parent is some(parent) {
       <Gains from={parent} to={entry.id}/>
       <Samples trial={state.analysis.trials.by_config.get(entry.id)} parent={parent}/>
