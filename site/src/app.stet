@@ -10,6 +10,7 @@ import ./place
 import ./views/log_screen { LogScreen }
 import ./rules/lens { Measure }
 import ./state
+import ./views/combinations_screen { CombinationsScreen }
 import ./views/tree_screen { TreeScreen }
 import ./views/config_dialog { ConfigDialog }
 import ./views/ledger_screen { LedgerScreen }
@@ -54,6 +55,7 @@ view Page() {
         :ledger => <LedgerScreen/>
         :log => <LogScreen/>
         :tree => <TreeScreen/>
+        :combinations => <CombinationsScreen/>
       }
     </main>
     <ConfigDialog/>
@@ -68,6 +70,7 @@ view ScreenIcon(screen: place.Screen) {
     :ledger => <Icon name={icons.scale}/>
     :log => <Icon name={icons.clipboard_list}/>
     :tree => <Icon name={icons.git_branch}/>
+    :combinations => <Icon name={icons.blend}/>
   }
 }
 

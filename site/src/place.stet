@@ -7,6 +7,7 @@ pub table Screen | label: Str {
   ledger         | "Ledger"
   log            | "Run log"
   tree           | "Family tree"
+  combinations   | "Combinations"
 }
 
 pub live screen = Screen.from_name(router.query("view") else "") else :ledger
