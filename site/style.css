@@ -18,7 +18,11 @@
 [data-verdict="loss"] { --tone: var(--loss) }
 [data-verdict="provisional"] { --tone: var(--provisional) }
 
-main.flow { --gap: 1.5rem; max-width: 76rem }
+main.flow { max-width: 76rem; padding-block-start: 1.25rem }
+
+/* Grids do the spacing inside cards. */
+.card p, .hero p, .hero h1, .season-bar p { margin: 0 }
+
 hgroup p { max-width: 52rem }
 
 .figure {
@@ -27,8 +31,6 @@ hgroup p { max-width: 52rem }
   white-space: nowrap;
   color: var(--tone, inherit);
 }
-
-.lede { max-width: 46rem; color: var(--muted-foreground) }
 
 td.chart .track { width: min(38vw, 32rem) }
 

@@ -10,6 +10,7 @@ import ./place
 import ./views/log_screen { LogScreen }
 import ./rules/lens { Measure }
 import ./state
+import ./views/retests_screen { RetestsScreen }
 import ./views/combinations_screen { CombinationsScreen }
 import ./views/tree_screen { TreeScreen }
 import ./views/config_dialog { ConfigDialog }
@@ -56,6 +57,7 @@ view Page() {
         :log => <LogScreen/>
         :tree => <TreeScreen/>
         :combinations => <CombinationsScreen/>
+        :retests => <RetestsScreen/>
       }
     </main>
     <ConfigDialog/>
@@ -71,6 +73,7 @@ view ScreenIcon(screen: place.Screen) {
     :log => <Icon name={icons.clipboard_list}/>
     :tree => <Icon name={icons.git_branch}/>
     :combinations => <Icon name={icons.blend}/>
+    :retests => <Icon name={icons.repeat}/>
   }
 }
 

@@ -8,6 +8,7 @@ pub table Screen | label: Str {
   log            | "Run log"
   tree           | "Family tree"
   combinations   | "Combinations"
+  retests        | "Retests"
 }
 
 pub live screen = Screen.from_name(router.query("view") else "") else :ledger

@@ -26,8 +26,10 @@ pub data Retest {
 }
 
 // Each later change adds a quarter to the stake's weight, or a half if it's in the same area.
+pub fn Retest.weight(self) -> Amount { Amount.units(100 + 25 * (@changes_since + @changes_nearby)) }
+
 pub fn Retest.priority(self) -> Amount {
-  (@stake * (4 + @changes_since + @changes_nearby)).div(4, :half_even)
+  @stake.mul(@weight(), :half_even) else panic("both factors are small")
 }
 
 fn Retest.is_on_trust(self) -> Bool { @finding?.verdict is none | some(:provisional | :unrepeated) }

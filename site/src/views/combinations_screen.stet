@@ -13,7 +13,7 @@ table tone_of(outcome: Outcome) -> Verdict {
   :unsettled => :provisional
 }
 
-pub fn summary_of(combination: Combination) -> Text {
+fn summary_of(combination: Combination) -> Text {
   surplus = combination.surplus()
   gap = "{surplus.gain.abs()} {state.unit}"
   limit = surplus.scatter else 0

@@ -10,6 +10,8 @@
   print-color-adjust: exact;
 }
 
+.branch { margin-block-start: 2rem }
+
 @media (max-width: 56rem) {
   .hero { grid-template-columns: minmax(0, 1fr) }
 }

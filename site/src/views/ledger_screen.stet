@@ -2,6 +2,7 @@
 import ../state
 import ./answer { SeasonAnswer }
 import ./car { Car }
+import ./highlights { Highlights }
 import ./steps { Steps }
 
 pub view LedgerScreen() {
@@ -11,7 +12,8 @@ pub view LedgerScreen() {
     <SeasonAnswer ledger={ledger}/>
     <Car ledger={ledger}/>
   </div>
-  <div class="stack">
+  <Highlights/>
+  <div class="stack branch">
     <hgroup>
       <h2>"The adopted branch"</h2>
       <p>

@@ -17,5 +17,5 @@ text { fill: var(--muted-foreground); font-size: 11.5px; text-anchor: end }
 .adopted text { fill: var(--foreground); font-weight: 600 }
 
 .node:hover .ring, .selected .ring { stroke: var(--foreground) }
-.node:hover .guide, .selected .guide { stroke: var(--foreground) }
+.guide.selected { stroke: var(--foreground) }
 .selected text { fill: var(--primary-text); font-weight: 700 }

@@ -58,6 +58,9 @@ pub view TreeChart(selected: ConfigId) {
         aria-label="Family tree"
       >
         <GridLines axis={axis}/>
+        for id, node in nodes key id {
+          <line class="guide" class.selected={id == selected} x1="{node.x}%" x2="{node.x}%" y1={node.y} y2={height}/>
+        }
         for node in nodes.values().sorted_by(it => it.is_adopted) {
           parent = nodes[node.entry.parent else continue]
           <Edge parent={parent} child={node}/>
@@ -90,7 +93,6 @@ view Leaf(node: Node, is_selected: Bool) {
     data-verdict={node.finding?.verdict else :noise}
   >
     <a href={place.of_config(node.id)} aria-label={tip_for(node)}>
-      <line class="guide" y1={node.y} y2={height}/>
       <circle class="ring" cy={node.y} r="12" data-tip={tip_for(node)}/>
       <circle class="dot" cy={node.y} r={if node.is_adopted { 7 } else { 5 }}/>
       <text transform="translate(4 {height + 10}) rotate(-50)">{shortened(node.entry.name)}</text>

@@ -1,0 +1,48 @@
+import test_tabs { css }
+import ../rules/fixtures { new_season }
+import ./helpers { log_run, open_with, worked_season }
+
+with test_tabs
+
+// Fence has 0.20 of margin, less its 0.80, plus the 0.70 that vanished. That leaves fin with
+// nothing.
+test "each retest gives its reason, its stake and its age" {
+  tab = open_with(worked_season(), screen: "retests")
+  expect tab.texts(css(".retests h2")) == ["fence", "vane"]
+  expect tab.texts(css(".reason"))
+    == ["Part of a combination that lost gain: fence+fin", "Adopted on a result within scatter"]
+  expect tab.texts(css(".stake strong")) == ["0.10", "0.15"]
+  expect tab.texts(css(".stake small"))
+    == ["pts at stake, weighted × 2.25", "pts at stake, weighted × 1.25"]
+  expect tab.texts(css(".history")) == [
+    "Measured +0.80 ± 0.10 · 3 changes to the car since, 2 in the same area",
+    "Measured +0.05 ± 0.10 · 1 change to the car since",
+  ]
+}
+
+test "a retest is planned, run, and leaves the list once it's bracketed" {
+  tab = open_with(worked_season(), screen: "retests")
+  tab.click("Plan a retest of vane")
+  tab.click("Add configuration")
+  expect tab.texts(css(".parts .removed")) == ["− vane"]
+  tab.click("Run log")
+  log_run(tab, "flap without vane", "399.9")
+  tab.click("Retests")
+  expect tab.is_visible("See the planned retest of vane")
+  tab.click("Run log")
+  log_run(tab, "flap (reference)", "400")
+  tab.click("Retests")
+  expect tab.texts(css(".retests h2")) == ["fence"]
+}
+
+test "the ledger names the first of them, and the gains that vanished" {
+  tab = open_with(worked_season())
+  expect tab.texts(css(".vanished small")) == ["Promised +1.80, gave +1.10"]
+  expect tab.texts(css(".vanished .figure")) == ["−0.70"]
+  expect tab.texts(css(".doubtful small"))
+    == ["Part of a combination that lost gain", "Adopted on a result within scatter"]
+}
+
+test "a new season has nothing to retest" {
+  expect open_with(new_season(), screen: "retests").is_visible("No decision is in doubt")
+}
