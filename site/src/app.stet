@@ -1,6 +1,7 @@
 // A run-by-run log for a wind tunnel, which shows whether a season of small gains adds up.
 import icons { Icon }
 import site
+import widgets/dialog
 import widgets/shortcuts
 import widgets/toasts
 import widgets/tooltips
@@ -8,8 +9,10 @@ import ./views/session_dialog { SessionDialog }
 import ./views/undo_buttons { UndoButtons }
 import ./place
 import ./views/log_screen { LogScreen }
-import ./rules/lens { Measure }
 import ./state
+import ./views/season_bar { SeasonBar }
+import ./views/season_dialog { SeasonDialog }
+import ./views/season_menu { SeasonMenu }
 import ./views/retests_screen { RetestsScreen }
 import ./views/combinations_screen { CombinationsScreen }
 import ./views/tree_screen { TreeScreen }
@@ -48,7 +51,7 @@ view Page() {
           </a>
         }
       </nav>
-      <div class="row"><UndoButtons/></div>
+      <div class="row"><UndoButtons/><SeasonMenu/></div>
     </header>
     <main class="flow">
       <SeasonBar/>
@@ -61,7 +64,9 @@ view Page() {
       }
     </main>
     <ConfigDialog/>
+    <SeasonDialog/>
     <SessionDialog/>
+    <dialog.ConfirmDialog/>
     <toasts.ToastList/>
     <tooltips.Tooltips/>
   </div>
@@ -75,29 +80,4 @@ view ScreenIcon(screen: place.Screen) {
     :combinations => <Icon name={icons.blend}/>
     :retests => <Icon name={icons.repeat}/>
   }
-}
-
-view SeasonBar() {
-  runs = state.season.sessions.sum(session => session.runs.size)
-
-  <div class="row season-bar">
-    <p>
-      <strong>{state.season.settings.title}</strong>
-      <span class="muted">
-        " · {runs.with_noun("run")} · "
-        if state.analysis.evidence.scatter is some(scatter) {
-          "scatter {scatter} {state.unit}"
-        } else {
-          "no repeats yet"
-        }
-      </span>
-    </p>
-    <div class="segmented end" role="group" aria-label="Judge by">
-      for measure in Measure.all {
-        <button aria-pressed={state.measure == measure} on.click={state.judge_by(measure)}>
-          {measure.label}
-        </button>
-      }
-    </div>
-  </div>
 }

@@ -23,6 +23,7 @@ pub live season = @store.value
 pub live unit = @season.settings.unit
 pub live lens = Lens { measure: @measure, drag_cost: @season.settings.drag_cost }
 pub live analysis = analyze(@season, @lens)
+pub live is_unreadable = @store.is_unreadable
 pub live can_undo = @history.can_undo()
 pub live can_redo = @history.can_redo()
 
@@ -86,4 +87,8 @@ pub fn redo_change() {
 fn restore(version: Version) {
   @store.set(version.season)
   @last_change = version.made_by
+}
+
+pub fn replace_season(what: Str, replacement: Season) {
+  change_or_tell(what, it => it = copy replacement)
 }

@@ -59,7 +59,14 @@ pub view TreeChart(selected: ConfigId) {
       >
         <GridLines axis={axis}/>
         for id, node in nodes key id {
-          <line class="guide" class.selected={id == selected} x1="{node.x}%" x2="{node.x}%" y1={node.y} y2={height}/>
+          <line
+            class="guide"
+            class.selected={id == selected}
+            x1="{node.x}%"
+            x2="{node.x}%"
+            y1={node.y}
+            y2={height}
+          />
         }
         for node in nodes.values().sorted_by(it => it.is_adopted) {
           parent = nodes[node.entry.parent else continue]

@@ -1,0 +1,63 @@
+import test_tabs { css, open_tab, role }
+import ./helpers { drifting_season, fit_part, log_run, open_with }
+
+with test_tabs
+
+test "a newcomer goes from the example to a real gain of their own" {
+  tab = open_tab("/")
+  tab.click("Start your own")
+  tab.click("Start season")
+  expect tab.texts(role(:alert)) == ["Give the season a title."]
+  tab.type("Title", "Club racer")
+  tab.click("Start season")
+  tab.click("New session")
+  tab.click("Start session")
+  log_run(tab, "Launch car (reference)", "200")
+  tab.click("New configuration")
+  fit_part(tab, "Splitter")
+  tab.click("Add configuration")
+  log_run(tab, "Splitter", "203.1")
+  log_run(tab, "Splitter", "203.9")
+  log_run(tab, "Launch car (reference)", "203")
+  tab.click("Family tree")
+  tab.click(css(".node text", text: "Splitter"))
+  tab.click("Adopt")
+  tab.click("Ledger")
+  tab.reload()
+  expect tab.texts(css("h1")) == ["The gains add up."]
+  expect tab.texts(css(".totals .figure")) == ["+2.00", "+2.00", "+2.00 ± 0.20"]
+  expect tab.texts(css(".season-bar p")) == ["Club racer · 4 runs · scatter 0.20 pts"]
+  expect not tab.is_visible("Start your own")
+}
+
+test "the cost of drag changes the net gain" {
+  tab = open_with(drifting_season(), screen: "log")
+  tab.click("Net")
+  tab.click("Season")
+  tab.click("Settings…")
+  tab.type(css("dialog input[inputmode=decimal]"), "6")
+  tab.click("Save")
+  expect tab.texts(css(".runs .figure"))[1] == "−0.20"
+}
+
+test "a person's own season is replaced only if they agree, and Undo brings it back" {
+  tab = open_with(drifting_season())
+  for answer in ["Cancel", "Replace"] {
+    expect tab.texts(css(".season-bar strong")) == ["Test season"]
+    tab.click("Season")
+    tab.click("Open the example")
+    tab.click(answer)
+  }
+
+  expect tab.texts(css(".season-bar strong")) == ["Kestrel K7"]
+  tab.click("Undo")
+  expect tab.texts(css(".season-bar strong")) == ["Test season"]
+}
+
+test "a saved season that can't be read is reported" {
+  tab = open_tab("/")
+  expect tab.count(role(:alert)) == 0
+  tab.store(:local, "season", "[1, 2")
+  tab.reload()
+  expect tab.has_text(role(:alert), "couldn't be read")
+}

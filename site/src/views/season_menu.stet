@@ -1,0 +1,36 @@
+// What can be done with the season as a whole.
+import icons { Icon }
+import widgets/dialog
+import widgets/menus { Menu, MenuItem }
+import ../example { example_season }
+import ../rules/season { Season }
+import ../state
+import ./season_dialog { open_season_dialog }
+
+pub action switch_to(other: Season) {
+  skip if running
+
+  settings = copy state.season.settings
+  if not settings.is_example {
+    detail = "It takes the place of {settings.title}. To keep that, download it first."
+    if not await dialog.confirm(
+      "Open {other.settings.title}?",
+      detail: detail,
+      accept: "Replace",
+      is_destructive: true,
+    ) {
+      return
+    }
+  }
+
+  state.replace_season("opening {other.settings.title}", other)
+}
+
+pub view SeasonMenu() {
+  <Menu class="ghost">
+    view label() { "Season" <Icon name={icons.chevron_down}/> }
+    <MenuItem on.click={open_season_dialog(:settings)}>"Settings…"</MenuItem>
+    <MenuItem on.click={open_season_dialog(:new_season)}>"New season…"</MenuItem>
+    <MenuItem on.click={switch_to(example_season())}>"Open the example"</MenuItem>
+  </Menu>
+}
