@@ -108,3 +108,12 @@ pub fn Standing.gain(self) -> Amount? {
 pub fn last_reference(session: Session) -> Size? {
   session.runs.find_last_where(run => run.config == session.reference and not run.is_struck_out)
 }
+
+pub fn Standing.label(self) -> Str {
+  match self {
+    :struck_out => "Struck out"
+    :reference(_) => "Reference"
+    :corrected(_) => "Corrected"
+    :provisional(_) => "Provisional"
+  }
+}

@@ -6,6 +6,7 @@ import ../rules/drift
 import ../rules/runs { Session }
 import ../state
 import ./drift_chart { DriftChart }
+import ./paste_dialog { PasteDialog }
 import ./run_form { RunForm }
 import ./run_table { RunTable }
 import ./session_dialog { edit_session, start_session }
@@ -49,6 +50,8 @@ pub view LogScreen() {
 }
 
 view SessionLog(session: Session, index: Size) {
+  var is_pasting = false
+
   <div class="stack session">
     <div class="row">
       <hgroup>
@@ -58,7 +61,10 @@ view SessionLog(session: Session, index: Size) {
           <a href={place.of_config(session.reference)}>{state.name_of(session.reference)}</a>
         </p>
       </hgroup>
-      <button class="ghost end" on.click={edit_session(session)}>
+      <button class="ghost end" on.click={@is_pasting = true}>
+        <Icon name={icons.clipboard_paste}/>"Paste runs"
+      </button>
+      <button class="ghost" on.click={edit_session(session)}>
         <Icon name={icons.pencil}/>"Edit session"
       </button>
     </div>
@@ -67,5 +73,8 @@ view SessionLog(session: Session, index: Size) {
     }
     <RunForm session={session} index={index}/>
     <RunTable session={session} index={index}/>
+    if @is_pasting {
+      <PasteDialog session={session.id} on.close={@is_pasting = false}/>
+    }
   </div>
 }

@@ -2,7 +2,7 @@
 import fields
 import extra/data_table
 import ../place
-import ../rules/drift { Standing }
+import ../rules/drift
 import ../rules/evidence { Spot }
 import ../rules/runs { Amount, RunId, Session }
 import ../state
@@ -22,13 +22,6 @@ const columns: List<data_table.Column> = [
   data_table.column("standing", "Standing", has_data: false),
   data_table.actions_column("Actions"),
 ]
-
-table standing_label(standing: Standing) -> Str {
-  :struck_out     => "Struck out"
-  :reference(_)   => "Reference"
-  :corrected(_)   => "Corrected"
-  :provisional(_) => "Provisional"
-}
 
 pub view RunTable(session: Session, index: Size) {
   var query = data_table.Query { page_size: 100 }
@@ -79,7 +72,7 @@ pub view RunTable(session: Session, index: Size) {
           class.reference={standing is :reference(_)}
           class.warning={standing is :provisional(_)}
         >
-          {standing_label(standing)}
+          {standing.label()}
         </span>
       }
     }

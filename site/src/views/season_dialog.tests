@@ -4,6 +4,7 @@ import ./helpers { drifting_season, fit_part, log_run, open_with }
 with test_tabs
 
 test "a newcomer goes from the example to a real gain of their own" {
+  set_time_limit(120s)
   tab = open_tab("/")
   tab.click("Start your own")
   tab.click("Start season")

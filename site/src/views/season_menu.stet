@@ -5,9 +5,10 @@ import widgets/menus { Menu, MenuItem }
 import ../example { example_season }
 import ../rules/season { Season }
 import ../state
+import ./files_dialog { FilesDialog }
 import ./season_dialog { open_season_dialog }
 
-pub action switch_to(other: Season) {
+action switch_to(other: Season) {
   skip if running
 
   settings = copy state.season.settings
@@ -27,10 +28,16 @@ pub action switch_to(other: Season) {
 }
 
 pub view SeasonMenu() {
+  var shows_files = false
+
   <Menu class="ghost">
     view label() { "Season" <Icon name={icons.chevron_down}/> }
     <MenuItem on.click={open_season_dialog(:settings)}>"Settings…"</MenuItem>
+    <MenuItem on.click={@shows_files = true}>"Download or open…"</MenuItem>
     <MenuItem on.click={open_season_dialog(:new_season)}>"New season…"</MenuItem>
     <MenuItem on.click={switch_to(example_season())}>"Open the example"</MenuItem>
   </Menu>
+  if @shows_files {
+    <FilesDialog on.open={switch_to(value)} on.close={@shows_files = false}/>
+  }
 }

@@ -1,0 +1,65 @@
+// Reads runs that are pasted from a spreadsheet: configuration, downforce, drag and perhaps a note.
+import csv
+import ./family { ConfigId }
+import ./runs { Amount, Reading }
+import ./season { Season }
+
+pub data PastedRun { config: ConfigId, downforce: Reading, drag: Reading, note: Text }
+
+pub data BadRow { number: Int, reason: Text }
+
+// One bad row refuses them all, since leaving out a run would change the drift of its neighbors.
+pub fn read_runs(text: Str, season: Season) -> List<PastedRun> {
+  rows = csv.rows(text, csv.guess_separator(text)) catch error {
+    fail BadRow { number: error.line, reason: "has a quotation mark or a line break out of place" }
+  }
+
+  var runs = List<PastedRun>()
+  for index, row in rows {
+    if row.all(cell => cell.is_blank()) or (index == 0 and is_header(row, season)) { continue }
+    runs.push(read_row(row, index + 1, season))
+  }
+
+  runs
+}
+
+fn is_header(row: [Text], season: Season) -> Bool {
+  season.config_named(row[0]) is none
+    and row.size >= 3
+    and not row[1].bytes.any(byte => byte.is_digit())
+}
+
+fn read_row(row: [Text], number: Int, season: Season) -> PastedRun {
+  if row.size < 3 or row[min(row.size, 4)..].any(cell => not cell.is_blank()) {
+    fail BadRow {
+      number,
+      reason: "should have a configuration, a downforce, a drag and at most a note",
+    }
+  }
+
+  config = season.config_named(row[0])
+    else fail BadRow { number, reason: "names “{row[0].trim()}”, which isn't a configuration yet" }
+  note = if row.size > 3 { row[3].trim() } else { "" }
+  PastedRun {
+    config,
+    downforce: read_reading(row[1], number),
+    drag: read_reading(row[2], number),
+    note,
+  }
+}
+
+// A comma is a decimal mark only if it can't be marking thousands.
+fn read_reading(cell: Str, number: Int) -> Reading {
+  typed = cell.trim()
+  spelled = if typed.cut(',').1 is some(decimals) and decimals.size <= 2 {
+    typed.replace(",", ".")
+  } else {
+    typed
+  }
+
+  if Amount.read(spelled) is some(amount) and Reading.of(amount) is some(reading) { return reading }
+  fail BadRow {
+    number,
+    reason: "has “{typed}”, which isn't a reading of up to 100000 with at most two decimals",
+  }
+}
