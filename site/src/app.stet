@@ -10,6 +10,7 @@ import ./views/undo_buttons { UndoButtons }
 import ./place
 import ./views/log_screen { LogScreen }
 import ./state
+import ./views/method_dialog { MethodButton }
 import ./views/season_bar { SeasonBar }
 import ./views/season_dialog { SeasonDialog }
 import ./views/season_menu { SeasonMenu }
@@ -51,7 +52,7 @@ view Page() {
           </a>
         }
       </nav>
-      <div class="row"><UndoButtons/><SeasonMenu/></div>
+      <div class="row"><UndoButtons/><MethodButton/><SeasonMenu/></div>
     </header>
     <main class="flow">
       <SeasonBar/>

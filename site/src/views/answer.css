@@ -1,5 +1,6 @@
 .answer { display: grid; gap: 0.75rem; align-content: center }
 h1 { font-size: clamp(1.7rem, 3.4vw, 2.5rem); line-height: 1.1; letter-spacing: -0.02em }
+.question { font-size: 0.9rem; font-weight: 600; color: var(--primary-text) }
 .explanation { font-size: 1.05rem; color: var(--muted-foreground) }
 .later { font-size: 0.875rem; color: var(--provisional) }
 

@@ -41,6 +41,7 @@ pub view SeasonAnswer(ledger: Ledger) {
   later = ledger.steps[depth..]
 
   <div class="answer">
+    <p class="question">"Do the wind tunnel's small gains add up on the whole car?"</p>
     <h1>{headline(ledger.answer())}</h1>
     <p class="explanation">{explanation(ledger, state.name_of(0), state.unit)}</p>
     if not ledger.steps.is_empty() { <Totals ledger={ledger} depth={depth}/> }
