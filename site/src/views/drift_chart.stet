@@ -8,6 +8,7 @@ import ./axis { Axis, GridLines, axis_for }
 import ./figures { signed }
 
 const height = 260
+const column_width = 42
 
 // A run as it's plotted. `foot` is where the reference car would have been just then.
 data Point { key place: Size, standing: Standing, value: Amount, foot: Amount? }
@@ -36,6 +37,13 @@ fn across(place: Size, session: Session) -> F64 {
 pub view DriftChart(session: Session, index: Size) {
   var is_corrected = false
 
+  task show_latest_run {
+    restart on session.runs.size
+
+    await next_draw()
+    Window.scroll("drift-plot", session.runs.size * column_width, 0)
+  }
+
   points = points_of(session, state.lens, @is_corrected)
   axis = axis_for(points.map(point => point.value), height)
   references = points.filter(point => point.standing is :reference(_))
@@ -54,10 +62,10 @@ pub view DriftChart(session: Session, index: Size) {
         </button>
       </div>
     </div>
-    <div class="plot">
+    <div class="plot" id="drift-plot">
       <svg
         height={height + 24}
-        style.min-width="{session.runs.size * 42}px"
+        style.min-width="{session.runs.size * column_width}px"
         role="img"
         aria-label="The session's runs in order, as listed in the table"
       >

@@ -5,6 +5,8 @@ import ../rules/drift
 import ./config_dialog { open_config }
 import ../rules/evidence { Spot }
 import ../rules/family { ConfigId }
+import ../rules/parts { change_between }
+import ./parts_views { PartsList }
 import ../rules/runs { Reading, Session }
 import ../state { Problem }
 import ./form_parts { ConfigOptions, ProblemNote, ReadingFields, both_readings }
@@ -66,8 +68,20 @@ pub view RunForm(session: Session, index: Size) {
       <label>"Note" <input autocomplete="off" placeholder="Optional" value={edit @note}/></label>
       <button class="primary">"Log run"</button>
     </div>
+    if @chosen is some(id) and state.season.family.has(id) {
+      <BuildSheet session={session} config={id}/>
+    }
     <ProblemNote problem={@problem}/>
   </form>
+}
+
+// What should be on the model for this run, and how that differs from the reference car.
+view BuildSheet(session: Session, config: ConfigId) {
+  family = state.season.family
+  parts = family.config(config).parts
+
+  <small class="muted">"Fitted for this run, with any changes from the reference car first"</small>
+  <PartsList parts={parts} change={change_between(family.config(session.reference).parts, parts)}/>
 }
 
 // Says when the next run ought to be a reference run.

@@ -1,6 +1,6 @@
 import test_tabs { BrowserTab, css, open_tab, role }
 import ../rules/fixtures { new_season }
-import ./helpers { drifting_season, log_run, open_with }
+import ./helpers { drifting_season, log_run, open_with, worked_season }
 
 with test_tabs
 
@@ -79,4 +79,17 @@ test "a session is started, renamed, deleted and brought back" {
   expect tab.texts(css("h1")) == ["No sessions yet"]
   tab.click("Undo")
   expect tab.texts(css("h1")) == ["Baseline day"]
+}
+
+test "the form lists the parts that should be on the model" {
+  tab = open_with(worked_season(), screen: "log")
+  tab.type("Configuration", "fin")
+  expect tab.texts(css(".parts li")) == ["− fence", "− vane", "− flap", "fin", "floor", "old wing"]
+}
+
+test "a reference run between two others shows how far off their line it is" {
+  tab = open_with(drifting_season(), screen: "log")
+  log_run(tab, "Launch (reference)", "404.5")
+  expect tab.texts(css(".runs .status small")) == ["off by 0.25"]
+  expect tab.texts(css(".season-bar p")) == ["Test season · 5 runs · scatter 0.25 pts"]
 }

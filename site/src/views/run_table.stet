@@ -73,6 +73,14 @@ pub view RunTable(session: Session, index: Size) {
           class.warning={standing is :provisional(_)}
         >
           {standing.label()}
+          if standing is :reference(some(miss)) {
+            <small
+              class="muted"
+              data-tip="Its distance from the line between its neighbors, which counts toward the scatter"
+            >
+              "off by {miss.abs()}"
+            </small>
+          }
         </span>
       }
     }

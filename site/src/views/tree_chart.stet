@@ -8,6 +8,7 @@ import ./figures { signed }
 
 const height = 400
 const name_room = 104
+const column_width = 15
 const longest_name = 21
 
 data Node { key id: ConfigId, entry: Entry, x: F64, y: F64, finding: Finding?, is_adopted: Bool }
@@ -22,6 +23,13 @@ fn tip_for(node: Node) -> Text {
 }
 
 pub view TreeChart(selected: ConfigId) {
+  // A long season is wider than the screen, and should open where the selection is.
+  task show_selected {
+    await next_draw()
+    column = state.season.family.configs.position(selected) else return
+    Window.scroll("tree-plot", max(column - 10, 0) * column_width, 0)
+  }
+
   (family, trials) = (state.season.family, state.analysis.trials)
   levels = trials.levels(family)
   axis = axis_for(levels.values(), height)
@@ -50,10 +58,10 @@ pub view TreeChart(selected: ConfigId) {
       <li data-verdict="provisional">"Provisional"</li>
       <li class="trunk">"Adopted branch"</li>
     </ul>
-    <div class="plot">
+    <div class="plot" id="tree-plot">
       <svg
         height={height + name_room}
-        style.min-width="{nodes.size * 28}px"
+        style.min-width="{nodes.size * column_width}px"
         role="group"
         aria-label="Family tree"
       >
