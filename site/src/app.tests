@@ -1,4 +1,5 @@
 import test_tabs { css, open_tab }
+import ./views/helpers { log_run, long_season, open_with, worked_season }
 
 with test_tabs
 
@@ -22,5 +23,21 @@ test "every screen fits a phone" {
   for screen in place.Screen.all {
     tab.click(screen.label)
     expect not tab.overflows_horizontally(css("html"))
+  }
+}
+
+test "a season of a thousand runs is totalled, and takes another" {
+  set_time_limit(120s)
+  tab = open_with(long_season(40))
+  expect tab.texts(css(".totals .figure")) == ["+40.00", "+28.00", "Not yet"]
+  tab.click("Run log")
+  log_run(tab, "part 39.0", "400")
+  expect tab.has_text(css(".season-bar p"), "1,001 runs")
+}
+
+test "clicking and typing at random breaks nothing" {
+  set_time_limit(120s)
+  for screen in place.Screen.all {
+    open_with(worked_season(), screen: screen.name).run_random_steps(40)
   }
 }

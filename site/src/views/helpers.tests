@@ -1,9 +1,10 @@
 // Shared by the page tests.
 import json
 import test_tabs { BrowserTab, open_blank_tab }
-import ../rules/family { Entry, baseline }
+import ../rules/family { ConfigId, Entry, baseline }
 import ../rules/fixtures { log_session, measure, new_season, try_out }
 import ../rules/parts { Change }
+import ../rules/runs { Amount, Reading }
 import ../rules/season { Season }
 
 pub fn open_with(season: Season, screen: Str = "ledger") -> BrowserTab {
@@ -57,4 +58,24 @@ pub fn log_run(tab: BrowserTab, config: Str, downforce: Str) {
 pub fn fit_part(tab: BrowserTab, part: Str) {
   tab.type("Fit", part)
   tab.press("enter")
+}
+
+// Each week tries seven parts and a package of two of them, which is adopted for a gain of 0.70.
+pub fn long_season(weeks: Int) -> Season {
+  var season = new_season()
+  for week in 0..weeks {
+    car = season.current
+    var runs: List<(ConfigId, Reading)> = [(car, 400)]
+    for i in 0..8 {
+      parts: List<Text> = if i < 7 { ["part {week}.{i}"] } else { ["part {week}.0", "part {week}.1"] }
+      config = season.add_config(parts.join("+"), car, Change { fitted: Set.of(parts) }, :floor)
+      gain: Amount = if i < 7 { 0.5 } else { 0.7 }
+      runs.extend([(config, 399.95 + gain), (config, 400.05 + gain), (car, 400)])
+      if i == 7 { season.adopt(config) }
+    }
+
+    log_session(edit season, car, runs)
+  }
+
+  season
 }
