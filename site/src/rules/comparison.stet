@@ -14,7 +14,8 @@ pub data Comparison { finding: Finding, samples: List<Sample> }
 pub fn compare(evidence: Evidence, from: ConfigId, to: ConfigId) -> Comparison? {
   // Provisional runs play no part in a result that isn't provisional.
   claim if result is some(found) and not found.finding.is_provisional {
-    found.samples == samples_in(evidence.corrected, from, to) and not found.samples.is_empty()
+    found.samples == samples_in(evidence.corrected, from, to)
+      and mean(found.samples.map(sample => sample.gain)) == found.finding.gain
   }
 
   // A real gain beats the season's scatter, each car's own, and that of the comparison's repeats.

@@ -32,7 +32,9 @@ pub fn Retest.priority(self) -> Amount {
   @stake.mul(@weight(), :half_even) else panic("both factors are small")
 }
 
-fn Retest.is_on_trust(self) -> Bool { @finding?.verdict is none | some(:provisional | :unrepeated) }
+pub fn Retest.is_on_trust(self) -> Bool {
+  @finding?.verdict is none | some(:provisional | :unrepeated)
+}
 
 // A change that has been tried on today's car is no old decision, unless it was adopted on trust.
 fn Retest.is_worthwhile(self) -> Bool {

@@ -1,5 +1,6 @@
 // The answer to the season's question, with the three totals that it rests on.
-import ../rules/ledger { Answer, Check, Ledger, booked_in, promised_in }
+import ../rules/family { baseline }
+import ../rules/ledger { Answer, Check, Ledger, Step, booked_in, promised_in }
 import ../state
 import ./figures { Scatter, Span, Track, scale_for, signed }
 
@@ -25,8 +26,7 @@ fn explanation(ledger: Ledger, baseline_name: Str, unit: Str) -> Text {
   gap = "{check.surplus.gain.abs()} {unit}"
   limit = check.surplus.scatter else 0
   match check.surplus.verdict {
-    :provisional =>
-      "An adopted step, or the check itself, hasn't been measured between two reference runs."
+    :provisional => what_to_settle(ledger.steps[..check.depth])
     :unrepeated => "Nothing has been repeated, so there's no scatter to judge by."
     :loss => "{gap} of what the parts promised is missing from the whole car. Scatter could explain only {limit}."
     :gain =>
@@ -36,6 +36,12 @@ fn explanation(ledger: Ledger, baseline_name: Str, unit: Str) -> Text {
   }
 }
 
+fn what_to_settle(steps: [Step]) -> Text {
+  step = steps.first_where(it => not it.is_booked())
+    else return "The check of the whole car needs a reference run on both sides."
+  "{state.name_of(step.config)} still has to be measured against its parent, between two reference runs."
+}
+
 pub view SeasonAnswer(ledger: Ledger) {
   depth = ledger.check?.depth else ledger.steps.size
   later = ledger.steps[depth..]
@@ -43,7 +49,7 @@ pub view SeasonAnswer(ledger: Ledger) {
   <div class="answer">
     <p class="question">"Do the wind tunnel's small gains add up on the whole car?"</p>
     <h1>{headline(ledger.answer())}</h1>
-    <p class="explanation">{explanation(ledger, state.name_of(0), state.unit)}</p>
+    <p class="explanation">{explanation(ledger, state.name_of(baseline), state.unit)}</p>
     if not ledger.steps.is_empty() { <Totals ledger={ledger} depth={depth}/> }
     if not later.is_empty() {
       <p class="later">

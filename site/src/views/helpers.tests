@@ -67,7 +67,12 @@ pub fn long_season(weeks: Int) -> Season {
     car = season.current
     var runs: List<(ConfigId, Reading)> = [(car, 400)]
     for i in 0..8 {
-      parts: List<Text> = if i < 7 { ["part {week}.{i}"] } else { ["part {week}.0", "part {week}.1"] }
+      parts: List<Text> = if i < 7 {
+        ["part {week}.{i}"]
+      } else {
+        ["part {week}.0", "part {week}.1"]
+      }
+
       config = season.add_config(parts.join("+"), car, Change { fitted: Set.of(parts) }, :floor)
       gain: Amount = if i < 7 { 0.5 } else { 0.7 }
       runs.extend([(config, 399.95 + gain), (config, 400.05 + gain), (car, 400)])

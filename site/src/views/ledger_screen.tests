@@ -33,6 +33,19 @@ test "a season with no check, or nothing adopted, says what to do next" {
   expect open_with(new_season()).texts(css("h1")) == ["Nothing has been adopted yet."]
 }
 
+test "a check that's waiting on a run says which" {
+  var season = worked_season()
+  season.remove_run(season.sessions[5].runs[3].id)
+  tab = open_with(season)
+  expect tab.texts(css("h1")) == ["It's too early to say."]
+  expect tab.texts(css(".explanation"))
+    == ["The check of the whole car needs a reference run on both sides."]
+  expect tab.is_visible("Measured on the whole car (provisional)")
+  season.remove_run(season.sessions[3].runs[3].id)
+  expect open_with(season).texts(css(".explanation"))
+    == ["vane still has to be measured against its parent, between two reference runs."]
+}
+
 test "judging by drag finds no gain in a season whose drag never moved" {
   tab = open_with(worked_season())
   tab.click("Drag saved")

@@ -81,7 +81,12 @@ view RetestRow(retest: Retest, rank: Int) {
       <strong>"{retest.stake}"</strong>
       <small class="muted">"{state.unit} at stake, weighted × {retest.weight()}"</small>
     </p>
-    if planned(retest) is some(id) {
+    // Undoing such a change would measure it, but would leave its step out of the ledger's totals.
+    if retest.is_adopted and retest.is_on_trust() {
+      <a class="button" href={place.of_config(retest.config)} aria-label="Run {name} again">
+        "Run it again"
+      </a>
+    } else if planned(retest) is some(id) {
       <a
         class="button ghost"
         href={place.of_config(id)}

@@ -43,6 +43,17 @@ test "the ledger names the first of them, and the gains that vanished" {
     == ["Part of a combination that lost gain", "Adopted on a result within scatter"]
 }
 
+test "a step that was adopted on a provisional run is sent to be run again" {
+  var season = worked_season()
+  season.remove_run(season.sessions[3].runs[3].id)
+  tab = open_with(season, screen: "retests")
+  expect tab.texts(css(".reason")).first() == "Adopted on a provisional run"
+  tab.click("Run vane again")
+  tab.click("Log a run")
+  expect tab.texts(css(".hint"))
+    == ["To measure its change, run its parent fence+fin in this session too."]
+}
+
 test "a new season has nothing to retest" {
   expect open_with(new_season(), screen: "retests").is_visible("No decision is in doubt")
 }

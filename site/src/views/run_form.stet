@@ -82,6 +82,13 @@ view BuildSheet(session: Session, config: ConfigId) {
 
   <small class="muted">"Fitted for this run, with any changes from the reference car first"</small>
   <PartsList parts={parts} change={change_between(family.config(session.reference).parts, parts)}/>
+  if family.entry(config).parent is some(parent)
+      and not session.involves(parent)
+      and state.analysis.trials.settled(config) is none {
+    <p class="hint warning">
+      "To measure its change, run its parent {family.name(parent)} in this session too."
+    </p>
+  }
 }
 
 // Says when the next run ought to be a reference run.
