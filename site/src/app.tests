@@ -35,9 +35,31 @@ test "a season of a thousand runs is totalled, and takes another" {
   expect tab.has_text(css(".season-bar p"), "1,001 runs")
 }
 
-test "clicking and typing at random breaks nothing" {
+fn use_at_random(screen: place.Screen) {
+  open_with(worked_season(), screen: screen.name).run_random_steps(40)
+}
+
+test "random use from the ledger breaks nothing" {
   set_time_limit(120s)
-  for screen in place.Screen.all {
-    open_with(worked_season(), screen: screen.name).run_random_steps(40)
-  }
+  use_at_random(:ledger)
+}
+
+test "random use from the run log breaks nothing" {
+  set_time_limit(120s)
+  use_at_random(:log)
+}
+
+test "random use from the family tree breaks nothing" {
+  set_time_limit(120s)
+  use_at_random(:tree)
+}
+
+test "random use from the combinations breaks nothing" {
+  set_time_limit(120s)
+  use_at_random(:combinations)
+}
+
+test "random use from the retests breaks nothing" {
+  set_time_limit(120s)
+  use_at_random(:retests)
 }
