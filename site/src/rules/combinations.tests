@@ -79,3 +79,12 @@ test "a provisional run neither promises a gain nor shows one to have vanished" 
   measure(edit season, baseline, fence, 1)
   expect described(season) == ["{both} is {fin}+{fence}: 2.00 then 0.00, unsettled"]
 }
+
+test "the greatest shortfall comes first" {
+  var season = new_season()
+  for part in ["a", "b", "c"] { try_out(edit season, baseline, [part], 1) }
+  small = try_out(edit season, baseline, ["a", "b"], 1.5)
+  large = try_out(edit season, baseline, ["a", "c"], 0.5)
+  expect find_combinations(season.family, trials_of(season)).map(found => found.config)
+    == [large, small]
+}

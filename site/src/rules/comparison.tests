@@ -91,3 +91,10 @@ test "drift and day-to-day offsets change no settled gain" (
     }
   }
 }
+
+test "gains over two different references are never subtracted" {
+  var season = season_of([(0, [(0, 400), (fence, 403), (0, 400)])])
+  other = fit(edit season, baseline, ["vane"])
+  log_session(edit season, other, [(other, 400), (fin, 401), (other, 400)])
+  expect finding(season, fin, fence) is none
+}

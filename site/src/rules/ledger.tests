@@ -1,6 +1,6 @@
 import ./combinations { find_combinations }
 import ./evidence { gather }
-import ./fixtures { fit, log_session, measure, new_season, trials_of, try_out }
+import ./fixtures { fit, log_session, measure, new_season, take_off, trials_of, try_out }
 import ./lens { Lens }
 
 fn ledger_of(season: Season) -> Ledger {
@@ -88,4 +88,13 @@ test "two cars that only shared a reference haven't been checked against each ot
   vane = try_out(edit season, season.current, ["vane"], 2)
   season.adopt(vane)
   expect ledger_of(season).check?.depth == 2
+}
+
+test "taking a part off again promises nothing but what it measured" {
+  var season = two_steps()
+  today = season.current
+  bare = take_off(edit season, today, ["fin"])
+  measure(edit season, today, bare, -0.2)
+  season.adopt(bare)
+  expect promised_in(ledger_of(season).steps) == 1.3
 }

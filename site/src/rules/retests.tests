@@ -92,3 +92,13 @@ test "a part that has since been replaced isn't worth retesting" {
   season.adopt(better)
   expect listed(season).is_empty()
 }
+
+test "a combination that wasn't adopted casts no suspicion" {
+  var season = new_season()
+  fin = try_out(edit season, baseline, ["fin"], 1)
+  try_out(edit season, baseline, ["fence"], -1)
+  try_out(edit season, baseline, ["fence", "fin"], -3)
+  season.adopt(fin)
+  adopt(edit season, "sure", 2)
+  expect listed(season).is_empty()
+}

@@ -11,6 +11,8 @@ test "the answer sets the promises against the whole car" {
   expect tab.texts(css(".explanation")) == [
     "0.95 pts of what the parts promised is missing from the whole car. Scatter could explain only 0.23.",
   ]
+  expect tab.attribute(css(".totals > :nth-child(2) .solid"), "style") == "left: 0%; width: 71.4%;"
+  expect tab.attribute(css(".totals > :nth-child(3) .solid"), "style") == "left: 0%; width: 61.2%;"
   expect tab.attribute(css(".totals .lost"), "style") == "left: 61.2%; width: 38.8%;"
 }
 

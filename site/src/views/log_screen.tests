@@ -28,6 +28,8 @@ test "the chart plots the readings, and then the gains" {
   expect of_points(tab, "circle", "cy") == ["236", "130", "130", "24"]
   expect of_points(tab, ".stem", "y1") == ["236", "183", "130", "130"]
   expect tab.texts(css(".point.provisional text")) == ["+2.00"]
+  expect ["x1", "y1", "x2", "y2"].map(end => tab.attribute(css(".trend"), end) else "")
+    == ["12.5%", "236", "62.5%", "130"]
   tab.click("Drift removed")
   expect of_points(tab, "circle", "cy") == ["236", "130", "236", "24"]
 }
@@ -46,6 +48,14 @@ test "the log opens on the latest session, and Back returns to it" {
   expect tab.texts(css(".runs a")) == ["Launch", "fence", "fence", "Launch"]
   tab.back()
   expect tab.texts(css(".runs a")) == ["flap", "Launch", "Launch", "flap"]
+}
+
+test "the log shows the readings as they were entered, and counts the provisional runs" {
+  var season = drifting_season()
+  _ = season.log_run(season.sessions[0].id, 1, 405, 100.6)
+  tab = open_with(season, screen: "log")
+  expect tab.texts(css(".reading"))[..4] == ["400.00", "100.00", "402.00", "100.30"]
+  expect tab.texts(css(".sessions small")) == ["Jan 4 · 5 runs", "2 provisional"]
 }
 
 test "an empty log says what a session is" {
