@@ -34,10 +34,6 @@ hgroup p { max-width: 52rem }
 
 td.chart .track { width: min(38vw, 32rem) }
 
-/* A chart is laid out in percentages, so its text keeps its size. The axis hangs into the padding. */
-.plot { overflow-x: auto; padding-inline-start: 3.5rem }
-.plot > svg { display: block; width: 100%; max-width: none; overflow: visible }
-
 .legend { display: flex; flex-wrap: wrap; gap: 0.25rem 1rem; margin: 0; padding: 0; list-style: none; font-size: 0.82rem; color: var(--muted-foreground) }
 .legend > li { margin: 0 }
 .legend > li::before {
@@ -61,3 +57,14 @@ footer > .apart { margin-inline-end: auto }
 .pair :is(input, select) { width: 100%; min-width: 0 }
 
 dialog.roomy { width: 38rem }
+
+/* On a tablet, the bar has room for the screens' names but not for their icons too. */
+.brand { white-space: nowrap }
+@media (48rem < width < 66rem) {
+  .shell > header > nav svg { display: none }
+}
+
+/* Where it's tighter still, the logo stands for the page's name. */
+@media (width < 24rem), (48rem < width < 56rem) {
+  .brand > span { position: absolute; clip-path: inset(50%) }
+}

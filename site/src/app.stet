@@ -43,7 +43,9 @@ view Page() {
   <title>"{place.screen.label} · Wind Tunnel Gain Ledger"</title>
   <div class="shell" on.keydown={press(event)}>
     <header>
-      <a class="brand" href={place.of_screen(:ledger)}><Icon name={icons.wind}/>"Gain Ledger"</a>
+      <a class="brand" href={place.of_screen(:ledger)}>
+        <Icon name={icons.wind}/><span>"Gain Ledger"</span>
+      </a>
       <nav aria-label="Screens">
         for screen in place.Screen.all {
           <a href={place.of_screen(screen)} aria-current={if screen == place.screen { "page" }}>

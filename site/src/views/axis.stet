@@ -6,10 +6,10 @@ const margin = 24
 
 pub data Axis { low: Amount, high: Amount, step: Amount, height: Int }
 
-// Covers the amounts in at most six round steps.
+// Covers the amounts in at most six round steps. If they're all the same, it takes one step of 1.
 pub fn axis_for(amounts: [Amount], height: Int) -> Axis {
   (least, most) = ((amounts.min() else 0).units, (amounts.max() else 0).units)
-  step = round_step(max((most - least).ceil_div(5), 1))
+  step = if most == least { 100 } else { round_step((most - least).ceil_div(5)) }
   low = least.floor_div(step) * step
   high = max(most.ceil_div(step) * step, low + step)
   Axis { low: Amount.units(low), high: Amount.units(high), step: Amount.units(step), height }
@@ -27,16 +27,30 @@ pub fn Axis.y(self, amount: Amount) -> F64 {
   (F64(margin) + share * F64(@height - 2 * margin)).round()
 }
 
+fn Axis.ticks(self) -> List<Amount> {
+  List.filled_by((@high - @low).units / @step.units + 1, i => @low + @step * i)
+}
+
 pub view GridLines(axis: Axis) {
-  for i in 0..=(axis.high - axis.low).units / axis.step.units {
-    amount = axis.low + axis.step * i
+  for i, amount in axis.ticks() key i {
     <line x1="0" x2="100%" y1={axis.y(amount)} y2={axis.y(amount)}/>
-    <text class="tick" x="-8" y={axis.y(amount) + 4.0}>"{amount}"</text>
   }
+}
+
+// A box in which a wide chart scrolls sideways, while its axis stays put.
+pub view Plot(axis: Axis, id: HtmlName, children: view()) {
+  <div class="plot" id={id}>
+    <svg class="ticks" height={axis.height} aria-hidden="true">
+      for i, amount in axis.ticks() key i {
+        <text class="tick" x="88%" y={axis.y(amount) + 4.0}>"{amount}"</text>
+      }
+    </svg>
+    children()
+  </div>
 }
 
 test "an axis covers its amounts in round steps" {
   expect axis_for([339.95, 342.2], 100) == Axis { low: 339.5, high: 342.5, step: 0.5, height: 100 }
   expect axis_for([-0.6, 1.1], 100) == Axis { low: -1, high: 1.5, step: 0.5, height: 100 }
-  expect axis_for([], 100) == Axis { low: 0, high: 0.01, step: 0.01, height: 100 }
+  expect axis_for([], 100) == Axis { low: 0, high: 1, step: 1, height: 100 }
 }

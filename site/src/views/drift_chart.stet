@@ -4,7 +4,7 @@ import ../rules/evidence { Spot }
 import ../rules/lens { Lens }
 import ../rules/runs { Amount, Session }
 import ../state
-import ./axis { Axis, GridLines, axis_for }
+import ./axis { Axis, GridLines, Plot, axis_for }
 import ./figures { signed }
 
 const height = 260
@@ -62,7 +62,7 @@ pub view DriftChart(session: Session, index: Size) {
         </button>
       </div>
     </div>
-    <div class="plot" id="drift-plot">
+    <Plot axis={axis} id="drift-plot">
       <svg
         height={height + 24}
         style.min-width="{session.runs.size * column_width}px"
@@ -94,7 +94,7 @@ pub view DriftChart(session: Session, index: Size) {
           </text>
         }
       </svg>
-    </div>
+    </Plot>
   </figure>
 }
 

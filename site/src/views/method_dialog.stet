@@ -28,7 +28,7 @@ pub view MethodButton() {
         for topic in Topic.all {
           <div><h3>{topic.title}</h3><p class="muted">{topic.text}</p></div>
         }
-        <button on.click={@is_open = false}>"Close"</button>
+        <button class="end" on.click={@is_open = false}>"Close"</button>
       </div>
     </dialog.Dialog>
   }

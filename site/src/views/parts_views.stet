@@ -9,6 +9,7 @@ pub view PartsList(parts: Parts, change: Change) {
     for part in change.fitted.keys() { <li class="fitted">"+ {part}"</li> }
     for part in change.removed.keys() { <li class="removed"><del>"− {part}"</del></li> }
     for part in parts.difference(change.fitted).keys().sorted() { <li>{part}</li> }
+    if parts.is_empty() and change.size() == 0 { <li class="removed">"No parts are listed"</li> }
   </ul>
 }
 

@@ -4,7 +4,7 @@ form { max-width: none; gap: 0.75rem }
 
 .fields {
   display: grid;
-  grid-template-columns: minmax(0, 2.2fr) minmax(0, 1fr) minmax(0, 1fr) minmax(0, 1.6fr) auto;
+  grid-template-columns: minmax(0, 2.2fr) minmax(7.5rem, 1fr) minmax(0, 1fr) minmax(0, 1.3fr) auto;
   gap: 0.75rem;
   align-items: end;
 }

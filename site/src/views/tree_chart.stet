@@ -3,7 +3,7 @@ import ../place
 import ../rules/family { ConfigId, Entry }
 import ../rules/verdict { Finding }
 import ../state
-import ./axis { GridLines, axis_for }
+import ./axis { GridLines, Plot, axis_for }
 import ./figures { signed }
 
 const height = 400
@@ -36,7 +36,7 @@ pub view TreeChart(selected: ConfigId) {
   branch = family.lineage(state.season.current)
   nodes = Map.of(family.entries(), entry => {
     column = levels.position(entry.id) else panic("every configuration has a level")
-    x = (F64(column) + 0.7) * 100.0 / (F64(levels.size) + 0.2)
+    x = (F64(column) + 0.7) * 100.0 / (F64(levels.size) + 0.6)
     (
       entry.id,
       Node {
@@ -58,7 +58,7 @@ pub view TreeChart(selected: ConfigId) {
       <li data-verdict="provisional">"Provisional"</li>
       <li class="trunk">"Adopted branch"</li>
     </ul>
-    <div class="plot" id="tree-plot">
+    <Plot axis={axis} id="tree-plot">
       <svg
         height={height + name_room}
         style.min-width="{nodes.size * column_width}px"
@@ -82,7 +82,7 @@ pub view TreeChart(selected: ConfigId) {
         }
         for id, node in nodes key id { <Leaf node={node} is_selected={id == selected}/> }
       </svg>
-    </div>
+    </Plot>
   </figure>
 }
 

@@ -1,8 +1,11 @@
 // The family tree, and the configuration that's picked from it.
+import icons { Icon }
 import router
 import widgets/tabs
 import ../place
+import ../rules/config_draft { ConfigDraft }
 import ../state
+import ./config_dialog { open_config }
 import ./config_panel { ConfigPanel }
 import ./tree_chart { TreeChart }
 import ./tree_outline { TreeOutline }
@@ -18,12 +21,17 @@ pub view TreeScreen() {
   family = state.season.family
   selected = if place.config is some(id) and family.has(id) { id } else { state.season.current }
 
-  <hgroup>
-    <h1>"Family tree"</h1>
-    <p>
-      "Each configuration is its parent with a change made, and stands as high as the gains that lead to it."
-    </p>
-  </hgroup>
+  <div class="row">
+    <hgroup>
+      <h1>"Family tree"</h1>
+      <p>
+        "Each configuration is its parent with a change made, and stands as high as the gains that lead to it."
+      </p>
+    </hgroup>
+    <button class="end" on.click={open_config(ConfigDraft { parent: state.season.current })}>
+      <Icon name={icons.plus}/>"New configuration"
+    </button>
+  </div>
   <div class="family">
     <div class="stack">
       <tabs.Tabs

@@ -1,5 +1,5 @@
 import test_tabs { css, role }
-import ./helpers { drifting_season, open_with, worked_season }
+import ./helpers { drifting_season, fit_part, open_with, worked_season }
 
 with test_tabs
 
@@ -44,4 +44,12 @@ test "the list hangs the other trials from the adopted branch" {
 test "a link to a configuration that has gone shows today's car" {
   expect open_with(worked_season(), screen: "tree&config=999").texts(css(".panel h2"))
     == ["flap Today's car"]
+}
+
+test "a new configuration is built on today's car, whichever one is picked" {
+  tab = open_with(worked_season(), screen: "tree&config=1")
+  tab.click("New configuration")
+  fit_part(tab, "scoop")
+  tab.click("Add configuration")
+  expect tab.texts(css(".panel hgroup a")) == ["flap"]
 }
