@@ -45,7 +45,9 @@ This is proved of every family tree that the page can hold, including one that's
 opened from a file. So is that no change takes off a part that isn't there, or fits one that is.
 
 It's proved too that the ledger's steps are the lineage of today's car, and that it says "The gains
-add up" only when the whole car shows a real gain. The proofs are about calls that return.
+add up" only when the whole car shows a real gain. The proofs are about calls that return, and
+share a few helpers with the code, such as those for a mean and for one car's own scatter. Those
+helpers are only tested.
 
 The rest is only tested: the size of each correction and gain, finding combinations, choosing the
 whole-car check, the retests' stakes, saving, and all that the screens show.

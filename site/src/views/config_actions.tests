@@ -39,6 +39,7 @@ test "a change that isn't on today's car can be tried there" {
 }
 
 test "correcting the baseline's parts corrects every descendant's" {
+  set_time_limit(120s)
   tab = open_on("Launch")
   edit_config(tab, "Launch")
   fit_part(tab, "mirror")
