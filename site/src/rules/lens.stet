@@ -12,6 +12,14 @@ pub data Lens { measure: Measure = :downforce, drag_cost: DragCost = 3 }
 
 // A higher score is always better, so drag counts against it.
 pub fn Lens.score(self, run: Run) -> Amount {
+  claim if @measure == :downforce { result == run.downforce }
+  claim if @measure == :drag { result == -run.drag }
+
+  // The net score is downforce less the cost of the drag, to the nearest hundredth.
+  claim if @measure == :net {
+    ((run.downforce.units - result.units) * 100 - run.drag.units * @drag_cost.units).abs() <= 50
+  }
+
   match @measure {
     :downforce => run.downforce
     :drag => -run.drag

@@ -41,6 +41,27 @@ test "the cost of drag changes the net gain" {
   expect tab.texts(css(".runs .figure"))[1] == "−0.20"
 }
 
+// The fin gains 1.00 of downforce for 0.20 of drag, which would be +0.40 at the default cost.
+test "every screen works out the net gain at the season's own cost of drag" {
+  var season = drifting_season()
+  season.settings.drag_cost = 7.5
+  season.adopt(1)
+  tab = open_with(season, screen: "tree")
+  for measure in ["Downforce", "Drag saved", "Net"] {
+    tab.click(role(:button, measure))
+    expect tab.texts(css(".gains .figure")) == ["+1.00", "−0.20", "−0.50"]
+  }
+
+  expect tab.texts(css(".samples li")) == ["Run 1.02 −0.50"]
+  expect tab.attribute(role(:button, "Net"), "data-tip") == "Downforce, less 7.50 × drag"
+  tab.click("Ledger")
+  expect tab.texts(css(".totals .figure")) == ["−0.50", "−0.50", "−0.50"]
+  tab.click("Run log")
+  expect tab.texts(css(".point text")) == ["−0.50", "−0.25"]
+  tab.click("Retests")
+  expect tab.texts(css(".history .figure")) == ["−0.50"]
+}
+
 test "a person's own season is replaced only if they agree, and Undo brings it back" {
   tab = open_with(drifting_season())
   for answer in ["Cancel", "Replace"] {
