@@ -37,12 +37,22 @@ pub fn Combination.outcome(self) -> Outcome {
       and (@delivered.gain - @promised().gain).abs() > scatter
   }
 
+  // It's judged exactly when it and all of its members are settled, with a scatter to judge by.
+  claim (result != :unsettled)
+    == (can_be_judged(@delivered) and every member in @members { can_be_judged(member.finding) })
+  claim if result == :vanished { @delivered.gain < @members.sum(member => member.finding.gain) }
+  claim if result == :better { @delivered.gain > @members.sum(member => member.finding.gain) }
+
   match @surplus().verdict {
     :loss => :vanished
     :gain => :better
     :noise => :adds_up
     :provisional | :unrepeated => :unsettled
   }
+}
+
+spec fn can_be_judged(finding: Finding) -> Bool {
+  not finding.is_provisional and finding.scatter is not none
 }
 
 // A settled trial that could be a member. Those that rank lower are smaller changes to simpler

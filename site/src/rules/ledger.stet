@@ -118,6 +118,28 @@ pub fn Ledger.answer(self) -> Answer {
     @check is some(check) and check.whole_car.finding.verdict == :gain
   }
 
+  // The season is never judged on a provisional check, or with no scatter to judge by.
+  claim if result is not (:nothing_adopted | :unchecked | :too_early) {
+    @check is some(check) and not check.surplus.is_provisional and check.surplus.scatter is not none
+  }
+
+  claim (result == :nothing_adopted) == @steps.is_empty()
+  claim (result == :unchecked) == (not @steps.is_empty() and @check is none)
+
+  // Otherwise, the answer goes by how the surplus compares with its scatter.
+  claim if not @steps.is_empty()
+      and @check is some(check)
+      and not check.surplus.is_provisional
+      and check.surplus.scatter is some(scatter)
+      and scatter >= 0 {
+    spec surplus = check.surplus.gain
+    spec has_gained = check.whole_car.finding.verdict == :gain
+    (result == :falls_short) == (surplus < -scatter)
+      and (result == :no_real_gain) == (surplus >= -scatter and not has_gained)
+      and (result == :adds_up) == (-scatter <= surplus <= scatter and has_gained)
+      and (result == :exceeds) == (surplus > scatter and has_gained)
+  }
+
   if @steps.is_empty() { return :nothing_adopted }
   check = @check else return :unchecked
   match check.surplus.verdict {

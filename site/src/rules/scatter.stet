@@ -45,6 +45,7 @@ fn root_up(total: i128, count: Size) -> Amount {
 pub fn total_of(findings: [Finding]) -> Finding {
   claim result.gain == findings.sum(finding => finding.gain)
   claim result.is_provisional == findings.any(finding => finding.is_provisional)
+  claim (result.scatter is none) == findings.any(finding => finding.scatter is none)
   claim every finding in findings {
     if result.scatter is some(whole) { finding.scatter is some(part) and whole >= part }
   }

@@ -23,6 +23,8 @@ pub type Finding {
   claim if @verdict.is_real() { @scatter is some(scatter) and @gain.abs() > scatter }
   claim if @verdict == :gain { @gain > 0 }
   claim if @verdict == :loss { @gain < 0 }
+  claim (@verdict == :unrepeated) == (not @is_provisional and @scatter is none)
+  claim if @verdict == :noise { @scatter is some(scatter) and @gain.abs() <= max(scatter, 0) }
 
 pub fn Finding.new(gain: Amount, scatter: Amount?, is_provisional: Bool) -> Finding {
   claim result.gain == gain

@@ -5,7 +5,7 @@ import ../rules/family { baseline }
 import ../rules/fixtures { fit, log_session, measure, new_season, try_out }
 import ../rules/season { Season }
 import ../rules/verdict { Verdict }
-import ./helpers { open_with }
+import ./helpers { open_with, season_without_repeats }
 
 with test_tabs
 
@@ -22,15 +22,6 @@ fn season_of_every_verdict() -> Season {
   log_session(edit season, hasty, [(rash, 397), (hasty, 400)])
   blind = fit(edit season, rash, ["blind"], area: :rear_wing)
   season.adopt(blind)
-  season
-}
-
-// One large gain is adopted, and nothing has been run twice.
-fn season_without_repeats() -> Season {
-  var season = new_season()
-  fin = fit(edit season, baseline, ["fin"], area: :floor)
-  log_session(edit season, baseline, [(baseline, 400), (fin, 409), (baseline, 400)])
-  season.adopt(fin)
   season
 }
 
@@ -111,8 +102,8 @@ test "a retest colors its measurement by its verdict" {
 }
 
 test "with no repeats, even a large gain is never drawn as real" {
-  tab = open_with(season_without_repeats())
-  expect by_color(tab, ".steps .figure") == ["unrepeated: +9.00"]
+  tab = open_with(season_without_repeats(2))
+  expect by_color(tab, ".steps .figure") == ["unrepeated: +1.00", "unrepeated: +1.00"]
   for screen in ["Ledger", "Run log", "Family tree", "Retests"] {
     tab.click(screen)
     expect tab.count(css("[data-verdict=gain]:not(.legend li)")) == 0

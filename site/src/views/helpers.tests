@@ -2,7 +2,7 @@
 import json
 import test_tabs { BrowserTab, open_blank_tab }
 import ../rules/family { ConfigId, Entry, baseline }
-import ../rules/fixtures { log_session, measure, new_season, try_out }
+import ../rules/fixtures { fit, log_session, measure, new_season, try_out }
 import ../rules/parts { Change }
 import ../rules/runs { Amount, Reading }
 import ../rules/season { Season }
@@ -45,6 +45,21 @@ pub fn drifting_season() -> Season {
   _ = season.log_run(session, fin, 402, 100.3)
   _ = season.log_run(session, baseline, 402, 100.2)
   _ = season.log_run(session, fin, 404, 100.5)
+  season
+}
+
+// Two steps of 1.00 are each run once, and so is the whole car, which gains `whole_gain`.
+pub fn season_without_repeats(whole_gain: Amount) -> Season {
+  var season = new_season()
+  for part in ["fin", "fence"] {
+    parent = season.current
+    config = fit(edit season, parent, [part])
+    log_session(edit season, parent, [(parent, 400), (config, 401), (parent, 400)])
+    season.adopt(config)
+  }
+
+  today = season.current
+  log_session(edit season, baseline, [(baseline, 400), (today, 400 + whole_gain), (baseline, 400)])
   season
 }
 

@@ -1,6 +1,8 @@
 import test_tabs { css, in_row }
-import ../rules/fixtures { fit, log_session, new_season, try_out }
-import ./helpers { open_with, worked_season }
+import ../rules/family { baseline }
+import ../rules/fixtures { fit, log_session, measure, new_season, try_out }
+import ../rules/runs { Amount }
+import ./helpers { open_with, season_without_repeats, worked_season }
 
 with test_tabs
 
@@ -46,6 +48,37 @@ test "a check that's waiting on a run says which" {
   season.remove_run(season.sessions[3].runs[3].id)
   expect open_with(season).texts(css(".explanation"))
     == ["vane still has to be measured against its parent, between two reference runs."]
+}
+
+test "with no scatter to judge by, it's too early, however the whole car came out" {
+  for whole_gain in [-5, 2, 9] {
+    tab = open_with(season_without_repeats(Amount.units(whole_gain * 100)))
+    expect tab.texts(css("h1")) == ["It's too early to say."]
+    expect tab.texts(css(".explanation"))
+      == ["Nothing has been repeated, so there's no scatter to judge by."]
+    expect tab.is_visible("Measured on the whole car (scatter unknown)")
+    expect tab.count(css(".totals .lost")) == 0
+  }
+}
+
+fn answer_when_whole_car_gains(gain: Amount) -> List<Text> {
+  var season = worked_season()
+  season.remove_session(season.sessions[5].id)
+  measure(edit season, baseline, season.current, gain)
+  tab = open_with(season)
+  expect tab.count(css(".totals .lost")) == 0
+  tab.texts(css("h1, .explanation"))
+}
+
+test "a whole car that matches its promise adds up, and one that beats it says so" {
+  expect answer_when_whole_car_gains(2.3) == [
+    "The gains add up.",
+    "The whole car is 0.15 pts from what its parts promised, and scatter could explain 0.23.",
+  ]
+  expect answer_when_whole_car_gains(3) == [
+    "The car beats the sum of its parts.",
+    "The whole car has 0.55 pts more than its parts promised. Scatter could explain only 0.23.",
+  ]
 }
 
 test "judging by drag finds no gain in a season whose drag never moved" {
