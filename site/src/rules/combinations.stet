@@ -40,8 +40,13 @@ pub fn Combination.outcome(self) -> Outcome {
   // It's judged exactly when it and all of its members are settled, with a scatter to judge by.
   claim (result != :unsettled)
     == (can_be_judged(@delivered) and every member in @members { can_be_judged(member.finding) })
-  claim if result == :vanished { @delivered.gain < @members.sum(member => member.finding.gain) }
-  claim if result == :better { @delivered.gain > @members.sum(member => member.finding.gain) }
+  claim if result == :vanished {
+    @delivered.gain < @members.sum(member => member.finding.gain)
+  }
+
+  claim if result == :better {
+    @delivered.gain > @members.sum(member => member.finding.gain)
+  }
 
   match @surplus().verdict {
     :loss => :vanished

@@ -19,7 +19,7 @@ pub fn is_reference_run(session: Session, place: Int) -> Bool {
   session.runs[place].config == session.reference and not session.runs[place].is_struck_out
 }
 
-// This is spelled out again, so that the claims don't lean on the code's own helpers.
+// These are spelled out again, so that the claims don't lean on the code's own helpers.
 pub spec fn has_reference_on_both_sides(session: Session, place: Int) -> Bool {
   (any before, run in session.runs {
     before < place and run.config == session.reference and not run.is_struck_out
@@ -27,6 +27,55 @@ pub spec fn has_reference_on_both_sides(session: Session, place: Int) -> Bool {
     and (any after, run in session.runs {
       after > place and run.config == session.reference and not run.is_struck_out
     })
+}
+
+pub spec fn has_reference(session: Session) -> Bool {
+  any run in session.runs { run.config == session.reference and not run.is_struck_out }
+}
+
+// Whether the run at `other` is a reference run, with no other between it and the run at `place`.
+spec fn is_nearest_reference(session: Session, place: Int, other: Int) -> Bool {
+  session.runs.get(other) is some(found)
+    and found.config == session.reference
+    and not found.is_struck_out
+    and every between, run in session.runs {
+      if place < between < other or other < between < place {
+        run.config != session.reference or run.is_struck_out
+      }
+    }
+}
+
+// Whether `height` is how far the run at `place` scored above the straight line from the nearest
+// reference run before it to the nearest one after, to the nearest hundredth.
+pub spec fn is_height_above_drift(
+  session: Session,
+  place: Int,
+  lens: Lens,
+  height: Amount,
+) -> Bool {
+  logged = session.runs.get(place) else return false
+  every before in 0..place {
+    every after in place + 1..session.runs.size {
+      if is_nearest_reference(session, place, before)
+          and is_nearest_reference(session, place, after) {
+        spec from = lens.score(session.runs[before]).units
+        spec to = lens.score(session.runs[after]).units
+        spec on_line = lens.score(logged).units - height.units
+        2 * ((on_line - from) * (after - before) - (to - from) * (place - before)).abs()
+          <= after - before
+      }
+    }
+  }
+}
+
+// Whether `gain` is how far the run at `place` scored above its nearest reference run.
+pub spec fn is_rough_gain(session: Session, place: Int, lens: Lens, gain: Amount) -> Bool {
+  logged = session.runs.get(place) else return false
+  every other, run in session.runs {
+    if is_nearest_reference(session, place, other) {
+      gain.units == lens.score(logged).units - lens.score(run).units
+    }
+  }
 }
 
 fn reference_before(session: Session, place: Size) -> Size? {
@@ -73,7 +122,19 @@ pub fn standing_of(session: Session, place: Size, lens: Lens) -> Standing {
   spec is_test = logged.config != session.reference and not logged.is_struck_out
   claim (result is :corrected(_)) == (is_test and has_reference_on_both_sides(session, place))
   claim (result is :provisional(_)) == (is_test and not has_reference_on_both_sides(session, place))
-  claim if result is :reference(some(_)) { has_reference_on_both_sides(session, place) }
+  claim (result is :struck_out) == logged.is_struck_out
+  claim if result is :reference(miss) {
+    (miss is not none) == has_reference_on_both_sides(session, place)
+  }
+
+  // A corrected gain, and a reference run's miss, have the drift taken out.
+  claim if result is :corrected(height) | :reference(some(height)) {
+    is_height_above_drift(session, place, lens, height)
+  }
+
+  // A provisional run has a rough gain, unless the session has no reference run at all.
+  claim if result is :provisional(rough_gain) { (rough_gain is not none) == has_reference(session) }
+  claim if result is :provisional(some(gain)) { is_rough_gain(session, place, lens, gain) }
 
   if session.runs[place].is_struck_out { return :struck_out }
   score = lens.score(session.runs[place])
@@ -93,6 +154,9 @@ pub fn standing_of(session: Session, place: Size, lens: Lens) -> Standing {
 }
 
 pub fn standings(session: Session, lens: Lens) -> List<Standing> {
+  claim result.size == session.runs.size
+  claim every place, standing in result { standing == standing_of(session, place, lens) }
+
   List.filled_by(session.runs.size, place => standing_of(session, place, lens))
 }
 
