@@ -1,9 +1,13 @@
 // What a season's runs show once the drift is out, ready for any two configurations to be compared.
-import ./drift { has_reference_on_both_sides }
+import ./drift
+import ./evidence_spec {
+  are_all_gaps, are_all_marks, are_marks_until, gaps_of_repeats, in_hundredths, is_bracketed,
+  latest_gain,
+}
 import ./family { ConfigId }
 import ./lens { Lens }
 import ./runs { Amount, Session }
-import ./scatter { gaps_between, scatter_of }
+import ./scatter { scatter_of }
 
 // Where a run is in the log, as the index of its session and its index there.
 pub data Spot { session: Size, place: Size }
@@ -20,49 +24,67 @@ pub data Gap { config: ConfigId, size: Amount }
 pub type Evidence {
   pub readonly corrected: List<Mark>,
   pub readonly provisional: List<Mark>,
+  // How far each reference run is off the line between its neighbors.
+  pub readonly misses: List<Mark>,
   pub readonly gaps: List<Gap>,
   // The whole season's scatter, which is none until something has been repeated.
   pub readonly scatter: Amount?,
 }
   claim @scatter == scatter_of(@gaps.map(gap => gap.size))
 
-pub spec fn is_bracketed(sessions: [Session], spot: Spot) -> Bool {
-  session = sessions.get(spot.session) else return false
-  run = session.runs.get(spot.place) else return false
-  not run.is_struck_out and has_reference_on_both_sides(session, spot.place)
-}
-
 pub fn gather(sessions: [Session], lens: Lens) -> Evidence {
   claim every mark in result.corrected { is_bracketed(sessions, mark.spot) }
 
-  var corrected = List<Mark>(), provisional = List<Mark>(), misses = List<Gap>()
+  // No run is left out, counted twice, or booked to another car.
+  claim are_all_marks(result.corrected, :corrected, sessions, lens)
+  claim are_all_marks(result.provisional, :provisional, sessions, lens)
+  claim are_all_marks(result.misses, :miss, sessions, lens)
+
+  // The scatter is made of the misses and the corrected repeats, so no provisional run touches it.
+  claim are_all_gaps(result.gaps, result.misses, result.corrected)
+
+  var corrected = List<Mark>(), provisional = List<Mark>(), misses = List<Mark>()
   for index, session in sessions {
+    invariant are_marks_until(corrected, :corrected, sessions, lens, index, 0)
+    invariant are_marks_until(provisional, :provisional, sessions, lens, index, 0)
+    invariant are_marks_until(misses, :miss, sessions, lens, index, 0)
+
     for place, run in session.runs {
+      invariant are_marks_until(corrected, :corrected, sessions, lens, index, place)
+      invariant are_marks_until(provisional, :provisional, sessions, lens, index, place)
+      invariant are_marks_until(misses, :miss, sessions, lens, index, place)
+
       spot = Spot { session: index, place }
       (config, reference) = (run.config, session.reference)
       match drift.standing_of(session, place, lens) {
         :corrected(gain) => corrected.push(Mark { spot, config, reference, gain })
         :provisional(some(gain)) => provisional.push(Mark { spot, config, reference, gain })
-        :reference(some(miss)) => misses.push(Gap { config, size: miss })
+        :reference(some(gain)) => misses.push(Mark { spot, config, reference, gain })
         else => {}
       }
     }
   }
 
-  gaps = misses + repeat_gaps(corrected)
-  Evidence { corrected, provisional, gaps, scatter: scatter_of(gaps.map(gap => gap.size)) }
+  gaps = misses.map(miss => Gap { config: miss.config, size: miss.gain }) + repeat_gaps(corrected)
+  Evidence { corrected, provisional, misses, gaps, scatter: scatter_of(gaps.map(gap => gap.size)) }
 }
 
-// Two runs are repeats if they're of the same configuration, against the same reference car.
 fn repeat_gaps(marks: [Mark]) -> List<Gap> {
-  var repeats = Map<(ConfigId, ConfigId), List<Amount>>()
-  for mark in marks {
-    repeats.get_or_insert((mark.config, mark.reference), []).push(mark.gain)
-  }
+  claim in_hundredths(result) == gaps_of_repeats(marks)
 
-  var gaps = List<Gap>()
-  for pair, gains in repeats {
-    for size in gaps_between(gains) { gaps.push(Gap { config: pair.0, size }) }
+  var latest = Map<(ConfigId, ConfigId), Amount>(), gaps = List<Gap>()
+  for at, mark in marks {
+    invariant in_hundredths(gaps) == gaps_of_repeats(marks[..at])
+    invariant every cars: (ConfigId, ConfigId) {
+      latest.get(cars) == latest_gain(marks[..at], cars.0, cars.1)
+    }
+
+    pair = (mark.config, mark.reference)
+    if latest.get(pair) is some(before) {
+      gaps.push(Gap { config: mark.config, size: mark.gain - before })
+    }
+
+    latest[pair] = mark.gain
   }
 
   gaps

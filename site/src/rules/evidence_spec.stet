@@ -1,0 +1,99 @@
+// What the evidence has to hold, said from the log alone. Only claims use these.
+import ./drift { has_reference, has_reference_on_both_sides, is_height_above_drift, is_rough_gain }
+import ./evidence { Gap, Mark, Spot }
+import ./family { ConfigId }
+import ./lens { Lens }
+import ./runs { Amount, Session }
+
+pub spec fn is_bracketed(sessions: [Session], spot: Spot) -> Bool {
+  session = sessions.get(spot.session) else return false
+  run = session.runs.get(spot.place) else return false
+  not run.is_struck_out and has_reference_on_both_sides(session, spot.place)
+}
+
+// Which of the evidence's lists a run belongs in.
+pub type Role = corrected | provisional | miss | unused
+
+pub spec fn role_of(session: Session, place: Int) -> Role {
+  run = session.runs.get(place) else return :unused
+  if run.is_struck_out or not has_reference(session) { return :unused }
+  if has_reference_on_both_sides(session, place) {
+    if run.config == session.reference { :miss } else { :corrected }
+  } else {
+    if run.config == session.reference { :unused } else { :provisional }
+  }
+}
+
+// Whether the mark is of a run that has this role, and carries that run's cars and its gain.
+pub spec fn is_true_mark(mark: Mark, role: Role, sessions: [Session], lens: Lens) -> Bool {
+  session = sessions.get(mark.spot.session) else return false
+  run = session.runs.get(mark.spot.place) else return false
+  role_of(session, mark.spot.place) == role
+    and mark.config == run.config
+    and mark.reference == session.reference
+    and if role == :provisional {
+      is_rough_gain(session, mark.spot.place, lens, mark.gain)
+    } else {
+      is_height_above_drift(session, mark.spot.place, lens, mark.gain)
+    }
+}
+
+spec fn comes_before(spot: Spot, session: Int, place: Int) -> Bool {
+  spot.session < session or (spot.session == session and spot.place < place)
+}
+
+// Whether there's a true mark for each run that has this role, once each and in the log's order.
+pub spec fn are_all_marks(marks: [Mark], role: Role, sessions: [Session], lens: Lens) -> Bool {
+  are_marks_until(marks, role, sessions, lens, sessions.size, 0)
+}
+
+// The same for the runs before a place in the log.
+pub spec fn are_marks_until(
+  marks: [Mark],
+  role: Role,
+  sessions: [Session],
+  lens: Lens,
+  end_session: Int,
+  end_place: Int,
+) -> Bool {
+  (every mark in marks {
+    is_true_mark(mark, role, sessions, lens) and comes_before(mark.spot, end_session, end_place)
+  })
+    and (every i in 1..marks.size {
+      comes_before(marks[i - 1].spot, marks[i].spot.session, marks[i].spot.place)
+    })
+    and (every index, session in sessions {
+      every place in 0..session.runs.size {
+        if comes_before(Spot { session: index, place }, end_session, end_place)
+            and role_of(session, place) == role {
+          any mark in marks { mark.spot.session == index and mark.spot.place == place }
+        }
+      }
+    })
+}
+
+// Two runs are repeats if they're of the same configuration, against the same reference car. This
+// is each repeat's car, and its gap in hundredths from the latest such run before it.
+pub spec fn gaps_of_repeats(marks: [Mark]) -> [(ConfigId, Int)] {
+  mark = marks.last() else return []
+  earlier = marks[..marks.size - 1]
+  before = latest_gain(earlier, mark.config, mark.reference) else return gaps_of_repeats(earlier)
+  gaps_of_repeats(earlier) + [(mark.config, mark.gain.units - before.units)]
+}
+
+pub spec fn latest_gain(marks: [Mark], config: ConfigId, reference: ConfigId) -> Amount? {
+  mark = marks.last() else return none
+  if mark.config == config and mark.reference == reference { return mark.gain }
+  latest_gain(marks[..marks.size - 1], config, reference)
+}
+
+// Whether the gaps are just the reference runs' misses and the corrected runs' repeats, each booked
+// to the car that ran.
+pub spec fn are_all_gaps(gaps: [Gap], misses: [Mark], corrected: [Mark]) -> Bool {
+  in_hundredths(gaps)
+    == misses.map(miss => (miss.config, miss.gain.units)) + gaps_of_repeats(corrected)
+}
+
+pub spec fn in_hundredths(gaps: [Gap]) -> [(ConfigId, Int)] {
+  gaps.map(gap => (gap.config, gap.size.units))
+}
