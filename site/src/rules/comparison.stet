@@ -28,6 +28,23 @@ pub fn compare(evidence: Evidence, from: ConfigId, to: ConfigId) -> Comparison? 
       and size > (spread(found.samples) else 0)
   }
 
+  // A result is provisional only if the corrected runs show nothing, and then all the runs count.
+  spec settled = samples_in(evidence.corrected, from, to)
+  spec all = samples_in(evidence.corrected + evidence.provisional, from, to)
+  claim (result is none) == (settled.is_empty() and all.is_empty())
+  claim if result is some(found) {
+    found.finding.is_provisional == settled.is_empty()
+      and found.samples == (if settled.is_empty() { all } else { settled })
+      and mean(found.samples.map(sample => sample.gain)) == found.finding.gain
+  }
+
+  // The scatter is the largest of those four, so a gain that beats them all is real.
+  claim if result is some(found) {
+    spec own = max(evidence.own_scatter(from) else 0, evidence.own_scatter(to) else 0)
+    found.finding.scatter
+      == evidence.scatter.map(overall => max(max(overall, own), spread(found.samples) else 0))
+  }
+
   var samples = samples_in(evidence.corrected, from, to)
   is_provisional = samples.is_empty()
   if is_provisional {
@@ -42,7 +59,39 @@ pub fn compare(evidence: Evidence, from: ConfigId, to: ConfigId) -> Comparison? 
 }
 
 fn spread(samples: [Sample]) -> Amount? {
+  claim result == scatter_of(gaps_between(samples.map(sample => sample.gain)))
+
   scatter_of(gaps_between(samples.map(sample => sample.gain)))
+}
+
+// Whether the run set one car against the other, or set `to` against a reference that `from` has
+// been set against too.
+spec fn shows_gain(mark: Mark, from: ConfigId, to: ConfigId, marks: [Mark]) -> Bool {
+  (mark.config == from and mark.reference == to)
+    or (mark.config == to and mark.reference == from)
+    or (mark.config == to
+      and any other in marks { other.config == from and other.reference == mark.reference })
+}
+
+spec fn is_gain_shown(
+  gain: Amount,
+  mark: Mark,
+  from: ConfigId,
+  to: ConfigId,
+  marks: [Mark],
+) -> Bool {
+  if mark.config == from and mark.reference == to { return gain.units == -mark.gain.units }
+  if mark.config != to { return false }
+  if mark.reference == from { return gain == mark.gain }
+  alike =
+    marks.filter(other => other.config == from).filter(other => other.reference == mark.reference)
+  is_mean(mark.gain.units - gain.units, alike.map(other => other.gain))
+}
+
+// Whether this many hundredths is the mean of the amounts, to the nearest one.
+pub spec fn is_mean(hundredths: Int, amounts: [Amount]) -> Bool {
+  amounts.size > 0
+    and 2 * (hundredths * amounts.size - amounts.sum(amount => amount.units)).abs() <= amounts.size
 }
 
 fn samples_in(marks: [Mark], from: ConfigId, to: ConfigId) -> List<Sample> {
@@ -50,11 +99,26 @@ fn samples_in(marks: [Mark], from: ConfigId, to: ConfigId) -> List<Sample> {
     any mark in marks { mark.spot == sample.spot }
   }
 
+  // There's a sample for each run that shows the gain, and it has the gain that the run shows.
+  claim result.map(sample => sample.spot)
+    == marks.filter(mark => shows_gain(mark, from, to, marks)).map(mark => mark.spot)
+  claim every sample in result {
+    any mark in marks {
+      mark.spot == sample.spot and is_gain_shown(sample.gain, mark, from, to, marks)
+    }
+  }
+
   from_marks = marks.filter(mark => mark.config == from)
-  marks.filter_map(mark => {
-    gain = try gain_shown_by(mark, from, to, from_marks)
-    Sample { spot: mark.spot, gain }
-  })
+  var samples = List<Sample>()
+  for at, mark in marks {
+    invariant samples.map(sample => sample.spot)
+      == marks[..at].filter(done => shows_gain(done, from, to, marks)).map(done => done.spot)
+
+    gain = gain_shown_by(mark, from, to, from_marks) else continue
+    samples.push(Sample { spot: mark.spot, gain })
+  }
+
+  samples
 }
 
 fn gain_shown_by(mark: Mark, from: ConfigId, to: ConfigId, from_marks: [Mark]) -> Amount? {
@@ -68,5 +132,8 @@ fn gain_shown_by(mark: Mark, from: ConfigId, to: ConfigId, from_marks: [Mark]) -
 }
 
 fn mean(amounts: [Amount]) -> Amount? {
+  claim (result is none) == amounts.is_empty()
+  claim if result is some(average) { is_mean(average.units, amounts) }
+
   if amounts.is_empty() { none } else { amounts.sum().div(amounts.size, :half_even) }
 }

@@ -7,7 +7,7 @@ import ./evidence_spec {
 import ./family { ConfigId }
 import ./lens { Lens }
 import ./runs { Amount, Session }
-import ./scatter { scatter_of }
+import ./scatter { is_root_mean, scatter_of }
 
 // Where a run is in the log, as the index of its session and its index there.
 pub data Spot { session: Size, place: Size }
@@ -92,6 +92,12 @@ fn repeat_gaps(marks: [Mark]) -> List<Gap> {
 
 // The scatter between one configuration's own repeats.
 pub fn Evidence.own_scatter(self, config: ConfigId) -> Amount? {
+  spec count = @gaps.count(gap => gap.config == config)
+  spec squares =
+    @gaps.sum(gap => if gap.config == config { gap.size.units * gap.size.units } else { 0 })
+  claim (result is none) == (count == 0)
+  claim if result is some(scatter) { is_root_mean(scatter, squares, count) }
+
   scatter_of(@gaps.filter(gap => gap.config == config).map(gap => gap.size))
 }
 

@@ -4,15 +4,24 @@ import ./verdict { Finding }
 
 // The difference between each amount and the next.
 pub fn gaps_between(amounts: [Amount]) -> List<Amount> {
+  claim result.size == max(amounts.size - 1, 0)
+  claim every i, gap in result { gap.units == amounts[i + 1].units - amounts[i].units }
+
   List.filled_by(max(amounts.size - 1, 0), i => amounts[i + 1] - amounts[i])
+}
+
+// Whether `root` is the square root of `total / count` hundredths, rounded up by less than one.
+pub spec fn is_root_mean(root: Amount, total: Int, count: Int) -> Bool {
+  root >= 0
+    and root.units * root.units * count >= total
+    and (root == 0 or (root.units - 1) * (root.units - 1) * count < total)
 }
 
 // The root mean square of the gaps. It's rounded up, so that rounding can't make a gain real.
 pub fn scatter_of(gaps: [Amount]) -> Amount? {
   claim (result is none) == gaps.is_empty()
   claim if result is some(scatter) {
-    scatter >= 0
-      and scatter.units * scatter.units * gaps.size >= gaps.sum(gap => gap.units * gap.units)
+    is_root_mean(scatter, gaps.sum(gap => gap.units * gap.units), gaps.size)
   }
 
   if gaps.is_empty() { return none }
@@ -48,6 +57,13 @@ pub fn total_of(findings: [Finding]) -> Finding {
   claim (result.scatter is none) == findings.any(finding => finding.scatter is none)
   claim every finding in findings {
     if result.scatter is some(whole) { finding.scatter is some(part) and whole >= part }
+  }
+
+  // The scatter is the root of the sum of their squares, rounded up.
+  claim if result.scatter is some(whole) {
+    spec squares =
+      findings.sum(finding => (finding.scatter else 0).units * (finding.scatter else 0).units)
+    is_root_mean(whole, squares, 1)
   }
 
   is_known = findings.all(finding => finding.scatter is not none)
