@@ -66,7 +66,9 @@ The brief leaves these open.
   reference that they share. Two configurations with the same parts aren't pooled.
 - **The booked total** includes steps that are within scatter, since they're on the car.
 - **The whole-car check** is of the latest adopted configuration that has shared a session with the
-  starting car. Later steps are reported apart from it.
+  starting car, not counting runs that are struck out. It's provisional until one session has both
+  cars between reference runs, or has one there against the other. The first step alone is no check
+  on a longer branch. Later steps are reported apart from it.
 - **A combination** is a change that settled trials of smaller changes, or of the same change on a
   simpler car, make up exactly. Its shortfall has to beat their scatters, added as squares.
 - **A retest's stake** is what reversing the decision was measured to win, plus twice the scatter,

@@ -114,7 +114,7 @@ fn without_loose_ends(take season: Season) -> Season {
   season
 }
 
-test "unbracketed runs change no scatter, settled gain or total" (
+test "unbracketed runs change no scatter, settled gain, total or check" (
   deeds: List<Deed>,
   measure: Measure,
 ) {
@@ -125,6 +125,10 @@ test "unbracketed runs change no scatter, settled gain or total" (
   expect booked_in(all.ledger.steps) == booked_in(bracketed.ledger.steps)
   for id, _ in season.family.configs {
     expect all.trials.settled(id) == bracketed.trials.finding(id)
+  }
+
+  if all.ledger.check is some(check) and not check.whole_car.finding.is_provisional {
+    expect bracketed.ledger.check?.whole_car == check.whole_car
   }
 }
 

@@ -1,8 +1,8 @@
 // What a season's runs show once the drift is out, ready for any two configurations to be compared.
 import ./drift
 import ./evidence_spec {
-  are_all_gaps, are_all_marks, are_marks_until, gaps_of_repeats, in_hundredths, is_bracketed,
-  latest_gain,
+  are_all_gaps, are_all_marks, are_marks_until, gaps_of_repeats, has_both, has_car, in_hundredths,
+  is_bracketed, is_unsettled, latest_gain,
 }
 import ./family { ConfigId }
 import ./lens { Lens }
@@ -101,19 +101,37 @@ pub fn Evidence.own_scatter(self, config: ConfigId) -> Amount? {
   scatter_of(@gaps.filter(gap => gap.config == config).map(gap => gap.size))
 }
 
-// Keeps only the marks from sessions in which both cars ran. The scatter is still the season's.
-pub fn Evidence.back_to_back(
-  self,
-  sessions: [Session],
-  one: ConfigId,
-  other: ConfigId,
-) -> Evidence {
-  claim result.scatter == @scatter and every mark in result.corrected { @corrected.has(mark) }
+// Keeps only the marks from sessions that measured both cars. If a session has only provisional
+// runs of one, all of its marks are provisional here. The scatter is still the season's.
+pub fn Evidence.back_to_back(self, one: ConfigId, other: ConfigId) -> Evidence {
+  claim result.scatter == @scatter and result.gaps == @gaps
+  claim result.corrected
+    == @corrected.filter(mark => has_both(@corrected, mark.spot.session, one, other))
+  claim result.provisional
+    == (@corrected + @provisional).filter(mark => is_unsettled(self, mark.spot.session, one, other))
 
-  has_both = sessions.map(session => session.involves(one) and session.involves(other))
+  marks = @corrected + @provisional
+  settled = sessions_with(@corrected, one).intersection(sessions_with(@corrected, other))
+  unsettled =
+    sessions_with(marks, one).intersection(sessions_with(marks, other)).difference(settled)
+  prove every session: Size {
+    unsettled.has(session) == is_unsettled(self, session, one, other)
+  }
+
   Evidence {
     ..self,
-    corrected: @corrected.filter(mark => has_both[mark.spot.session]),
-    provisional: @provisional.filter(mark => has_both[mark.spot.session]),
+    corrected: @corrected.filter(mark => settled.has(mark.spot.session)),
+    provisional: marks.filter(mark => unsettled.has(mark.spot.session)),
   }
+}
+
+fn sessions_with(marks: [Mark], car: ConfigId) -> Set<Size> {
+  claim every session: Size { result.has(session) == has_car(marks, session, car) }
+
+  var sessions = Set<Size>()
+  for mark in marks {
+    if mark.config == car or mark.reference == car { sessions.add(mark.spot.session) }
+  }
+
+  sessions
 }

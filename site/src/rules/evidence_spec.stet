@@ -1,6 +1,6 @@
 // What the evidence has to hold, said from the log alone. Only claims use these.
 import ./drift { has_reference, has_reference_on_both_sides, is_height_above_drift, is_rough_gain }
-import ./evidence { Gap, Mark, Spot }
+import ./evidence { Evidence, Gap, Mark, Spot }
 import ./family { ConfigId }
 import ./lens { Lens }
 import ./runs { Amount, Session }
@@ -96,4 +96,26 @@ pub spec fn are_all_gaps(gaps: [Gap], misses: [Mark], corrected: [Mark]) -> Bool
 
 pub spec fn in_hundredths(gaps: [Gap]) -> [(ConfigId, Int)] {
   gaps.map(gap => (gap.config, gap.size.units))
+}
+
+// Whether one of the marks from this session is of the car, or against it.
+pub spec fn has_car(marks: [Mark], session: Size, car: ConfigId) -> Bool {
+  any mark in marks {
+    mark.spot.session == session and (mark.config == car or mark.reference == car)
+  }
+}
+
+pub spec fn has_both(marks: [Mark], session: Size, one: ConfigId, other: ConfigId) -> Bool {
+  has_car(marks, session, one) and has_car(marks, session, other)
+}
+
+// Whether the session has both cars, but only by counting its provisional runs.
+pub spec fn is_unsettled(
+  evidence: Evidence,
+  session: Size,
+  one: ConfigId,
+  other: ConfigId,
+) -> Bool {
+  has_both(evidence.corrected + evidence.provisional, session, one, other)
+    and not has_both(evidence.corrected, session, one, other)
 }

@@ -3,7 +3,7 @@ import ./combinations { Combination }
 import ./comparison { Comparison, compare }
 import ./evidence { Evidence }
 import ./family { Area, ConfigId, Family, baseline }
-import ./runs { Amount, Session }
+import ./runs { Amount }
 import ./scatter { total_of }
 import ./season { Season }
 import ./trials { Trials }
@@ -58,7 +58,7 @@ pub fn draw_up(
     Step { config, finding, promise: promise_of(config, combinations) else finding }
   })
 
-  Ledger { check: latest_check(steps, season.sessions, evidence), steps }
+  Ledger { check: latest_check(steps, evidence), steps }
 }
 
 fn promise_of(config: ConfigId, combinations: [Combination]) -> Finding? {
@@ -72,12 +72,11 @@ fn promise_of(config: ConfigId, combinations: [Combination]) -> Finding? {
 // Only a session that had both cars counts, since joining two sessions would be adding up steps
 // again. The first step is always measured against the baseline, so it's no check on a longer
 // branch.
-fn latest_check(steps: [Step], sessions: [Session], evidence: Evidence) -> Check? {
+fn latest_check(steps: [Step], evidence: Evidence) -> Check? {
   first_depth = if steps.size == 1 { 1 } else { 2 }
   for depth in reverse first_depth..=steps.size {
     config = steps[depth - 1].config
-    whole_car =
-      compare(evidence.back_to_back(sessions, baseline, config), baseline, config) else continue
+    whole_car = compare(evidence.back_to_back(baseline, config), baseline, config) else continue
     return Check {
       config,
       depth,

@@ -2,6 +2,7 @@ import ./combinations { find_combinations }
 import ./evidence { gather }
 import ./fixtures { fit, log_session, measure, new_season, take_off, trials_of, try_out }
 import ./lens { Lens }
+import ./runs { Reading, Run }
 
 fn ledger_of(season: Season) -> Ledger {
   trials = trials_of(season)
@@ -97,4 +98,43 @@ test "taking a part off again promises nothing but what it measured" {
   measure(edit season, today, bare, -0.2)
   season.adopt(bare)
   expect promised_in(ledger_of(season).steps) == 1.3
+}
+
+// The cars along the branch of `two_steps`.
+type Car = start | middle | today
+
+// The middle car is each session's reference, so the other two are compared through it.
+fn check_after(sessions: [List<(Car, Reading)>], struck_out: Reading? = none) -> Finding? {
+  var season = two_steps()
+  branch = season.family.lineage(season.current)
+  for runs in sessions {
+    log_session(edit season, branch[1], runs.map(((car, reading)) => (branch[Int(car)], reading)))
+  }
+
+  for run in season.sessions.flat_map(session => session.runs) {
+    if run.downforce == struck_out { season.amend_run(Run { ..run, is_struck_out: true }) }
+  }
+
+  ledger_of(season).check?.whole_car.finding
+}
+
+test "a run that's struck out doesn't make its session a check of the whole car" {
+  sessions: List<List<(Car, Reading)>> = [
+    [(:middle, 400), (:start, 399), (:today, 400.5), (:middle, 400)],
+    [(:middle, 400), (:start, 123), (:today, 402.5), (:middle, 400)],
+  ]
+  expect check_after(sessions, struck_out: 123)?.gain == 1.5
+}
+
+test "a check is provisional until one session has both cars between references" {
+  var sessions: List<List<(Car, Reading)>> = [
+    [(:middle, 400), (:start, 399), (:middle, 400), (:today, 400.5)],
+    [(:middle, 400), (:today, 402.5), (:middle, 400), (:start, 399)],
+  ]
+  expect check_after(sessions)?.verdict == :provisional
+
+  // The second session still has only one of them, so it counts for nothing.
+  sessions[0].push((:middle, 400))
+  expect check_after(sessions)?.is_provisional == false
+  expect check_after(sessions)?.gain == 1.5
 }
