@@ -3,6 +3,9 @@ import ./combinations { Combination }
 import ./comparison { Comparison, compare }
 import ./evidence { Evidence }
 import ./family { Area, ConfigId, Family, baseline }
+import ./ledger_spec {
+  has_its_promise, is_latest_check, is_settled, is_surplus, promised_units, promises_add_up,
+}
 import ./runs { Amount }
 import ./scatter { total_of }
 import ./season { Season }
@@ -42,7 +45,11 @@ pub fn booked_in(steps: [Step]) -> Amount {
   steps.sum(step => step.booked())
 }
 
-pub fn promised_in(steps: [Step]) -> Amount { steps.sum(step => step.promised()) }
+pub fn promised_in(steps: [Step]) -> Amount {
+  claim result.units == steps.sum(step => if is_settled(step) { promised_units(step) } else { 0 })
+
+  steps.sum(step => step.promised())
+}
 
 pub fn draw_up(
   season: Season,
@@ -52,6 +59,8 @@ pub fn draw_up(
 ) -> Ledger {
   claim result.steps.map(step => step.config) == season.family.lineage(season.current)[1..]
   claim every step in result.steps { step.finding == trials.finding(step.config) }
+  claim every step in result.steps { has_its_promise(step, combinations) }
+  claim is_latest_check(result.check, result.steps, evidence)
 
   steps = season.family.lineage(season.current)[1..].map(config => {
     finding = trials.finding(config)
@@ -73,6 +82,8 @@ fn promise_of(config: ConfigId, combinations: [Combination]) -> Finding? {
 // again. The first step is always measured against the baseline, so it's no check on a longer
 // branch.
 fn latest_check(steps: [Step], evidence: Evidence) -> Check? {
+  claim is_latest_check(result, steps, evidence)
+
   first_depth = if steps.size == 1 { 1 } else { 2 }
   for depth in reverse first_depth..=steps.size {
     config = steps[depth - 1].config
@@ -93,7 +104,10 @@ fn surplus_over(steps: [Step], whole_car: Finding) -> Finding {
     result.verdict == :provisional
   }
 
-  promises = steps.filter_map(step => (try step.promise).reversed())
+  claim is_surplus(result, whole_car, steps)
+
+  promises = steps.filter_map(step => step.promise).map(promise => promise.reversed())
+  proof promises_add_up(steps)
   total = total_of([whole_car] + promises)
   Finding(
     total.gain,

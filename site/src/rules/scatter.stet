@@ -50,6 +50,10 @@ fn root_up(total: i128, count: Size) -> Amount {
   Amount.units(Int(high))
 }
 
+pub spec fn squared_scatter(finding: Finding?) -> Int {
+  if finding?.scatter is some(scatter) { scatter.units * scatter.units } else { 0 }
+}
+
 // Adds findings up. Their errors are taken to be independent, so the scatters add as squares.
 pub fn total_of(findings: [Finding]) -> Finding {
   claim result.gain == findings.sum(finding => finding.gain)
@@ -61,9 +65,7 @@ pub fn total_of(findings: [Finding]) -> Finding {
 
   // The scatter is the root of the sum of their squares, rounded up.
   claim if result.scatter is some(whole) {
-    spec squares =
-      findings.sum(finding => (finding.scatter else 0).units * (finding.scatter else 0).units)
-    is_root_mean(whole, squares, 1)
+    is_root_mean(whole, findings.sum(finding => squared_scatter(finding)), 1)
   }
 
   is_known = findings.all(finding => finding.scatter is not none)

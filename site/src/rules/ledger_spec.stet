@@ -1,0 +1,72 @@
+// What the ledger has to hold. Only claims use these.
+import ./combinations { Combination }
+import ./comparison { compare }
+import ./evidence { Evidence }
+import ./family { baseline }
+import ./ledger { Check, Step }
+import ./scatter { is_root_mean, squared_scatter }
+import ./verdict { Finding }
+
+pub spec fn is_settled(step: Step) -> Bool {
+  step.finding is some(found) and found.verdict != :provisional
+}
+
+pub spec fn promised_units(step: Step) -> Int {
+  if step.promise is some(promise) { promise.gain.units } else { 0 }
+}
+
+// A combination promises what its members gained apart, and any other step what it gained itself.
+pub spec fn has_its_promise(step: Step, combinations: [Combination]) -> Bool {
+  match combinations.find_where(found => found.config == step.config and not found.is_undoing) {
+    some(index) => step.promise == combinations[index].promised()
+    none => step.promise == step.finding
+  }
+}
+
+// Whether `surplus` is how far the whole car beat the steps' promises, and is as doubtful as they
+// all are together.
+pub spec fn is_surplus(surplus: Finding, whole_car: Finding, steps: [Step]) -> Bool {
+  surplus.gain.units == whole_car.gain.units - steps.sum(promised_units)
+    and surplus.is_provisional
+      == (whole_car.is_provisional
+        or any step in steps { not is_settled(step) or step.promise?.is_provisional == true })
+    and (surplus.scatter is none)
+      == (whole_car.scatter is none
+        or any step in steps { step.promise is some(promise) and promise.scatter is none })
+    and if surplus.scatter is some(scatter) {
+      is_root_mean(
+        scatter,
+        squared_scatter(whole_car) + steps.sum(step => squared_scatter(step.promise)),
+        1,
+      )
+    }
+}
+
+// Whether the check sets the starting car against the last of the adopted cars that has been run
+// back to back with it. The first step is no check on a longer branch.
+pub spec fn is_latest_check(latest: Check?, steps: [Step], evidence: Evidence) -> Bool {
+  first_depth = if steps.size == 1 { 1 } else { 2 }
+  (every depth in first_depth..=steps.size {
+    spec car = steps[depth - 1].config
+    if depth > (latest?.depth else 0) {
+      compare(evidence.back_to_back(baseline, car), baseline, car) is none
+    }
+  })
+    and if latest is some(check) {
+      first_depth <= check.depth <= steps.size
+        and check.config == steps[check.depth - 1].config
+        and compare(evidence.back_to_back(baseline, check.config), baseline, check.config)
+          == check.whole_car
+        and is_surplus(check.surplus, check.whole_car.finding, steps[..check.depth])
+    }
+}
+
+// Leaving out the steps that promise nothing changes neither sum.
+pub proof fn promises_add_up(steps: [Step]) {
+  spec promises = steps.filter_map(step => step.promise)
+  claim promises.sum(promise => promise.gain.units) == steps.sum(promised_units)
+  claim promises.sum(promise => squared_scatter(promise))
+    == steps.sum(step => squared_scatter(step.promise))
+
+  if steps.size > 0 { promises_add_up(steps[..steps.size - 1]) }
+}
