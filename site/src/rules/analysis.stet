@@ -1,7 +1,13 @@
 // Everything that the page concludes from a season, worked out afresh from its log.
 import ./combinations { Combination, find_combinations }
+import ./comparison { compare }
 import ./evidence { Evidence, gather }
+import ./evidence_spec {
+  are_all_gaps, are_all_marks, has_measured, is_bracketed, marks_show_the_log,
+}
+import ./family { baseline }
 import ./ledger { Ledger, draw_up }
+import ./ledger_spec { has_its_promise, is_latest_check, is_settled }
 import ./lens { Lens }
 import ./retests { Retest, rank_retests }
 import ./season { Season }
@@ -16,7 +22,62 @@ pub data Analysis {
 }
 
 pub fn analyze(season: Season, lens: Lens) -> Analysis {
+  spec found = result.evidence
+  spec steps = result.ledger.steps
+
+  // The evidence is this season's runs, judged by this lens.
+  claim are_all_marks(found.corrected, :corrected, season.sessions, lens)
+  claim are_all_marks(found.provisional, :provisional, season.sessions, lens)
+  claim are_all_marks(found.misses, :miss, season.sessions, lens)
+  claim are_all_gaps(found.gaps, found.misses, found.corrected)
+
+  // The trials and the ledger come from that evidence.
+  claim every id, config in season.family.configs {
+    if config.entry.parent is some(parent) {
+      result.trials.by_config.get(id) == compare(found, parent, id)
+    }
+  }
+
+  claim steps.map(step => step.config) == season.family.lineage(season.current)[1..]
+  claim every step in steps {
+    step.finding == result.trials.by_config.get(step.config)?.finding
+      and has_its_promise(step, result.combinations)
+  }
+
+  claim is_latest_check(result.ledger.check, steps, found)
+
+  // No change is called real unless it beats the season's scatter, on runs that were made between
+  // reference runs.
+  claim every _, trial in result.trials.by_config {
+    if trial.finding.verdict.is_real() {
+      found.scatter is some(scatter)
+        and trial.finding.gain.abs() > scatter
+        and trial.samples.size > 0
+        and every sample in trial.samples { is_bracketed(season.sessions, sample.spot) }
+    }
+  }
+
+  // The season is never judged unless one session measured both the starting car and an adopted one
+  // between reference runs, and every step up to that car is settled.
+  claim if result.ledger.answer() is :falls_short | :no_real_gain | :adds_up | :exceeds {
+    result.ledger.check is some(check)
+      and check.config != baseline
+      and season.family.lineage(season.current).has(check.config)
+      and (any session in season.sessions {
+        has_measured(session, baseline) and has_measured(session, check.config)
+      })
+      and every step in steps[..check.depth] { is_settled(step) }
+  }
+
+  // Its gains never add up unless the whole car gained more than the season's scatter.
+  claim if result.ledger.answer() is :adds_up | :exceeds {
+    result.ledger.check is some(check)
+      and found.scatter is some(scatter)
+      and check.whole_car.finding.gain > scatter
+  }
+
   evidence = gather(season.sessions, lens)
+  proof marks_show_the_log(evidence.corrected, season.sessions, lens)
   trials = run_trials(season.family, evidence)
   combinations = find_combinations(season.family, trials)
   ledger = draw_up(season, evidence, trials, combinations)

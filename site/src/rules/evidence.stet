@@ -30,7 +30,10 @@ pub type Evidence {
   // The whole season's scatter, which is none until something has been repeated.
   pub readonly scatter: Amount?,
 }
-  claim @scatter == scatter_of(@gaps.map(gap => gap.size))
+  claim (@scatter is none) == @gaps.is_empty()
+  claim if @scatter is some(scatter) {
+    is_root_mean(scatter, @gaps.sum(gap => gap.size.units * gap.size.units), @gaps.size)
+  }
 
 pub fn gather(sessions: [Session], lens: Lens) -> Evidence {
   claim every mark in result.corrected { is_bracketed(sessions, mark.spot) }

@@ -119,3 +119,20 @@ pub spec fn is_unsettled(
   has_both(evidence.corrected + evidence.provisional, session, one, other)
     and not has_both(evidence.corrected, session, one, other)
 }
+
+// Whether the session has a run between reference runs that's of this car, or against it.
+pub spec fn has_measured(session: Session, car: ConfigId) -> Bool {
+  any place, run in session.runs {
+    role_of(session, place) == :corrected and (run.config == car or session.reference == car)
+  }
+}
+
+// What the corrected marks say of a session is true of its runs.
+pub proof fn marks_show_the_log(marks: [Mark], sessions: [Session], lens: Lens) {
+  require are_all_marks(marks, :corrected, sessions, lens)
+  claim every mark in marks {
+    mark.spot.session < sessions.size and every car: ConfigId {
+      if has_car(marks, mark.spot.session, car) { has_measured(sessions[mark.spot.session], car) }
+    }
+  }
+}

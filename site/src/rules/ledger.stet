@@ -4,7 +4,8 @@ import ./comparison { Comparison, compare }
 import ./evidence { Evidence }
 import ./family { Area, ConfigId, Family, baseline }
 import ./ledger_spec {
-  has_its_promise, is_latest_check, is_settled, is_surplus, promised_units, promises_add_up,
+  has_its_promise, is_latest_check, is_settled, is_surplus, is_well_founded, promised_units,
+  promises_add_up,
 }
 import ./runs { Amount }
 import ./scatter { total_of }
@@ -61,6 +62,7 @@ pub fn draw_up(
   claim every step in result.steps { step.finding == trials.finding(step.config) }
   claim every step in result.steps { has_its_promise(step, combinations) }
   claim is_latest_check(result.check, result.steps, evidence)
+  claim if result.check is some(check) { is_well_founded(check, evidence) }
 
   steps = season.family.lineage(season.current)[1..].map(config => {
     finding = trials.finding(config)
@@ -83,6 +85,7 @@ fn promise_of(config: ConfigId, combinations: [Combination]) -> Finding? {
 // branch.
 fn latest_check(steps: [Step], evidence: Evidence) -> Check? {
   claim is_latest_check(result, steps, evidence)
+  claim if result is some(check) { is_well_founded(check, evidence) }
 
   first_depth = if steps.size == 1 { 1 } else { 2 }
   for depth in reverse first_depth..=steps.size {

@@ -2,6 +2,7 @@
 import ./combinations { Combination }
 import ./comparison { compare }
 import ./evidence { Evidence }
+import ./evidence_spec { has_both }
 import ./family { baseline }
 import ./ledger { Check, Step }
 import ./scatter { is_root_mean, squared_scatter }
@@ -59,6 +60,18 @@ pub spec fn is_latest_check(latest: Check?, steps: [Step], evidence: Evidence) -
           == check.whole_car
         and is_surplus(check.surplus, check.whole_car.finding, steps[..check.depth])
     }
+}
+
+// A settled check has a session with corrected runs for both cars, and a real one beats the
+// season's scatter.
+pub spec fn is_well_founded(check: Check, evidence: Evidence) -> Bool {
+  finding = check.whole_car.finding
+  (finding.is_provisional or any mark in evidence.corrected {
+    has_both(evidence.corrected, mark.spot.session, baseline, check.config)
+  })
+    and (if finding.verdict.is_real() {
+      evidence.scatter is some(scatter) and finding.gain.abs() > scatter
+    })
 }
 
 // Leaving out the steps that promise nothing changes neither sum.

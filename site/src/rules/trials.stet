@@ -15,8 +15,21 @@ pub fn run_trials(family: Family, evidence: Evidence) -> Trials {
       and compare(evidence, parent, id) == trial
   }
 
+  // None is left out.
+  claim every id, config in family.configs {
+    if config.entry.parent is some(parent) and not result.by_config.has(id) {
+      compare(evidence, parent, id) is none
+    }
+  }
+
   var by_config = Map<ConfigId, Comparison>()
   for id, config in family.configs {
+    invariant every done, other in family.configs {
+      if not _rest.has(done) and other.entry.parent is some(parent) and not by_config.has(done) {
+        compare(evidence, parent, done) is none
+      }
+    }
+
     parent = config.entry.parent else continue
     by_config[id] = compare(evidence, parent, id) else continue
   }

@@ -20,11 +20,15 @@ pub type Finding {
   pub readonly verdict: Verdict,
 }
   claim (@verdict == :provisional) == @is_provisional
-  claim if @verdict.is_real() { @scatter is some(scatter) and @gain.abs() > scatter }
+  claim if @verdict.is_real() {
+    @scatter is some(scatter) and @gain.units.abs() > scatter.units
+  }
   claim if @verdict == :gain { @gain > 0 }
   claim if @verdict == :loss { @gain < 0 }
   claim (@verdict == :unrepeated) == (not @is_provisional and @scatter is none)
-  claim if @verdict == :noise { @scatter is some(scatter) and @gain.abs() <= max(scatter, 0) }
+  claim if @verdict == :noise {
+    @scatter is some(scatter) and @gain.units.abs() <= max(scatter.units, 0)
+  }
 
 pub fn Finding.new(gain: Amount, scatter: Amount?, is_provisional: Bool) -> Finding {
   claim result.gain == gain
