@@ -1,5 +1,5 @@
 // Everything that the page concludes from a season, worked out afresh from its log.
-import ./combinations { Combination, find_combinations }
+import ./combinations { Combination, find_combinations, is_from_trials }
 import ./comparison { compare }
 import ./evidence { Evidence, gather }
 import ./evidence_spec {
@@ -31,13 +31,14 @@ pub fn analyze(season: Season, lens: Lens) -> Analysis {
   claim are_all_marks(found.misses, :miss, season.sessions, lens)
   claim are_all_gaps(found.gaps, found.misses, found.corrected)
 
-  // The trials and the ledger come from that evidence.
+  // The trials, the combinations and the ledger come from that evidence.
   claim every id, config in season.family.configs {
     if config.entry.parent is some(parent) {
       result.trials.by_config.get(id) == compare(found, parent, id)
     }
   }
 
+  claim every combination in result.combinations { is_from_trials(combination, result.trials) }
   claim steps.map(step => step.config) == season.family.lineage(season.current)[1..]
   claim every step in steps {
     step.finding == result.trials.by_config.get(step.config)?.finding

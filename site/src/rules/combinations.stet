@@ -70,8 +70,27 @@ fn rank_of(family: Family, entry: Entry) -> Rank {
   (entry.change.size(), family.lineage(entry.id).size, entry.id)
 }
 
+// Whether a combination's figures are its own trial's, and its members' settled ones.
+pub spec fn is_from_trials(combination: Combination, trials: Trials) -> Bool {
+  trial = trials.by_config.get(combination.config) else return false
+  is_finding_of(combination.delivered, trial.finding, combination.is_undoing)
+    and every member in combination.members {
+      trials.by_config.get(member.config)?.finding == member.finding
+        and not member.finding.is_provisional
+    }
+}
+
+// Whether `seen` is `measured`, from the other car's side if `is_reversed`.
+pub spec fn is_finding_of(seen: Finding, measured: Finding, is_reversed: Bool) -> Bool {
+  seen.gain.units == (if is_reversed { -measured.gain.units } else { measured.gain.units })
+    and seen.scatter == measured.scatter
+    and seen.is_provisional == measured.is_provisional
+}
+
 // Returns them with the greatest shortfall first.
 pub fn find_combinations(family: Family, trials: Trials) -> List<Combination> {
+  claim every combination in result { is_from_trials(combination, trials) }
+
   entries = family.entries()
   candidates = entries
     .filter_map(entry => Candidate {
@@ -80,6 +99,11 @@ pub fn find_combinations(family: Family, trials: Trials) -> List<Combination> {
       rank: rank_of(family, entry),
     })
     .sorted_by(candidate => candidate.rank)
+
+  prove every candidate in candidates {
+    trials.by_config.get(candidate.entry.id)?.finding == candidate.finding
+      and not candidate.finding.is_provisional
+  }
 
   entries
     .filter_map(entry => explain(family, entry, try trials.finding(entry.id), candidates))
@@ -92,6 +116,12 @@ fn explain(
   finding: Finding,
   candidates: [Candidate],
 ) -> Combination? {
+  claim if result is some(found) {
+    found.config == entry.id
+      and is_finding_of(found.delivered, finding, found.is_undoing)
+      and are_among(found.members, candidates)
+  }
+
   rank = rank_of(family, entry)
   simpler = candidates[..candidates.partition_point(candidate => candidate.rank < rank)]
   if members_of(family, entry.change, entry.id, simpler) is some(members) {
@@ -109,6 +139,8 @@ fn members_of(
   car: ConfigId,
   candidates: [Candidate],
 ) -> List<Member>? {
+  claim if result is some(members) { are_among(members, candidates) }
+
   // The same change to the same parts is only a repeat.
   usable = candidates.filter(candidate => {
     candidate.entry.change.is_within(change)
@@ -120,10 +152,20 @@ fn members_of(
   (try cover(change, usable, edit dead_ends)).sorted_by(member => member.config)
 }
 
+spec fn are_among(members: [Member], candidates: [Candidate]) -> Bool {
+  every member in members {
+    any candidate in candidates {
+      candidate.entry.id == member.config and candidate.finding == member.finding
+    }
+  }
+}
+
 type Remainder = (List<Text>, List<Text>)
 
 // Something has to account for the first part that's left, so this tries each candidate that does.
 fn cover(left: Change, candidates: [Candidate], edit dead_ends: Set<Remainder>) -> List<Member>? {
+  claim if result is some(members) { are_among(members, candidates) }
+
   remainder = (left.removed.keys().sorted(), left.fitted.keys().sorted())
   part = remainder.0.first() else remainder.1.first() else return some([])
   if not dead_ends.add(remainder) { return none }
