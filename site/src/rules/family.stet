@@ -77,6 +77,7 @@ pub fn Family.add(edit self, entry: Entry) {
   claim succeeds == (is_sound and entry.change.size() > 0 and not (old self).has(entry.id))
   claim if fails { identical(self, old self) } else { identical(@entry(entry.id), entry) }
   claim every id, config in old @configs { identical(@configs.get(id), some(config)) }
+  claim if succeeds { @configs.size == (old @configs).size + 1 }
 
   if @has(entry.id) { fail Refusal.id_taken }
   parent_id = entry.parent else fail Refusal.no_parent
@@ -89,6 +90,15 @@ pub fn Family.add(edit self, entry: Entry) {
 
 // Grows a family by replaying its log, which begins with the baseline.
 pub fn grow(entries: [Entry]) -> Family {
+  // It keeps each change as it was logged, and invents none.
+  claim if succeeds {
+    result.configs.size == entries.size and every entry in entries {
+      result.configs.get(entry.id) is some(config)
+        and config.entry.parent == entry.parent
+        and config.entry.change == entry.change
+    }
+  }
+
   first = entries.first() else fail Refusal.no_parent
   if first.id != baseline or first.parent is not none { fail Refusal.no_parent }
   if not first.change.removed.is_empty() { fail Refusal.misfit(first.name) }
