@@ -5,7 +5,8 @@ import ./fixtures { log_session, new_season }
 import ./ledger { booked_in }
 import ./lens { Measure }
 import ./parts { Change }
-import ./runs { Amount, Run, Session }
+import ./runs { Amount, Reading, Run, Session }
+import ./verdict { Finding }
 
 // There are few of everything, so that changes overlap and runs repeat.
 type Pick = Int where 0 <= it <= 7
@@ -183,6 +184,79 @@ test "every suggested retest can be built on today's car" (deeds: List<Deed>, me
   season = season_after(deeds)
   for retest in analyze(season, Lens { measure }).retests {
     expect retest.reversal.fits(season.family.config(season.current).parts)
+  }
+}
+
+// An invented tunnel, in which each part has a true worth whatever it's fitted with.
+data Worths { fin: i8, fence: i8, vane: i8 }
+
+// A session that opens and closes with its reference car, and drifts steadily from `offset`.
+data Visit { reference: Pick, cars: List<Pick>, offset: i16, slope: i8 }
+
+fn Worths.of(self, season: Season, config: ConfigId) -> Amount {
+  parts = season.family.config(config).parts
+  worths = [("fin", @fin), ("fence", @fence), ("vane", @vane)]
+  Amount.units(worths.sum(((part, worth)) => if parts.has(part) { Int(worth) } else { 0 }))
+}
+
+// The adopted branch fits the fence, then the vane and the fin, and then takes the fence off again.
+// The first visit runs every car, so that there's always something to check.
+fn season_in_steady_tunnel(worths: Worths, visits: [Visit]) -> Season {
+  var season = season_after([
+    :build(0, :vane, :vane), :build(2, :fin, :vane), :build(5, :fence, :fence), :adopt(6),
+  ])
+  opening = Visit { reference: 4, cars: [0, 1, 2, 3, 4, 5, 6], offset: 0, slope: 7 }
+  for visit in [opening] + visits {
+    var runs = List<(ConfigId, Reading)>()
+    for place, pick in [visit.reference] + visit.cars + [visit.reference] {
+      car = picked(season, pick).id
+      drift = Amount.units(Int(visit.offset) + Int(visit.slope) * place)
+      runs.push((car, worths.of(season, car) + drift))
+    }
+
+    log_session(edit season, picked(season, visit.reference).id, runs)
+  }
+
+  season
+}
+
+test "a tunnel that only drifts gives each change its true worth, and loses no gain" (
+  worths: Worths,
+  visits: List<Visit>,
+) {
+  season = season_in_steady_tunnel(worths, visits)
+  found = analyze(season, Lens {})
+  for entry in season.family.entries() {
+    worth = worths.of(season, entry.id) - worths.of(season, entry.parent else continue)
+    expect found.trials.settled(entry.id) == Finding(worth, 0, false)
+  }
+
+  whole = worths.of(season, season.current)
+  expect booked_in(found.ledger.steps) == whole
+    and found.ledger.check?.whole_car.finding.gain == whole
+  expect found.ledger.answer() == if whole > 0 { :adds_up } else { :no_real_gain }
+  expect found.combinations.map(combination => combination.outcome())
+    == [:adds_up, :adds_up, :adds_up]
+}
+
+test "a combination's members make its change exactly, with no part counted twice" (
+  builds: List<(Pick, Part, Part)>,
+) {
+  var season = season_after(builds.map(((parent, part, also)) => Deed.build(parent, part, also)))
+  for entry in season.family.entries() {
+    fixtures.measure(edit season, entry.parent else continue, entry.id, 1)
+  }
+
+  combinations = analyze(season, Lens {}).combinations
+  expect not combinations.is_empty()
+  for combination in combinations {
+    logged = season.family.entry(combination.config).change
+    whole = if combination.is_undoing { logged.reversed() } else { logged }
+    changes = combination.members.map(member => season.family.entry(member.config).change)
+    expect changes.flat_map(change => change.fitted.keys()).sorted() == whole.fitted.keys().sorted()
+    expect changes.flat_map(change => change.removed.keys()).sorted()
+      == whole.removed.keys().sorted()
+    expect combination.members.all(member => member.config != combination.config)
   }
 }
 
