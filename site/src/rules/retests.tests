@@ -102,3 +102,49 @@ test "a combination that wasn't adopted casts no suspicion" {
   adopt(edit season, "sure", 2)
   expect listed(season).is_empty()
 }
+
+test "a real loss that was adopted, and a gain that only just beat the scatter, are named" {
+  var season = new_season()
+  costly = adopt(edit season, "costly", -0.5)
+  thin = adopt(edit season, "thin", 0.15)
+  adopt(edit season, "sure", 2)
+  expect listed(season) == [
+    "{costly}: Adopted at a real loss, 0.70, 1.05",
+    "{thin}: Adopted on a thin margin, 0.05, 0.06",
+  ]
+}
+
+test "a result that can't be trusted is at stake in full, whatever its sign" {
+  var season = new_season()
+  once = fit(edit season, baseline, ["once"])
+  log_session(edit season, baseline, [(baseline, 400), (once, 401), (baseline, 400)])
+  hasty = fit(edit season, once, ["hasty"])
+  log_session(edit season, once, [(once, 400), (hasty, 399.4)])
+  season.adopt(hasty)
+  expect listed(season) == [
+    "{once}: Adopted with no repeats to judge by, 1.00, 1.25",
+    "{hasty}: Adopted on a provisional run, 0.60, 0.60",
+  ]
+}
+
+// The season's scatter is 0.71, and the part's own is 1.00.
+test "a part whose own repeats disagree has twice their scatter at stake" {
+  var season = new_season()
+  shaky = fit(edit season, baseline, ["shaky"])
+  log_session(edit season, baseline, [(baseline, 400), (shaky, 400), (shaky, 401), (baseline, 400)])
+  season.adopt(shaky)
+  adopt(edit season, "sure", 4)
+  expect listed(season) == ["{shaky}: Adopted on a result within scatter, 1.50, 1.88"]
+}
+
+test "parts that were cheap to take off together cast no suspicion once one is back on" {
+  var season = new_season()
+  adopt(edit season, "fin", 1)
+  fence = adopt(edit season, "fence", 1)
+  bare = take_off(edit season, fence, ["fin", "fence"])
+  measure(edit season, fence, bare, -0.5)
+  refitted = fit(edit season, bare, ["fin"])
+  season.adopt(refitted)
+  expect not listed(season).any(line => line.contains("combination"))
+  expect analyze(season, Lens {}).combinations.map(found => found.outcome()) == [:vanished]
+}
