@@ -1,5 +1,7 @@
 import test_tabs { css }
-import ../rules/fixtures { measure, new_season, take_off }
+import ../rules/family { baseline }
+import ../rules/fixtures { fit, log_session, measure, new_season, take_off }
+import ../rules/season { Season }
 import ./helpers { open_with, worked_season }
 
 with test_tabs
@@ -29,4 +31,39 @@ test "a part that's taken off again shows what it was still worth" {
 
 test "with nothing combined, the screen says how to" {
   expect open_with(new_season(), screen: "combinations").is_visible("Nothing has been combined yet")
+}
+
+test "a shortfall that's unrepeated, provisional or within scatter is never said to have vanished" {
+  var season = new_season()
+  fin = fit(edit season, baseline, ["fin"])
+  fence = fit(edit season, baseline, ["fence"])
+  both = fit(edit season, baseline, ["fence", "fin"])
+  session = log_session(edit season, baseline, [
+    (baseline, 400),
+    (fin, 401),
+    (fence, 401),
+    (baseline, 400),
+    (both, 401.9),
+  ])
+  expect summary_with_nothing_vanished(season)
+    == "It hasn't been measured between two reference runs."
+
+  season.move_run(season.sessions[0].runs[4].id, true)
+  expect summary_with_nothing_vanished(season)
+    == "Nothing has been repeated, so there's no scatter to judge by."
+
+  // The fin's own scatter is now 0.10 and the season's is 0.08, so the promise's is 0.13.
+  _ = season.log_run(session, fin, 401.1, 100)
+  _ = season.log_run(session, baseline, 400, 100)
+  expect summary_with_nothing_vanished(season)
+    == "It's 0.15 pts from its promise, and scatter could explain 0.16."
+}
+
+fn summary_with_nothing_vanished(season: Season) -> Text {
+  tab = open_with(season)
+  expect tab.texts(css(".vanished p, .vanished li"))
+    == ["No combination has fallen short of its parts by more than scatter."]
+  tab.click("Combinations")
+  expect tab.count(css(".lost")) == 0
+  tab.texts(css(".summary")).join(" ")
 }

@@ -107,8 +107,22 @@ test "a provisional step is shown, but isn't added to any total" {
   tab = open_with(season)
   expect tab.texts(css(".steps .verdict")).last() == "Provisional"
   expect tab.texts(css(".steps .figure"))[6..] == ["+2.00", "+1.75"]
+  expect tab.texts(css(".later"))
+    == ["This covers the car up to flap. Not yet checked: 1 later step, booked at 0.00."]
   expect tab.texts(css(".zone text")) == [
     "Bodywork", "+0.05", "Front wing", "–", "Front corner", "–",
     "Floor", "+1.70", "Diffuser", "–", "Rear wing", "–",
   ]
+}
+
+test "a combined step has the verdict and the scatter of what it gained, and not of its promise" {
+  var season = new_season()
+  try_out(edit season, baseline, ["fin"], 1)
+  try_out(edit season, baseline, ["fence"], 1)
+  both = try_out(edit season, baseline, ["fence", "fin"], 0.05)
+  season.adopt(both)
+  tab = open_with(season)
+  expect tab.texts(css(".steps .verdict, .steps .scatter")) == ["Within scatter", "± 0.10"]
+  expect tab.attribute(css(".steps .solid"), "data-verdict") == "noise"
+  expect tab.texts(css(".car figcaption")) == ["Booked in each area, with +0.05 more elsewhere"]
 }

@@ -1,5 +1,7 @@
 import test_tabs { BrowserTab, css }
+import ../rules/family { baseline }
 import ../rules/fixtures { new_season }
+import ../rules/runs { Run }
 import ./helpers { drifting_season, open_with, worked_season }
 
 with test_tabs
@@ -60,4 +62,20 @@ test "the log shows the readings as they were entered, and counts the provisiona
 
 test "an empty log says what a session is" {
   expect open_with(new_season(), screen: "log").texts(css("h1")) == ["No sessions yet"]
+}
+
+test "a provisional run is marked in the table and the chart, even with no reference run at all" {
+  var season = drifting_season()
+  tab = open_with(season, screen: "log")
+  expect tab.texts(css(".runs .warning")) == ["+2.00", "Provisional"]
+
+  for run in copy season.sessions[0].runs {
+    if run.config == baseline { season.amend_run(Run { ..run, is_struck_out: true }) }
+  }
+
+  bare = open_with(season, screen: "log")
+  expect bare.texts(css(".runs .warning")) == ["–", "Provisional", "–", "Provisional"]
+  expect bare.count(css(".point.provisional")) == 2
+  expect bare.texts(css(".sessions .warning")) == ["2 provisional"]
+  expect bare.has_text(css(".advice"), "Open with the reference car.")
 }

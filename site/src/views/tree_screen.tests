@@ -53,3 +53,22 @@ test "a new configuration is built on today's car, whichever one is picked" {
   tab.click("Add configuration")
   expect tab.texts(css(".panel hgroup a")) == ["flap"]
 }
+
+test "the panel gives each measure its own scatter and verdict" {
+  tab = open_with(worked_season(), screen: "tree")
+  expect tab.texts(css(".gains dd"))
+    == ["+0.60 ± 0.10", "Real gain", "0.00 ± 0.00", "Within scatter", "+0.60 ± 0.10", "Real gain"]
+}
+
+test "the starting car's parts aren't shown as changes" {
+  tab = open_with(worked_season(), screen: "tree&config=0")
+  expect tab.texts(css(".parts li")) == ["floor", "old wing"]
+}
+
+// The axis runs from 2.00 at 24 pixels to 0 at 376.
+test "a provisional step stands as high as its rough gain" {
+  var season = drifting_season()
+  season.remove_run(season.sessions[0].runs[1].id)
+  expect open_with(season, screen: "tree").attribute(css("[data-verdict=provisional] .dot"), "cy")
+    == "24"
+}
