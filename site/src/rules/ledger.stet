@@ -169,6 +169,8 @@ pub fn Ledger.answer(self) -> Answer {
 
 // What the steps in one area have booked between them, or none if there are no such steps.
 pub fn Ledger.booked_in_area(self, family: Family, area: Area) -> Finding? {
+  claim if result is some(total) { not total.is_provisional }
+
   steps = @steps.filter(step => step.is_booked() and family.entry(step.config).area == area)
   if steps.is_empty() { none } else { total_of(steps.filter_map(step => step.finding)) }
 }
