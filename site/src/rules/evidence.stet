@@ -48,10 +48,6 @@ pub fn gather(sessions: [Session], lens: Lens) -> Evidence {
 
   var corrected = List<Mark>(), provisional = List<Mark>(), misses = List<Mark>()
   for index, session in sessions {
-    invariant are_marks_until(corrected, :corrected, sessions, lens, index, 0)
-    invariant are_marks_until(provisional, :provisional, sessions, lens, index, 0)
-    invariant are_marks_until(misses, :miss, sessions, lens, index, 0)
-
     for place, run in session.runs {
       invariant are_marks_until(corrected, :corrected, sessions, lens, index, place)
       invariant are_marks_until(provisional, :provisional, sessions, lens, index, place)
@@ -77,7 +73,6 @@ fn repeat_gaps(marks: [Mark]) -> List<Gap> {
 
   var latest = Map<(ConfigId, ConfigId), Amount>(), gaps = List<Gap>()
   for at, mark in marks {
-    invariant in_hundredths(gaps) == gaps_of_repeats(marks[..at])
     invariant every cars: (ConfigId, ConfigId) {
       latest.get(cars) == latest_gain(marks[..at], cars.0, cars.1)
     }

@@ -40,7 +40,10 @@ fn root_up(total: i128, count: Size) -> Amount {
   while high * high * count < total { high *= 2 }
   var low: i128 = 0
   while low < high {
+    // `high` is always large enough.
     invariant 0 <= low <= high and high * high * count >= total
+
+    // Nothing below `low` is.
     invariant low == 0 or (low - 1) * (low - 1) * count < total
 
     middle = (low + high) / 2

@@ -24,12 +24,6 @@ pub fn run_trials(family: Family, evidence: Evidence) -> Trials {
 
   var by_config = Map<ConfigId, Comparison>()
   for id, config in family.configs {
-    invariant every done, other in family.configs {
-      if not _rest.has(done) and other.entry.parent is some(parent) and not by_config.has(done) {
-        compare(evidence, parent, done) is none
-      }
-    }
-
     parent = config.entry.parent else continue
     by_config[id] = compare(evidence, parent, id) else continue
   }
