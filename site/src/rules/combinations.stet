@@ -2,7 +2,7 @@
 // gains survived being put together.
 import ./family { ConfigId, Entry, Family }
 import ./parts { Change }
-import ./scatter { total_of }
+import ./scatter { is_root_mean, squared_scatter, total_of }
 import ./trials { Trials }
 import ./verdict { Finding }
 
@@ -25,7 +25,14 @@ pub data Combination {
   delivered: Finding,
 }
 
-pub fn Combination.promised(self) -> Finding { total_of(@members.map(member => member.finding)) }
+pub fn Combination.promised(self) -> Finding {
+  claim result.gain == @members.sum(member => member.finding.gain)
+  claim if result.scatter is some(whole) {
+    is_root_mean(whole, @members.sum(member => squared_scatter(member.finding)), 1)
+  }
+
+  total_of(@members.map(member => member.finding))
+}
 
 // How much more the changes gave together than apart.
 pub fn Combination.surplus(self) -> Finding { total_of([@delivered, @promised().reversed()]) }
