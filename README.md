@@ -29,28 +29,50 @@ can be undone until the page is reloaded, or another tab saves. The Season menu 
 
 **A run without a reference run on both sides stays provisional.**
 It's proved that a test run is corrected exactly when its own session has a reference run before it
-and after it, and is otherwise provisional. It's also proved that a gain between two configurations
-is either marked provisional or comes from corrected runs alone, and that the booked total leaves
-provisional steps out. That provisional runs don't touch the scatter is only tested.
+and after it, and is otherwise provisional. A gain between two configurations is either marked
+provisional or comes from corrected runs alone. Provisional runs don't touch the season's scatter or
+a car's own, and the booked and promised totals leave provisional steps out.
 
 **A gain smaller than the scatter between repeats is never called real.**
-It's proved that a gain or a loss is called real only if it isn't provisional, and is larger than
-the season's scatter, each car's own, and that of the comparison's own repeats. With no scatter to
-go by, nothing is real. It's also proved that rounding the scatter never shrinks it, and that a sum
-is at least as doubtful as each of its parts. Which gaps count as repeats is only tested, against a
-plain model.
+It's proved that a gain or a loss is called real exactly when it isn't provisional, and is larger
+than the season's scatter, each of the two cars' own, and that of the comparison's own repeats. With
+no scatter to go by, nothing is real. The scatter is made of every reference run's miss and every
+gap between successive corrected repeats, each booked to the car that ran. It's their root mean
+square, rounded up by less than a hundredth, and a sum's scatter adds its parts' as squares.
 
 **Each configuration's parts list is exactly its parent's with the logged changes applied.**
 This is proved of every family tree that the page can hold, including one that's been corrected or
-opened from a file. So is that no change takes off a part that isn't there, or fits one that is.
+opened from a file. So is that no change takes off a part that isn't there, or fits one that is, and
+that replaying a log keeps each change as it was logged.
 
-It's proved too that the ledger's steps are the lineage of today's car, and that it says "The gains
-add up" only when the whole car shows a real gain. The proofs are about calls that return, and
-share a few helpers with the code, such as those for a mean and for one car's own scatter. Those
-helpers are only tested.
+These are proved too, of the analysis that the page calls:
 
-The rest is only tested: the size of each correction and gain, finding combinations, choosing the
-whole-car check, the retests' stakes, saving, and all that the screens show.
+- **Drift.** A corrected gain is the run's height above the straight line between the nearest
+  reference run on each side, to the nearest hundredth. That holds for downforce, drag and net.
+- **Gains.** Every corrected run is counted once, with its own car and gain. A configuration's gain
+  is the mean of what the runs show of it against its parent.
+- **The ledger.** Its steps are the lineage of today's car, each with its own gain. The whole-car
+  check is of the starting car against the latest adopted car that has shared a session with it, and
+  its surplus is the whole car's gain less what the steps up to that car promised.
+- **The answer.** The season is judged only if one session measured both of those cars between
+  reference runs, every step up to there is settled, and there's a scatter. The gains "don't add up"
+  exactly when the shortfall beats its scatter. They "add up" exactly when the surplus is within it,
+  and the whole car shows a real gain.
+- **Combinations.** One that's listed has its own trial's gain and its members' settled ones. It's
+  judged only if they're all settled and have a scatter.
+
+The proofs are about calls that return, and they stop at site/src/rules. The rest is only tested:
+
+- Which combinations are found, and that their members make up the change. A step's promise rests on
+  that.
+- The exact margin by which a combination is judged.
+- The retests' stakes and reasons. Only their order is proved.
+- The heights in the family tree, and the total for each area of the car.
+- That an edit, a paste or a save changes the log as it should.
+- All that the screens show, and that they use the season's own cost of drag. Page tests read which
+  verdict each gain is drawn in. Nothing checks the color that the style sheets give to a verdict.
+
+A reading's range and a file's ids are checked at run time, as they come in.
 
 ## What was decided
 
@@ -81,7 +103,8 @@ The brief leaves these open.
 ## The code
 
 - site/src/rules/ has the rules and their claims, and knows nothing of the page. analysis.stet shows
-  the order that they run in.
+  the order that they run in, and what's proved of the whole. The two `_spec` files say what the
+  evidence and the ledger have to hold. Keep them apart from the code that they check.
 - site/src/state.stet saves the season, and place.stet reads the address.
 - site/src/views/ has the screens, each beside its styles and its page tests.
 
