@@ -145,6 +145,7 @@ test "parts that were cheap to take off together cast no suspicion once one is b
   measure(edit season, fence, bare, -0.5)
   refitted = fit(edit season, bare, ["fin"])
   season.adopt(refitted)
+  adopt(edit season, "sure", 2)
   expect not listed(season).any(line => line.contains("combination"))
   expect analyze(season, Lens {}).combinations.map(found => found.outcome()) == [:vanished]
 }
