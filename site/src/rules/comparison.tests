@@ -53,10 +53,35 @@ test "a gain over a parent whose only run is provisional is provisional" {
   expect finding(season, fin, fence) == Finding(2, none, true)
 }
 
+// A session whose many perfect repeats would hide one gap of 1.00 in a scatter of 0.19.
+fn quiet(car: ConfigId) -> (ConfigId, List<(ConfigId, Reading)>) {
+  runs: List<(ConfigId, Reading)> = List.filled(30, (car, Amount.units(40_000)))
+  (car, runs)
+}
+
 test "a quiet season doesn't excuse a part whose own repeats disagree" {
-  quiet: List<(ConfigId, Reading)> = List.filled(30, (0, Amount.units(40_000)))
-  season = season_of([(0, quiet), (0, [(0, 400), (fin, 400.1), (fin, 401.1), (0, 400)])])
+  season = season_of([quiet(0), (0, [(0, 400), (fin, 400.1), (fin, 401.1), (0, 400)])])
   expect gather(season.sessions, Lens {}).scatter == 0.19
+  expect finding(season, 0, fin) == Finding(0.6, 1, false)
+}
+
+test "a quiet season doesn't excuse the reference car that two others were compared through" {
+  season = season_of([
+    quiet(fin),
+    (0, [(0, 400), (0, 401), (0, 400)]),
+    (0, [(0, 400), (fin, 401), (fence, 401.6), (0, 400)]),
+  ])
+  expect finding(season, fin, fence) == Finding(0.6, 1, false)
+}
+
+test "a parent's quiet past doesn't excuse its repeats in the comparison" {
+  season =
+    season_of([quiet(fin), (0, [(0, 400), (fin, 400), (fin, 401), (fence, 401.1), (0, 400)])])
+  expect finding(season, fin, fence) == Finding(0.6, 1, false)
+}
+
+test "a reference car's quiet past doesn't excuse the session in which it jumped" {
+  season = season_of([quiet(0), (0, [(0, 400), (fin, 401.1), (0, 401), (0, 400)])])
   expect finding(season, 0, fin) == Finding(0.6, 1, false)
 }
 
