@@ -28,6 +28,19 @@ pub fn compare(evidence: Evidence, from: ConfigId, to: ConfigId) -> Comparison? 
       and size > (spread(found.samples) else 0)
   }
 
+  // However quiet the rest of the season was, it also beats the scatter of what it rests on. That's
+  // the runs of both cars, each reference car that they ran against, and each of their sessions.
+  claim if result is some(found) and found.finding.verdict.is_real() {
+    spec size = found.finding.gain.abs()
+    size > (spread(samples_in(evidence.corrected, to, from)) else 0)
+      and every mark in evidence.corrected {
+        if rests_on(mark, from, to, evidence.corrected) {
+          size > (evidence.own_scatter(mark.reference) else 0)
+            and size > (evidence.session_scatter(mark.spot.session) else 0)
+        }
+      }
+  }
+
   // A result is provisional only if the corrected runs show nothing, and then all the runs count.
   spec settled = samples_in(evidence.corrected, from, to)
   spec all = samples_in(evidence.corrected + evidence.provisional, from, to)
@@ -71,6 +84,11 @@ spec fn shows_gain(mark: Mark, from: ConfigId, to: ConfigId, marks: [Mark]) -> B
     or (mark.config == to and mark.reference == from)
     or (mark.config == to
       and any other in marks { other.config == from and other.reference == mark.reference })
+}
+
+// Whether this run's reading goes into the gain between the two cars.
+spec fn rests_on(mark: Mark, from: ConfigId, to: ConfigId, marks: [Mark]) -> Bool {
+  shows_gain(mark, from, to, marks) or shows_gain(mark, to, from, marks)
 }
 
 spec fn is_gain_shown(

@@ -99,6 +99,21 @@ pub fn Evidence.own_scatter(self, config: ConfigId) -> Amount? {
   scatter_of(@gaps.filter(gap => gap.config == config).map(gap => gap.size))
 }
 
+// The scatter between one session's reference runs.
+pub fn Evidence.session_scatter(self, session: Size) -> Amount? {
+  spec count = @misses.count(miss => miss.spot.session == session)
+  spec squares = @misses.sum(miss => if miss.spot.session == session {
+    miss.gain.units * miss.gain.units
+  } else {
+    0
+  })
+
+  claim (result is none) == (count == 0)
+  claim if result is some(scatter) { is_root_mean(scatter, squares, count) }
+
+  scatter_of(@misses.filter(miss => miss.spot.session == session).map(miss => miss.gain))
+}
+
 // Keeps only the marks from sessions that measured both cars. If a session has only provisional
 // runs of one, all of its marks are provisional here. The scatter is still the season's.
 pub fn Evidence.back_to_back(self, one: ConfigId, other: ConfigId) -> Evidence {
