@@ -34,11 +34,17 @@ provisional or comes from corrected runs alone. Provisional runs don't touch the
 a car's own, and the booked and promised totals leave provisional steps out.
 
 **A gain smaller than the scatter between repeats is never called real.**
-It's proved that a gain or a loss is called real exactly when it isn't provisional, and is larger
-than the season's scatter, each of the two cars' own, and that of the comparison's own repeats. With
-no scatter to go by, nothing is real. The scatter is made of every reference run's miss and every
-gap between successive corrected repeats, each booked to the car that ran. It's their root mean
-square, rounded up by less than a hundredth, and a sum's scatter adds its parts' as squares.
+It's proved that a gain or a loss between two cars is called real exactly when it isn't provisional,
+and is larger than each of these:
+
+- The season's scatter. With no scatter to go by, nothing is real.
+- The own scatter of each of the two cars, and of each reference car that the comparison rests on.
+- The scatter of the comparison's own repeats, of either car.
+- The scatter of the reference runs in each session that the comparison rests on.
+
+The season's scatter is made of every reference run's miss and every gap between successive
+corrected repeats, each booked to the car that ran. It's their root mean square, rounded up by less
+than a hundredth, and a sum's scatter adds its parts' as squares.
 
 **Each configuration's parts list is exactly its parent's with the logged changes applied.**
 This is proved of every family tree that the page can hold, including one that's been corrected or

@@ -51,24 +51,94 @@ pub fn compare(evidence: Evidence, from: ConfigId, to: ConfigId) -> Comparison? 
       and mean(found.samples.map(sample => sample.gain)) == found.finding.gain
   }
 
-  // The scatter is the largest of those four, so a gain that beats them all is real.
+  // The scatter is the largest of all those, so a gain that beats them all is real.
   claim if result is some(found) {
+    spec used = if settled.is_empty() {
+      evidence.corrected + evidence.provisional
+    } else {
+      evidence.corrected
+    }
+
     spec own = max(evidence.own_scatter(from) else 0, evidence.own_scatter(to) else 0)
+    spec repeats = max(spread(found.samples) else 0, spread(samples_in(used, to, from)) else 0)
+    spec references = reference_scatter(evidence, used, from, to)
     found.finding.scatter
-      == evidence.scatter.map(overall => max(max(overall, own), spread(found.samples) else 0))
+      == evidence.scatter.map(overall => max(max(overall, own), max(repeats, references)))
   }
 
-  var samples = samples_in(evidence.corrected, from, to)
-  is_provisional = samples.is_empty()
-  if is_provisional {
-    samples = samples_in(evidence.corrected + evidence.provisional, from, to)
-  }
+  if compare_by(evidence.corrected, evidence, from, to, false) is some(found) { return found }
+  compare_by(evidence.corrected + evidence.provisional, evidence, from, to, true)
+}
 
+fn compare_by(
+  marks: [Mark],
+  evidence: Evidence,
+  from: ConfigId,
+  to: ConfigId,
+  is_provisional: Bool,
+) -> Comparison? {
+  samples = samples_in(marks, from, to)
   gain = try mean(samples.map(sample => sample.gain))
 
   own = max(evidence.own_scatter(from) else 0, evidence.own_scatter(to) else 0)
-  scatter = evidence.scatter.map(overall => max(overall, max(own, spread(samples) else 0)))
+
+  // Through a third car, the samples have only the mean of `from`, which hides how its runs differ.
+  repeats = max(spread(samples) else 0, spread(samples_in(marks, to, from)) else 0)
+  references = reference_scatter(evidence, marks, from, to)
+  scatter = evidence.scatter.map(overall => max(max(overall, own), max(repeats, references)))
   Comparison { finding: Finding(gain, scatter, is_provisional), samples }
+}
+
+// The largest scatter of a reference car that the comparison rests on, whether over the season or
+// in one of the comparison's sessions.
+fn reference_scatter(evidence: Evidence, marks: [Mark], from: ConfigId, to: ConfigId) -> Amount {
+  claim every mark in marks {
+    if rests_on(mark, from, to, marks) {
+      result >= (evidence.own_scatter(mark.reference) else 0)
+        and result >= (evidence.session_scatter(mark.spot.session) else 0)
+    }
+  }
+
+  // No other car or session counts against it.
+  claim result == 0 or any mark in marks {
+    rests_on(mark, from, to, marks)
+      and (evidence.own_scatter(mark.reference) == result
+        or evidence.session_scatter(mark.spot.session) == result)
+  }
+
+  scatters = marks_behind(marks, from, to).map(mark => {
+    max(
+      evidence.own_scatter(mark.reference) else 0,
+      evidence.session_scatter(mark.spot.session) else 0,
+    )
+  })
+
+  scatters.max() else 0
+}
+
+fn marks_behind(marks: [Mark], from: ConfigId, to: ConfigId) -> List<Mark> {
+  claim result == marks.filter(mark => rests_on(mark, from, to, marks))
+
+  (from_links, to_links) = (links_of(from, marks), links_of(to, marks))
+  marks.filter(mark => {
+    (mark.config == from and to_links.has(mark.reference))
+      or (mark.config == to and from_links.has(mark.reference))
+  })
+}
+
+// The car itself, and each reference car that it has run against.
+fn links_of(car: ConfigId, marks: [Mark]) -> Set<ConfigId> {
+  claim every link: ConfigId {
+    result.has(link)
+      == (link == car or any mark in marks { mark.config == car and mark.reference == link })
+  }
+
+  var cars = Set.of([car])
+  for mark in marks {
+    if mark.config == car { cars.add(mark.reference) }
+  }
+
+  cars
 }
 
 fn spread(samples: [Sample]) -> Amount? {
