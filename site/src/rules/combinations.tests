@@ -88,3 +88,18 @@ test "the greatest shortfall comes first" {
   expect find_combinations(season.family, trials_of(season)).map(found => found.config)
     == [large, small]
 }
+
+test "a season's packages are put together on the starting car without a long search" {
+  var season = new_season()
+  var all = List<Text>()
+  for week in 0..30 {
+    package: List<Text> = ["floor fence {week}", "rear flap {week}"]
+    try_out(edit season, baseline, package[..1], 1)
+    try_out(edit season, baseline, package, 2)
+    all.extend(package)
+  }
+
+  try_out(edit season, baseline, all, 50)
+  expect find_combinations(season.family, trials_of(season)).map(found => found.promised().gain)
+    == [60]
+}
