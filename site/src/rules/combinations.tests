@@ -103,3 +103,65 @@ test "a season's packages are put together on the starting car without a long se
   expect find_combinations(season.family, trials_of(season)).map(found => found.promised().gain)
     == [60]
 }
+
+// Each bit stands for one of a week's four parts.
+type Package = Int where 1 <= it <= 15
+
+fn can_fill(wanted: Int, packages: [Package]) -> Bool {
+  wanted == 0
+    or packages.any(package => (package & ~wanted) == 0 and can_fill(wanted - package, packages))
+}
+
+fn parts_in(package: Package, week: Int) -> List<Text> {
+  var parts = List<Text>()
+  for bit in 0..4 {
+    if (package >> bit) % 2 == 1 { parts.push("part {bit} of week {week}") }
+  }
+
+  parts
+}
+
+// Tries these parts on the starting car, where each is worth 1.00 in any company.
+fn try_parts(edit season: Season, parts: [Text]) -> ignorable ConfigId {
+  name = "Car {season.family.configs.size}"
+  config = season.add_config(name, baseline, Change { fitted: Set.of(parts) }, :several)
+  measure(edit season, baseline, config, Amount.units(100 * parts.size))
+  config
+}
+
+fn promise_of(season: Season, config: ConfigId) -> Amount? {
+  find_combinations(season.family, trials_of(season))
+    .first_where(found => found.config == config)
+    ?.promised().gain
+}
+
+// Every week tries the same packages of its own parts, and every fifth has tried all the parts
+// before.
+test "however a season's packages overlap, they're found if they make up the whole" (
+  packages: [Package; 4],
+  has_roundups: Bool,
+) {
+  var season = new_season()
+  var all = List<Text>()
+  for week in 0..20 {
+    if has_roundups and week % 5 == 4 { try_parts(edit season, all) }
+    for package in packages { try_parts(edit season, parts_in(package, week)) }
+    all.extend(parts_in(15, week))
+  }
+
+  whole = try_parts(edit season, all)
+  expect promise_of(season, whole)
+    == if can_fill(15, packages) { some(Amount.units(8000)) } else { none }
+}
+
+test "the search ends even when every part has been paired with every other" {
+  count = each(40, 41)
+  var season = new_season()
+  all = List.filled_by(count, i => "part {i}")
+  for i in 0..count {
+    for earlier in 0..i { try_parts(edit season, [all[earlier], all[i]]) }
+  }
+
+  whole = try_parts(edit season, all)
+  expect promise_of(season, whole) == if count == 40 { some(Amount.units(4000)) } else { none }
+}
