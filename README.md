@@ -98,7 +98,9 @@ The brief leaves these open.
   cars between reference runs, or has one there against the other. The first step alone is no check
   on a longer branch. Later steps are reported apart from it.
 - **A combination** is a change that settled trials of smaller changes, or of the same change on a
-  simpler car, make up exactly. Its shortfall has to beat their scatters, added as squares.
+  simpler car, make up exactly. Its shortfall has to beat their scatters, added as squares. The
+  search for those trials gives up after 2,000 tries, which takes a dense web of overlapping
+  packages. The change is then treated as one that was never tried in pieces.
 - **A retest's stake** is what reversing the decision was measured to win, plus twice the scatter,
   plus any gain that its adopted combination lost. Each later change adds a quarter to its weight,
   or a half in the same area of the car.

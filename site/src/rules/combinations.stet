@@ -1,5 +1,6 @@
 // Finds the configurations whose changes were also tried separately, and asks whether the separate
 // gains survived being put together.
+import ./cover { Piece, cover }
 import ./family { ConfigId, Entry, Family }
 import ./parts { Change }
 import ./scatter { is_root_mean, squared_scatter, total_of }
@@ -155,8 +156,15 @@ fn members_of(
         and family.config(candidate.entry.id).parts.same_as(family.config(car).parts))
   })
 
-  var dead_ends = Set<Remainder>()
-  (try cover(change, usable, edit dead_ends)).sorted_by(member => member.config)
+  pieces = usable.map(candidate => {
+    Piece { config: candidate.entry.id, parts: candidate.entry.change.parts() }
+  })
+
+  chosen = try cover(change.removed.keys().sorted() + change.fitted.keys().sorted(), pieces)
+  usable
+    .filter(candidate => chosen.has(candidate.entry.id))
+    .map(candidate => Member { config: candidate.entry.id, finding: candidate.finding })
+    .sorted_by(member => member.config)
 }
 
 spec fn are_among(members: [Member], candidates: [Candidate]) -> Bool {
@@ -165,27 +173,4 @@ spec fn are_among(members: [Member], candidates: [Candidate]) -> Bool {
       candidate.entry.id == member.config and candidate.finding == member.finding
     }
   }
-}
-
-type Remainder = (List<Text>, List<Text>)
-
-// Something has to account for the first part that's left, so this tries each candidate that does.
-fn cover(left: Change, candidates: [Candidate], edit dead_ends: Set<Remainder>) -> List<Member>? {
-  claim if result is some(members) { are_among(members, candidates) }
-
-  remainder = (left.removed.keys().sorted(), left.fitted.keys().sorted())
-  part = remainder.0.first() else remainder.1.first() else return some([])
-  if not dead_ends.add(remainder) { return none }
-
-  for candidate in candidates {
-    change = candidate.entry.change
-    if not change.is_within(left) or not (change.removed.has(part) or change.fitted.has(part)) {
-      continue
-    }
-
-    others = cover(left.without(change), candidates, edit dead_ends) else continue
-    return others + [Member { config: candidate.entry.id, finding: candidate.finding }]
-  }
-
-  none
 }

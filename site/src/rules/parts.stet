@@ -9,6 +9,8 @@ pub Change is Json
 
 pub fn Change.size(self) -> Int { @removed.size + @fitted.size }
 
+pub fn Change.parts(self) -> Parts { @removed.union(@fitted) }
+
 pub fn Change.reversed(self) -> Change { Change { removed: @fitted, fitted: @removed } }
 
 // A change fits a car if all that it removes is on the car, and nothing that it fits is there yet.
@@ -46,11 +48,6 @@ pub fn Change.is_within(self, larger: Change) -> Bool {
 }
 
 pub fn Change.same_as(self, other: Change) -> Bool { @is_within(other) and other.is_within(self) }
-
-// What's left of this change once `done` has been made.
-pub fn Change.without(self, done: Change) -> Change {
-  Change { removed: @removed.difference(done.removed), fitted: @fitted.difference(done.fitted) }
-}
 
 // Whether a car with these parts has this change made to it already.
 pub fn Change.is_made_on(self, parts: Parts) -> Bool {
