@@ -149,3 +149,25 @@ test "parts that were cheap to take off together cast no suspicion once one is b
   expect not listed(season).any(line => line.contains("combination"))
   expect analyze(season, Lens {}).combinations.map(found => found.outcome()) == [:vanished]
 }
+
+test "a new version of a part that's tried on today's car is no old decision" {
+  var season = new_season()
+  today = adopt(edit season, "Mk1", 2)
+  swap = Change { removed: Set.of(["Mk1"]), fitted: Set.of(["Mk2"]) }
+  newer = season.add_config("Mk2", today, swap, :floor)
+  measure(edit season, today, newer, 0)
+  expect listed(season).is_empty()
+  adopt(edit season, "sure", 2)
+  expect listed(season) == ["{newer}: Left off on a result within scatter, 0.20, 0.25"]
+}
+
+test "a retest on today's car settles a part that was adopted with others" {
+  var season = new_season()
+  lucky = try_out(edit season, baseline, ["lucky"], 0.04)
+  today = try_out(edit season, baseline, ["lucky", "sure"], 2)
+  season.adopt(today)
+  expect listed(season) == ["{lucky}: Adopted on a result within scatter, 0.16, 0.20"]
+  bare = take_off(edit season, today, ["lucky"])
+  measure(edit season, today, bare, 0)
+  expect listed(season).is_empty()
+}
