@@ -187,6 +187,25 @@ test "every suggested retest can be built on today's car" (deeds: List<Deed>, me
   }
 }
 
+test "running a suggested retest takes it off the list" (
+  builds: List<(Pick, Part, Part)>,
+  adopted: Pick,
+) {
+  var season = season_after(builds.map(((parent, part, also)) => Deed.build(parent, part, also)))
+  for entry in season.family.entries() {
+    fixtures.measure(edit season, entry.parent else continue, entry.id, 0)
+  }
+
+  today = picked(season, adopted).id
+  season.adopt(today)
+  for retest in analyze(season, Lens {}).retests {
+    var after = copy season
+    config = after.add_config("Retest", today, retest.reversal, :floor)
+    fixtures.measure(edit after, today, config, 0)
+    expect not analyze(after, Lens {}).retests.any(left => left.reversal.same_as(retest.reversal))
+  }
+}
+
 // An invented tunnel, in which each part has a true worth whatever it's fitted with.
 data Worths { fin: i8, fence: i8, vane: i8 }
 
