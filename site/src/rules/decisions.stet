@@ -21,21 +21,21 @@ pub fn list_decisions(
   bundles = Set.of(combinations.filter(found => found.members.size > 1).map(found => found.config))
   var decisions = List<Decision>()
   for entry in family.entries() {
-    if entry.parent is none or bundles.has(entry.id) { continue }
+    if entry.parent is none { continue }
+
+    // Any later trial of a decision counts, even one that wouldn't be a decision by itself.
+    if decisions.find_where(known => known.is_about(entry.change)) is some(index) {
+      is_undoing = not entry.change.same_as(decisions[index].first.change)
+      decisions[index].trials.push(Trial { config: entry.id, is_undoing })
+      continue
+    }
+
     is_adopted = entry.change.is_made_on(today)
     is_available =
       entry.change.fits(today) and not adopted.any(step => replaces(step, entry.change))
-    if not is_adopted and not is_available { continue }
-
-    match decisions.find_where(known => known.is_about(entry.change)) {
-      some(index) => {
-        is_undoing = decisions[index].is_adopted != is_adopted
-        decisions[index].trials.push(Trial { config: entry.id, is_undoing })
-      }
-      none => {
-        trials: List<Trial> = [Trial { config: entry.id, is_undoing: false }]
-        decisions.push(Decision { first: entry, trials, is_adopted })
-      }
+    if (is_adopted or is_available) and not bundles.has(entry.id) {
+      trials: List<Trial> = [Trial { config: entry.id, is_undoing: false }]
+      decisions.push(Decision { first: entry, trials, is_adopted })
     }
   }
 

@@ -100,7 +100,11 @@ fn areas_changed_since(
   decisions: [Decision],
   family: Family,
 ) -> List<Area> {
-  parts = family.config(trial.config).parts
+  // A trial has two cars. The one that differs from today's in this decision would seem to differ
+  // in any other that shares a part with it.
+  parent = family.entry(trial.config).parent else panic("the baseline is no trial")
+  parts =
+    family.config(if decision.is_adopted != trial.is_undoing { trial.config } else { parent }).parts
   var areas = List<Area>()
   for other in decisions {
     if other.first.id != decision.first.id and other.was_different_on(parts) {

@@ -171,3 +171,17 @@ test "a retest on today's car settles a part that was adopted with others" {
   measure(edit season, today, bare, 0)
   expect listed(season).is_empty()
 }
+
+test "a retest counts even if it fits a part that today's car has replaced" {
+  var season = new_season()
+  old_car = adopt(edit season, "Mk1", 2)
+  bare = take_off(edit season, old_car, ["Mk1"])
+  measure(edit season, old_car, bare, 0)
+  swap = Change { removed: Set.of(["Mk1"]), fitted: Set.of(["Mk2"]) }
+  today = season.add_config("Mk2", old_car, swap, :floor)
+  measure(edit season, old_car, today, 2)
+  season.adopt(today)
+  expect listed(season) == ["{bare}: Adopted on a result within scatter, 0.20, 0.25"]
+  try_out(edit season, today, ["Mk1"], 0)
+  expect listed(season).is_empty()
+}
