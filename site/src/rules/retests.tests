@@ -185,3 +185,17 @@ test "a retest counts even if it fits a part that today's car has replaced" {
   try_out(edit season, today, ["Mk1"], 0)
   expect listed(season).is_empty()
 }
+
+test "a member is still suspected if it was tried again before it went into the combination" {
+  var season = new_season()
+  fin = try_out(edit season, baseline, ["fin"], 1)
+  today = adopt(edit season, "sure", 2)
+  try_out(edit season, today, ["fin"], 1)
+  fence = try_out(edit season, today, ["fence"], 1)
+  both = try_out(edit season, today, ["fence", "fin"], 0.2)
+  season.adopt(both)
+  expect listed(season) == [
+    "{fin}: Part of a combination that lost gain, 1.00, 1.25",
+    "{fence}: Part of a combination that lost gain, 1.00, 1.25",
+  ]
+}
