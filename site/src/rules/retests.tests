@@ -199,3 +199,31 @@ test "a member is still suspected if it was tried again before it went into the 
     "{fence}: Part of a combination that lost gain, 1.00, 1.25",
   ]
 }
+
+type Depth = Int where 0 <= it <= 3
+
+// Each part gains 1.00 by itself on whichever of four adopted cars it's tried.
+test "the members of a failed combination are suspected until they're tried in it" (
+  fin_depths: [Depth; 3],
+  fence_depths: [Depth; 2],
+) {
+  var season = new_season()
+  for part in ["a", "b", "c"] { adopt(edit season, part, 5) }
+  cars = season.family.lineage(season.current)
+  for depth in Set.of(fin_depths) { try_out(edit season, cars[depth], ["fin"], 1) }
+  for depth in Set.of(fence_depths) { try_out(edit season, cars[depth], ["fence"], 1) }
+  both = try_out(edit season, season.current, ["fence", "fin"], 0.2)
+  season.adopt(both)
+  expect suspects(season) == ["fence: 1.00", "fin: 1.00"]
+
+  bare = take_off(edit season, both, ["fin"])
+  measure(edit season, both, bare, -1)
+  adopt(edit season, "later", 5)
+  expect suspects(season) == ["fence: 1.00"]
+}
+
+fn suspects(season: Season) -> List<Text> {
+  analyze(season, Lens {}).retests
+    .map(retest => "{retest.reversal.removed.keys().join("+")}: {retest.stake}")
+    .sorted()
+}
