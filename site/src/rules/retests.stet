@@ -63,7 +63,12 @@ pub fn rank_retests(
     trial = best_trial(decision, decisions, family, trials)
     finding = trials.finding(trial.config)
       .map(found => if trial.is_undoing { found.reversed() } else { found })
-    loss = if decision.is_adopted { loss_involving(trial.config, losses) } else { none }
+    loss = if decision.is_adopted {
+      loss_involving(decision, family.lineage(trial.config), losses)
+    } else {
+      none
+    }
+
     since = areas_changed_since(trial, decision, decisions, family)
     retest = Retest {
       config: decision.first.id,
@@ -126,10 +131,13 @@ fn stake_of(is_adopted: Bool, finding: Finding?, season_scatter: Amount?) -> Amo
 
 data Loss { config: ConfigId, shortfall: Amount }
 
-// Nothing says which member lost its gain, so each is suspected of the whole shortfall.
-fn loss_involving(member: ConfigId, losses: [Combination]) -> Loss? {
+// Nothing says which member lost its gain, so each is suspected of the whole shortfall. That ends
+// once its best trial is of a car that descends from the combination.
+fn loss_involving(decision: Decision, trial_lineage: [ConfigId], losses: [Combination]) -> Loss? {
+  configs = decision.trials.filter(trial => not trial.is_undoing).map(trial => trial.config)
   for loss in losses {
-    if loss.members.any(other => other.config == member) {
+    if loss.members.any(member => configs.has(member.config))
+        and not trial_lineage.has(loss.config) {
       return Loss { config: loss.config, shortfall: -loss.surplus().gain }
     }
   }
