@@ -1,5 +1,6 @@
 import test_tabs { css }
-import ../rules/fixtures { new_season }
+import ../rules/family { baseline }
+import ../rules/fixtures { fit, log_session, new_season, try_out }
 import ./helpers { log_run, open_with, worked_season }
 
 with test_tabs
@@ -52,6 +53,18 @@ test "a step that was adopted on a provisional run is sent to be run again" {
   tab.click("Log a run")
   expect tab.texts(css(".hint"))
     == ["To measure its change, run its parent fence+fin in this session too."]
+}
+
+test "a part that was carried over and adopted on trust is run again on the adopted car" {
+  var season = new_season()
+  first = fit(edit season, baseline, ["fin"])
+  log_session(edit season, baseline, [(baseline, 400), (first, 401)])
+  today = try_out(edit season, baseline, ["vane"], 2)
+  carried = fit(edit season, today, ["fin"])
+  season.adopt(carried)
+  tab = open_with(season, screen: "retests")
+  tab.click("Run fin on Launch again")
+  expect tab.texts(css(".panel h2")) == ["fin on vane on Launch Today's car"]
 }
 
 test "a new season has nothing to retest" {
