@@ -17,6 +17,9 @@ pub data Retest {
   finding: Finding?,
   // The adopted combination that it was part of, if that lost some of its gain.
   vanished_in: ConfigId?,
+  // The adopted step to run again, if the change was adopted on trust. Undoing the change would
+  // measure it too, but would leave that step out of the ledger's totals.
+  step_to_rerun: ConfigId?,
   // The most that reversing the decision could plausibly win.
   stake: Amount,
   // How many other decisions have changed the car since, and how many of those are in the same
@@ -32,13 +35,13 @@ pub fn Retest.priority(self) -> Amount {
   @stake.mul(@weight(), :half_even) else panic("both factors are small")
 }
 
-pub fn Retest.is_on_trust(self) -> Bool {
-  @finding?.verdict is none | some(:provisional | :unrepeated)
+fn is_on_trust(finding: Finding?) -> Bool {
+  finding?.verdict is none | some(:provisional | :unrepeated)
 }
 
 // A change that has been tried on today's car is no old decision, unless it was adopted on trust.
 fn Retest.is_worthwhile(self) -> Bool {
-  if @is_adopted and @is_on_trust() { return true }
+  if @is_adopted and is_on_trust(@finding) { return true }
   @finding is not none and @changes_since > 0 and @stake > 0
 }
 
@@ -50,6 +53,11 @@ pub fn rank_retests(
   scatter: Amount?,
 ) -> List<Retest> {
   claim every i in 1..result.size { result[i - 1].priority() >= result[i].priority() }
+
+  // Only a step of the adopted branch is sent to be run again.
+  claim every retest in result {
+    if retest.step_to_rerun is some(step) { season.family.lineage(season.current).has(step) }
+  }
 
   family = season.family
   branch = family.lineage(season.current)
@@ -76,6 +84,11 @@ pub fn rank_retests(
       reversal: decision.reversal(),
       finding,
       vanished_in: loss?.config,
+      step_to_rerun: if decision.is_adopted and is_on_trust(finding) {
+        decision.first.id
+      } else {
+        none
+      },
       stake: stake_of(decision.is_adopted, finding, scatter) + (loss?.shortfall else 0),
       changes_since: since.size,
       changes_nearby: since.count(area => area == decision.first.area and area != :several),

@@ -81,9 +81,8 @@ view RetestRow(retest: Retest, rank: Int) {
       <strong>"{retest.stake}"</strong>
       <small class="muted">"{state.unit} at stake, weighted × {retest.weight()}"</small>
     </p>
-    // Undoing such a change would measure it, but would leave its step out of the ledger's totals.
-    if retest.is_adopted and retest.is_on_trust() {
-      <a class="button" href={place.of_config(retest.config)} aria-label="Run {name} again">
+    if retest.step_to_rerun is some(step) {
+      <a class="button" href={place.of_config(step)} aria-label="Run {name} again">
         "Run it again"
       </a>
     } else if planned(retest) is some(id) {
