@@ -78,17 +78,18 @@ pub fn rank_retests(
     }
 
     since = areas_changed_since(trial, decision, decisions, family)
+
+    // No step made just this change if it was left off, or went on as part of a larger one.
+    step = branch[1..].last_where(
+      id => decision.is_adopted and family.entry(id).change.same_as(decision.first.change)
+    )
     retest = Retest {
       config: decision.first.id,
       is_adopted: decision.is_adopted,
       reversal: decision.reversal(),
       finding,
       vanished_in: loss?.config,
-      step_to_rerun: if decision.is_adopted and is_on_trust(finding) {
-        decision.first.id
-      } else {
-        none
-      },
+      step_to_rerun: if is_on_trust(finding) { step } else { none },
       stake: stake_of(decision.is_adopted, finding, scatter) + (loss?.shortfall else 0),
       changes_since: since.size,
       changes_nearby: since.count(area => area == decision.first.area and area != :several),
