@@ -76,6 +76,16 @@ test "a person's own season is replaced only if they agree, and Undo brings it b
   expect tab.texts(css(".season-bar strong")) == ["Test season"]
 }
 
+test "runs that were logged in the example aren't thrown away unasked" {
+  tab = open_tab("/?view=log")
+  log_run(tab, "Nose cape", "342")
+  tab.click("Season")
+  tab.click("Open the example")
+  expect tab.has_text(css(".season-bar p"), "53 runs")
+  tab.click("Replace")
+  expect tab.has_text(css(".season-bar p"), "52 runs")
+}
+
 test "a saved season that can't be read is reported" {
   tab = open_tab("/")
   expect tab.count(role(:alert)) == 0
