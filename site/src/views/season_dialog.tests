@@ -1,4 +1,8 @@
+import json
 import test_tabs { css, open_tab, role }
+import ../example { example_season }
+import ../rules/family { baseline }
+import ../rules/fixtures { fit, log_session }
 import ./helpers { drifting_season, fit_part, log_run, open_with }
 
 with test_tabs
@@ -84,6 +88,39 @@ test "runs that were logged in the example aren't thrown away unasked" {
   expect tab.has_text(css(".season-bar p"), "53 runs")
   tab.click("Replace")
   expect tab.has_text(css(".season-bar p"), "52 runs")
+}
+
+type Work = nothing | run | deletion | session | configuration | adoption | setting
+
+fn example_after(work: Work) -> Season {
+  var season = example_season()
+  first = copy season.sessions[0]
+  match work {
+    :nothing => {}
+    :run => _ = season.log_run(first.id, baseline, 341, 98)
+    :deletion => season.remove_run(first.runs[1].id)
+    :session => log_session(edit season, baseline, [])
+    :configuration => _ = fit(edit season, baseline, ["fin"])
+    :adoption => season.adopt(baseline)
+    :setting => season.settings.drag_cost = 2
+  }
+
+  season
+}
+
+test "every way of replacing the season warns first, unless it's the example as it came" {
+  set_time_limit(120s)
+  work = each(Work.all)
+  tab = open_with(example_after(work))
+  tab.click("Season")
+  way = each("New season…", "Open the example", "Download or open…")
+  tab.click(way)
+  if way == "Download or open…" {
+    tab.add_file("other.json", "application/json", json.encode(drifting_season()))
+    tab.drop_files(css(".drop-zone"), ["other.json"])
+  }
+
+  expect tab.has_text(css("body"), "To keep that, download it first.") == (work != :nothing)
 }
 
 test "a saved season that can't be read is reported" {
