@@ -23,6 +23,7 @@ pub live season = @store.value
 pub live unit = @season.settings.unit
 pub live lens = Lens { measure: @measure, drag_cost: @season.settings.drag_cost }
 pub live analysis = analyze(@season, @lens)
+pub live has_own_work = @season != example_season()
 pub live is_unreadable = @store.is_unreadable
 pub live can_undo = @history.can_undo()
 pub live can_redo = @history.can_redo()

@@ -46,7 +46,7 @@ view SeasonForm(is_new: Bool) {
   <dialog.AlertDialog class="roomy" aria-label={heading} on.close={@opened = none}>
     <form on.submit={save() catch refusal { @problem = refusal.message }}>
       <h2>{heading}</h2>
-      if is_new and not state.season.settings.is_example {
+      if is_new and state.has_own_work {
         <p class="alert warning">
           "This replaces {state.season.settings.title}. To keep that, download it first."
         </p>

@@ -11,9 +11,8 @@ import ./season_dialog { open_season_dialog }
 action switch_to(other: Season) {
   skip if running
 
-  settings = copy state.season.settings
-  if not settings.is_example {
-    detail = "It takes the place of {settings.title}. To keep that, download it first."
+  if state.has_own_work {
+    detail = "It takes the place of {state.season.settings.title}. To keep that, download it first."
     if not await dialog.confirm(
       "Open {other.settings.title}?",
       detail: detail,
