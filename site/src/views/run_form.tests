@@ -60,6 +60,21 @@ test "two tabs that log in turn keep both runs, and neither can undo the other's
   expect other.is_disabled("Undo")
 }
 
+test "a run's dialog doesn't put back a reading that another tab has corrected" {
+  one = open_with(drifting_season(), screen: "log")
+  other = open_tab("/?view=log")
+  for tab in [one, other] {
+    tab.click("Change run 1.02")
+    tab.click("Edit…")
+  }
+
+  other.type(css("dialog .pair label:first-child input"), "402.5")
+  other.click("Save")
+  one.type(css("dialog form > label input"), "Wet")
+  one.click("Save")
+  expect other.texts(css(".runs .reading"))[2] == "402.50"
+}
+
 test "a session is started, renamed, deleted and brought back" {
   tab = open_with(new_season(), screen: "log")
   tab.click("New session")
