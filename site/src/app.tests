@@ -1,5 +1,9 @@
-import test_tabs { css, open_tab }
-import ./views/helpers { log_run, long_season, open_with, worked_season }
+import json
+import test_tabs { css, open_tab, role }
+import ./rules/family { Entry }
+import ./rules/runs { Run }
+import ./rules/season { Season }
+import ./views/helpers { drifting_season, log_run, long_season, open_with, worked_season }
 
 with test_tabs
 
@@ -33,6 +37,38 @@ test "a season of a thousand runs is totalled, and takes another" {
   tab.click("Run log")
   log_run(tab, "part 39.0", "400")
   expect tab.has_text(css(".season-bar p"), "1,001 runs")
+}
+
+// Each thing that has a dialog to edit it, with the screen and the clicks that open that.
+table Editable  | screen: Str     | clicks: List<Text> {
+  run           | "log"           | ["Change run 1.02", "Edit…"]
+  session       | "log"           | ["Edit session"]
+  configuration | "tree&config=1" | ["More for Fin", "Edit…"]
+  settings      | "ledger"        | ["Season", "Settings…"]
+}
+
+fn season_with_edited(edited: Editable) -> Season {
+  var season = drifting_season()
+  (session, fin) = (copy season.sessions[0], copy season.family.entry(1))
+  match edited {
+    :run => season.amend_run(Run { ..session.runs[1], downforce: 402.5 })
+    :session => season.amend_session(session.id, session.title, session.date, fin.id)
+    :configuration => season.amend_config(Entry { ..fin, area: :diffuser })
+    :settings => season.settings.drag_cost = 2
+  }
+
+  season
+}
+
+test "no dialog erases what another tab saved meanwhile, or is held up by other work" {
+  set_time_limit(120s)
+  (opened, edited) = (each(Editable.all), each(Editable.all))
+  tab = open_with(drifting_season(), screen: opened.screen)
+  for label in opened.clicks { tab.click(label) }
+  tab.store(:local, "season", json.encode(season_with_edited(edited)))
+  tab.click("Save")
+  expect json.try_decode<Season>(tab.stored(:local, "season") else "") == season_with_edited(edited)
+  expect tab.count(role(:alert)) == if opened == edited { 1 } else { 0 }
 }
 
 fn use_at_random(screen: place.Screen) {
