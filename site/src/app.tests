@@ -51,9 +51,9 @@ fn season_with_edited(edited: Editable) -> Season {
   var season = drifting_season()
   (session, fin) = (copy season.sessions[0], copy season.family.entry(1))
   match edited {
-    :run => season.amend_run(Run { ..session.runs[1], downforce: 402.5 })
-    :session => season.amend_session(session.id, session.title, session.date, fin.id)
-    :configuration => season.amend_config(Entry { ..fin, area: :diffuser })
+    :run => season.amend_run(session.runs[1], Run { ..session.runs[1], downforce: 402.5 })
+    :session => season.amend_session(session, session.title, session.date, fin.id)
+    :configuration => season.amend_config(fin, Entry { ..fin, area: :diffuser })
     :settings => season.settings.drag_cost = 2
   }
 

@@ -45,6 +45,7 @@ pub fn change<R: Owned>(
       message: match refusal {
         seasons.Refusal(:missing) | family.Refusal(:no_parent | :id_taken) =>
           "That has been deleted since this was opened."
+        seasons.Refusal(:stale) => "Another tab has changed this. Cancel, and open it again."
         seasons.Refusal(:blank_name) => "Give it a name."
         seasons.Refusal(:name_taken) => "Another configuration already has that name."
         seasons.Refusal(:in_use) => "Runs or other configurations still depend on it."

@@ -42,7 +42,7 @@ fn perform(edit season: Season, deed: Deed, name: Str) {
     }
     :correct(pick, part) => {
       entry = picked(season, pick)
-      season.amend_config(Entry {
+      season.amend_config(entry, Entry {
         ..entry,
         change: toggling(season, entry.parent else return, [part]),
       })
@@ -61,8 +61,10 @@ fn perform(edit season: Season, deed: Deed, name: Str) {
     :run_reference(downforce) => {
       _ = season.log_run(session.id, session.reference, Amount.units(downforce / 8), 0)
     }
-    :strike_out(pick) =>
-      season.amend_run(Run { ..(session.runs.get(pick) else return), is_struck_out: true })
+    :strike_out(pick) => {
+      run = session.runs.get(pick) else return
+      season.amend_run(run, Run { ..run, is_struck_out: true })
+    }
   }
 }
 
@@ -107,7 +109,7 @@ fn without_loose_ends(take season: Season) -> Season {
       session.runs.map(run => run.config == session.reference and not run.is_struck_out)
     for place, run in session.runs {
       if not is_reference[..place + 1].has(true) or not is_reference[place..].has(true) {
-        season.amend_run(Run { ..run, is_struck_out: true })
+        season.amend_run(run, Run { ..run, is_struck_out: true })
       }
     }
   }

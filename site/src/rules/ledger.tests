@@ -112,7 +112,7 @@ fn check_after(sessions: [List<(Car, Reading)>], struck_out: Reading? = none) ->
   }
 
   for run in season.sessions.flat_map(session => session.runs) {
-    if run.downforce == struck_out { season.amend_run(Run { ..run, is_struck_out: true }) }
+    if run.downforce == struck_out { season.amend_run(run, Run { ..run, is_struck_out: true }) }
   }
 
   ledger_of(season).check?.whole_car.finding

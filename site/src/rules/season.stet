@@ -18,8 +18,9 @@ pub data Settings {
 
 pub Settings is Json
 
-// Something is `missing` if another tab has just deleted it.
-pub type Refusal = missing | blank_name | name_taken | in_use
+// Something is `missing` if another tab has just deleted it. A correction names what it was made
+// from, and is `stale` if another tab has changed that since.
+pub type Refusal = missing | stale | blank_name | name_taken | in_use
 
 // The adopted branch is the lineage of `current`, which is the car as it would race today.
 pub type Season {
@@ -47,6 +48,11 @@ fn Season.take_id(edit self) -> Int {
   @next_id - 1
 }
 
+pub fn Season.amend_settings(edit self, was: Settings, settings: Settings) {
+  if @settings != was { fail Refusal.stale }
+  @settings = settings
+}
+
 // Configurations
 
 pub fn Season.config_named(self, name: Str) -> ConfigId? {
@@ -71,8 +77,9 @@ pub fn Season.add_config(
   @take_id()
 }
 
-pub fn Season.amend_config(edit self, entry: Entry) {
+pub fn Season.amend_config(edit self, was: Entry, entry: Entry) {
   if not @family.has(entry.id) { fail Refusal.missing }
+  if @family.entry(entry.id) != was { fail Refusal.stale }
   @check_name(entry.name, entry.id)
   @replace_family(@family.amended(entry))
 }
@@ -118,14 +125,18 @@ pub fn Season.add_session(
 
 pub fn Season.amend_session(
   edit self,
-  id: SessionId,
+  was: Session,
   title: Str,
   date: time.Date,
   reference: ConfigId,
 ) {
   if not @family.has(reference) { fail Refusal.missing }
-  index = @session_index(id)
+  index = @session_index(was.id)
   edit session = @sessions[index]
+  if session.title != was.title or session.date != was.date or session.reference != was.reference {
+    fail Refusal.stale
+  }
+
   session.title = title
   session.date = date
   session.reference = reference
@@ -158,9 +169,10 @@ pub fn Season.log_run(
   @take_id()
 }
 
-pub fn Season.amend_run(edit self, run: Run) {
+pub fn Season.amend_run(edit self, was: Run, run: Run) {
   if not @family.has(run.config) { fail Refusal.missing }
   (index, place) = @locate(run.id)
+  if @sessions[index].runs[place] != was { fail Refusal.stale }
   @sessions[index].runs[place] = run
 }
 

@@ -6,7 +6,8 @@ test "two configurations can't share a name, however it's capitalized" {
   expect season.add_config("LAUNCH", baseline, change, :floor) fails Refusal.name_taken
   expect season.add_config(" ", baseline, change, :floor) fails Refusal.blank_name
   fin = season.add_config("Fin", baseline, change, :floor)
-  season.amend_config(Entry { ..season.family.entry(fin), name: "FIN" })
+  entry = copy season.family.entry(fin)
+  season.amend_config(entry, Entry { ..entry, name: "FIN" })
   expect season.config_named("fin") == fin
 }
 
@@ -27,7 +28,7 @@ test "runs can be corrected, moved and removed" {
   var season = new_season()
   log_session(edit season, baseline, [(baseline, 1), (baseline, 2), (baseline, 3)])
   runs = copy season.sessions[0].runs
-  season.amend_run(Run { ..runs[1], downforce: 20 })
+  season.amend_run(runs[1], Run { ..runs[1], downforce: 20 })
   season.move_run(runs[2].id, true)
   season.move_run(runs[0].id, true)
   expect season.sessions[0].runs.map(run => "{run.downforce}") == ["1.00", "3.00", "20.00"]

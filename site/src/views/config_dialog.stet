@@ -17,16 +17,16 @@ pub view ConfigDialog() {
   if @opened is some(first) { <ConfigForm key={first.id} first={first}/> }
 }
 
-fn save(draft: ConfigDraft) {
+fn save(draft: ConfigDraft, was: Entry?) {
   if draft.misfit(state.season.family) is some(message) { fail Problem { message } }
   (name, change) = (draft.final_name(), draft.change())
   if draft.parent is not none and change.size() == 0 {
     fail Problem { message: "Take off or fit at least one part." }
   }
 
-  if draft.id is some(id) {
-    entry = Entry { id, name, parent: draft.parent, change, area: draft.area }
-    state.change("the edit to {name}", it => it.amend_config(entry))
+  if was is some(original) {
+    entry = Entry { id: original.id, name, parent: draft.parent, change, area: draft.area }
+    state.change("the edit to {name}", it => it.amend_config(original, entry))
   } else if draft.parent is some(parent) {
     id = state.change("adding {name}", it => it.add_config(name, parent, change, draft.area))
     if place.screen == :log { run_form.choose(id) } else { router.push(place.of_config(id)) }
@@ -37,6 +37,7 @@ fn save(draft: ConfigDraft) {
 
 view ConfigForm(first: ConfigDraft) {
   var draft = first
+  var was: Entry? = first.id.map(id => copy state.season.family.entry(id))
   var problem: Text? = none
 
   live family = state.season.family
@@ -45,7 +46,7 @@ view ConfigForm(first: ConfigDraft) {
   heading = if first.id is none { "New configuration" } else { "Edit configuration" }
 
   <dialog.AlertDialog class="roomy" aria-label={heading} on.close={@opened = none}>
-    <form on.submit={save(@draft) catch refusal { @problem = refusal.message }}>
+    <form on.submit={save(@draft, @was) catch refusal { @problem = refusal.message }}>
       <h2>{heading}</h2>
       if @draft.parent is not none {
         <Ancestry draft={edit @draft}/>

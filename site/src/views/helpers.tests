@@ -30,7 +30,7 @@ pub fn worked_season() -> Season {
   season.adopt(flap)
   measure(edit season, flap, baseline, -1.5)
   for entry in season.family.entries()[1..] {
-    season.amend_config(Entry { ..entry, name: entry.change.fitted.keys().join("+") })
+    season.amend_config(entry, Entry { ..entry, name: entry.change.fitted.keys().join("+") })
   }
 
   season

@@ -70,7 +70,7 @@ test "a provisional run is marked in the table and the chart, even with no refer
   expect tab.texts(css(".runs .warning")) == ["+2.00", "Provisional"]
 
   for run in copy season.sessions[0].runs {
-    if run.config == baseline { season.amend_run(Run { ..run, is_struck_out: true }) }
+    if run.config == baseline { season.amend_run(run, Run { ..run, is_struck_out: true }) }
   }
 
   bare = open_with(season, screen: "log")

@@ -6,6 +6,7 @@ import ../state
 import ./form_parts { ConfigOptions, ProblemNote, ReadingFields, both_readings }
 
 pub view RunDialog(run: Run, label: Str, on.close) {
+  var was = run
   var config: ConfigId = run.config
   var downforce: Reading? = run.downforce
   var drag: Reading? = run.drag
@@ -14,8 +15,9 @@ pub view RunDialog(run: Run, label: Str, on.close) {
 
   fn save() {
     (down, back) = both_readings(@downforce, @drag)
-    amended = Run { ..run, config: @config, downforce: down, drag: back, note: @note.trim() }
-    state.change("the edit to run {label}", it => it.amend_run(amended))
+    original = copy @was
+    amended = Run { ..original, config: @config, downforce: down, drag: back, note: @note.trim() }
+    state.change("the edit to run {label}", it => it.amend_run(original, amended))
     on.close()
   }
 

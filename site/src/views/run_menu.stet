@@ -8,7 +8,7 @@ import ../state
 fn toggle_struck_out(run: Run, label: Str) {
   amended = Run { ..run, is_struck_out: not run.is_struck_out }
   verb = if run.is_struck_out { "restoring" } else { "striking out" }
-  state.change_or_tell("{verb} run {label}", it => it.amend_run(amended))
+  state.change_or_tell("{verb} run {label}", it => it.amend_run(run, amended))
 }
 
 fn move(id: RunId, label: Str, is_earlier: Bool) {

@@ -22,6 +22,7 @@ pub view SeasonDialog() {
 }
 
 view SeasonForm(is_new: Bool) {
+  var was = state.season.settings
   var title = if is_new { "" } else { state.season.settings.title }
   var unit = state.unit
   var drag_cost: DragCost? = state.season.settings.drag_cost
@@ -37,7 +38,7 @@ view SeasonForm(is_new: Bool) {
 
     cost = @drag_cost else fail Problem { message: "Say what a unit of drag costs, from 0 to 10." }
     settings = Settings { title: @title.trim(), unit: @unit.trim(), drag_cost: cost }
-    if is_new { start(settings, @car_name.trim(), @parts) } else { change_settings(settings) }
+    if is_new { start(settings, @car_name.trim(), @parts) } else { change_settings(@was, settings) }
     @opened = none
   }
 
@@ -92,7 +93,10 @@ fn start(settings: Settings, car_name: Str, parts: [Text]) {
 }
 
 // Someone who retitles the example has made it their own, so it stops being marked as one.
-fn change_settings(settings: Settings) {
-  is_example = state.season.settings.is_example and settings.title == state.season.settings.title
-  state.change("the change of settings", it => it.settings = Settings { ..settings, is_example })
+fn change_settings(was: Settings, settings: Settings) {
+  is_example = was.is_example and settings.title == was.title
+  state.change("the change of settings", it => it.amend_settings(was, Settings {
+    ..settings,
+    is_example,
+  }))
 }

@@ -10,9 +10,9 @@ import ../rules/runs { Session, SessionId }
 import ../state
 import ./form_parts { ConfigOptions, ProblemNote }
 
-// A new session has no id yet.
+// `was` is the session that's being corrected, as it stood when the dialog opened.
 data Draft {
-  id: SessionId?,
+  was: Session?,
   title: Text,
   date: time.Date?,
   reference: ConfigId,
@@ -23,7 +23,7 @@ var draft: Draft? = none
 
 pub fn start_session() {
   @draft = Draft {
-    id: none,
+    was: none,
     title: "",
     date: locale.local_date(Clock.now()),
     reference: state.season.current,
@@ -32,7 +32,7 @@ pub fn start_session() {
 
 pub fn edit_session(session: Session) {
   @draft = Draft {
-    id: session.id,
+    was: session,
     title: session.title,
     date: session.date,
     reference: session.reference,
@@ -42,8 +42,8 @@ pub fn edit_session(session: Session) {
 fn save(form: Draft) {
   date = form.date else fail state.Problem { message: "Enter the session's date." }
   title = if form.title.is_blank() { "Tunnel session" } else { form.title.trim() }
-  if form.id is some(id) {
-    state.change("the edit to {title}", it => it.amend_session(id, title, date, form.reference))
+  if form.was is some(was) {
+    state.change("the edit to {title}", it => it.amend_session(was, title, date, form.reference))
   } else {
     id = state.change("starting {title}", it => it.add_session(title, date, form.reference))
     router.push(place.of_session(id))
@@ -68,7 +68,7 @@ fn delete(id: SessionId) {
 
 pub view SessionDialog() {
   if @draft is some(draft) {
-    heading = if draft.id is none { "New session" } else { "Edit session" }
+    heading = if draft.was is none { "New session" } else { "Edit session" }
     <dialog.AlertDialog aria-label={heading} on.close={@draft = none}>
       <form on.submit={submit()}>
         <h2>{heading}</h2>
@@ -81,14 +81,14 @@ pub view SessionDialog() {
         </label>
         <ProblemNote problem={draft.problem}/>
         <footer>
-          if draft.id is some(id) {
-            <button type="button" class="ghost danger apart" on.click={delete(id)}>
+          if draft.was is some(was) {
+            <button type="button" class="ghost danger apart" on.click={delete(was.id)}>
               "Delete session"
             </button>
           }
           <button type="button" on.click={@draft = none}>"Cancel"</button>
           <button class="primary">
-            if draft.id is none { "Start session" } else { "Save" }
+            if draft.was is none { "Start session" } else { "Save" }
           </button>
         </footer>
       </form>
