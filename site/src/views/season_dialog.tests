@@ -117,7 +117,7 @@ test "every way of replacing the season warns first, unless it's the example as 
   tab.click(way)
   if way == "Download or open…" {
     tab.add_file("other.json", "application/json", json.encode(drifting_season()))
-    tab.drop_files(css(".drop-zone"), ["other.json"])
+    tab.type("Choose a file", "other.json")
   }
 
   expect tab.has_text(css("body"), "To keep that, download it first.") == (work != :nothing)
