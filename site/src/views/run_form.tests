@@ -31,6 +31,14 @@ test "a half-filled form logs nothing, and keeps what was typed" {
   expect tab.count(css(".runs .status")) == 4 and tab.value("Downforce (pts)") == "404"
 }
 
+test "a reading that's been typed outlasts a look at the family tree" {
+  tab = open_with(drifting_season(), screen: "log")
+  tab.type("Downforce (pts)", "404.25")
+  tab.click("Family tree")
+  tab.click("Run log")
+  expect tab.value("Downforce (pts)") == "404.25"
+}
+
 test "pressing Log run twice logs one run" {
   tab = open_with(drifting_season(), screen: "log")
   log_run(tab, "Fin", "405")
