@@ -39,6 +39,20 @@ test "a reading that's been typed outlasts a look at the family tree" {
   expect tab.value("Downforce (pts)") == "404.25"
 }
 
+test "a half-entered run is kept wherever one goes, until it's logged" {
+  set_time_limit(120s)
+  tab = open_with(worked_season(), screen: "log")
+  entered = [
+    ("Configuration", "1"), ("Downforce (pts)", "404.25"), ("Drag (pts)", "99.75"), ("Note", "Wet"),
+  ]
+  for (field, text) in entered { tab.type(field, text) }
+  tab.click(each("Ledger", "Family tree", "Combinations", "Retests", css(".sessions a:last-child")))
+  tab.click("Run log")
+  for (field, text) in entered { expect tab.value(field) == text }
+  tab.click("Log run")
+  for (field, _) in entered { expect tab.value(field) == "" }
+}
+
 test "pressing Log run twice logs one run" {
   tab = open_with(drifting_season(), screen: "log")
   log_run(tab, "Fin", "405")
