@@ -14,15 +14,17 @@ import ./form_parts { ConfigOptions, ProblemNote, ReadingFields, both_readings }
 // The configuration for the next run, which other screens can choose ahead of time.
 var chosen: ConfigId? = none
 
+// These are outside the form too, so that they outlast a look at another screen.
+var downforce: Reading? = none
+var drag: Reading? = none
+var note = ""
+
 pub fn choose(config: ConfigId) {
   @chosen = config
   Window.focus("next-downforce")
 }
 
 pub view RunForm(session: Session, index: Size) {
-  var downforce: Reading? = none
-  var drag: Reading? = none
-  var note = ""
   var problem: Text? = none
 
   live label = Spot { session: index, place: session.runs.size }.label()
