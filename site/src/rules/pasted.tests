@@ -19,6 +19,22 @@ test "a row that could be misread is refused" {
   expect readings("Launch,400,5,100,2") fails BadRow { number: 1, .. }
 }
 
+test "a reading that's split at its comma isn't taken for two" {
+  expect readings("Launch, 1,200.5, 400") fails BadRow { number: 1, .. }
+  expect readings("Launch,400,100,25") fails BadRow { number: 1, .. }
+  expect readings("Launch, 400, 100, 25") == ["400.00 100.00 25"]
+  expect readings("Launch,400.5,100.2,25") == ["400.50 100.20 25"]
+  expect readings("Launch\t400\t100\t25") == ["400.00 100.00 25"]
+}
+
+test "a point that may mark thousands isn't taken for a decimal point" {
+  expect readings("Launch;1.200;400") fails BadRow { number: 1, .. }
+}
+
+test "a first run with mistakes in it isn't taken for a header" {
+  expect readings("Lunch\t\t100\nLaunch\t400\t100") fails BadRow { number: 1, .. }
+}
+
 test "no text makes the reader panic" (text: Text) {
   _ = readings(text) catch _ { return }
 }
