@@ -35,6 +35,63 @@ test "a first run with mistakes in it isn't taken for a header" {
   expect readings("Lunch\t\t100\nLaunch\t400\t100") fails BadRow { number: 1, .. }
 }
 
+// How a spreadsheet might write a reading.
+table Style           | decimal_mark: Str | thousands_mark: Str {
+  plain               | "."               | ""
+  grouped             | "."               | ","
+  continental         | ","               | ""
+  continental_grouped | ","               | "."
+}
+
+table Layout    | separator: Str {
+  tabs          | "\t"
+  commas        | ","
+  spaced_commas | ", "
+  semicolons    | ";"
+}
+
+data Written { whole: i16, hundredths: Hundredths? }
+type Hundredths = Int where 0 <= it <= 99
+
+fn Written.text(self, style: Style) -> Text {
+  whole = Int(@whole).with_commas().replace(",", style.thousands_mark)
+  if @hundredths is some(decimals) {
+    "{whole}{style.decimal_mark}{decimals.zero_pad(2)}"
+  } else {
+    whole
+  }
+}
+
+fn Written.value(self) -> Text { "{@whole}.{(@hundredths else 0).zero_pad(2)}" }
+
+test "however a sheet writes its readings, they're read as they were meant or refused" (
+  runs: List<(Written, Written, Bool)>,
+  style: Style,
+  layout: Layout,
+  has_header: Bool,
+) {
+  var text = if has_header { ["Car", "Downforce", "Drag\n"].join(layout.separator) } else { "" }
+  var meant = List<Text>()
+  for (downforce, drag, has_note) in runs {
+    text.add(["Launch", downforce.text(style), drag.text(style)].join(layout.separator))
+    text.add(if has_note { "{layout.separator}Wet\n" } else { "\n" })
+    meant.push("{downforce.value()} {drag.value()} {if has_note { "Wet" } else { "" }}")
+  }
+
+  found = readings(text) catch _ {
+    expect style != :plain
+    return
+  }
+
+  expect found == meant
+}
+
+test "a first row that has a reading is logged or refused, and never dropped" {
+  cells = [each("Launch", "Lunch", ""), each("400", "n/a", ""), each("100", "n/a", "")]
+  found = readings("{cells.join("\t")}\nLaunch\t400\t100") catch _ { return }
+  expect found.size == 2 or (cells[1] != "400" and cells[2] != "100")
+}
+
 test "no text makes the reader panic" (text: Text) {
   _ = readings(text) catch _ { return }
 }
