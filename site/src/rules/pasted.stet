@@ -10,7 +10,8 @@ pub data BadRow { number: Int, reason: Text }
 
 // One bad row refuses them all, since leaving out a run would change the drift of its neighbors.
 pub fn read_runs(text: Str, season: Season) -> List<PastedRun> {
-  rows = csv.rows(text, csv.guess_separator(text)) catch error {
+  separator = csv.guess_separator(text)
+  rows = csv.rows(text, separator) catch error {
     fail BadRow { number: error.line, reason: "has a quotation mark or a line break out of place" }
   }
 
@@ -18,6 +19,12 @@ pub fn read_runs(text: Str, season: Season) -> List<PastedRun> {
   for index, row in rows {
     if row.all(cell => cell.is_blank()) or (index == 0 and is_header(row, season)) { continue }
     runs.push(read_row(row, index + 1, season))
+    if separator == ',' and may_split_a_reading(row) {
+      fail BadRow {
+        number: index + 1,
+        reason: "may have a comma inside a reading. Take it out, or put a space after each comma between cells",
+      }
+    }
   }
 
   runs
@@ -27,6 +34,16 @@ fn is_header(row: [Text], season: Season) -> Bool {
   season.config_named(row[0]) is none
     and row.size >= 3
     and not row[1].bytes.any(byte => byte.is_digit())
+    and not is_number(row[2])
+}
+
+fn is_number(cell: Str) -> Bool { cell.replace(",", "").trim().to_float() is not none }
+
+// A reading such as 1,200.5 or 400,5 would become two cells, and push a number into the note.
+fn may_split_a_reading(row: [Text]) -> Bool {
+  row.size > 3
+    and is_number(row[3])
+    and [1, 2].any(at => not row[at].has('.') and row[at + 1].bytes.first()?.is_digit() == true)
 }
 
 fn read_row(row: [Text], number: Int, season: Season) -> PastedRun {
@@ -48,7 +65,7 @@ fn read_row(row: [Text], number: Int, season: Season) -> PastedRun {
   }
 }
 
-// A comma is a decimal mark only if it can't be marking thousands.
+// A comma or a point is a decimal mark only if it can't be marking thousands.
 fn read_reading(cell: Str, number: Int) -> Reading {
   typed = cell.trim()
   spelled = if typed.cut(',').1 is some(decimals) and decimals.size <= 2 {
@@ -57,7 +74,12 @@ fn read_reading(cell: Str, number: Int) -> Reading {
     typed
   }
 
-  if Amount.read(spelled) is some(amount) and Reading.of(amount) is some(reading) { return reading }
+  if spelled.cut('.').1?.size != 3
+      and Amount.read(spelled) is some(amount)
+      and Reading.of(amount) is some(reading) {
+    return reading
+  }
+
   fail BadRow {
     number,
     reason: "has “{typed}”, which isn't a reading of up to 100000 with at most two decimals",
