@@ -10,6 +10,22 @@ experimental, and it has been tried only in Chromium.
     stet prove
     stet release        # writes a static site to site/dist
 
+## Questions for the owner
+
+- **Are two configurations with the same parts repeats of each other?** They aren't today, so one
+  can show a real gain of 1.00 and its twin a real loss of 1.00. The dialog warns of a twin. Pooling
+  them would call both results scatter.
+- **Should "real" need a wider margin?** A gain has only to beat a typical gap between repeats, so a
+  part that does nothing will sometimes pass. Twice the scatter would pass fewer, and miss more.
+- **Should a provisional check of the whole car displace a settled one?** It does today if it's of a
+  later car, so one unbracketed run turns "don't add up" into "too early to say". The earlier answer
+  could stay until the new check is settled.
+- **Should a package be named for a retest by itself?** Only its members are today. So one that was
+  left off despite a real gain isn't named if each of its parts lost alone.
+- **Is the browser's ordinary storage enough?** A browser that's killed may lose its last minute of
+  saves, and two tabs that save in the same few milliseconds may lose one. Keeping each run as a
+  record of its own would narrow both, but saved seasons would have to be moved over.
+
 ## Using it
 
 The first visit opens an invented season. Look around, and then choose **Start your own**.
@@ -72,7 +88,8 @@ The proofs are about calls that return, and they stop at site/src/rules. The res
 - Which combinations are found, and that their members make up the change. A step's promise rests on
   that.
 - The exact margin by which a combination is judged.
-- The retests' stakes and reasons. Only their order is proved.
+- The retests' stakes, ages and reasons. It's proved only that they're in order, and that "Run it
+  again" is of a car on the adopted branch.
 - The heights in the family tree, and the total for each area of the car.
 - That an edit, a paste or a save changes the log as it should.
 - All that the screens show, and that they use the season's own cost of drag. Page tests read which
@@ -103,10 +120,12 @@ The brief leaves these open.
   packages. The change is then treated as one that was never tried in pieces.
 - **A retest's stake** is what reversing the decision was measured to win, plus twice the scatter,
   plus any gain that its adopted combination lost. Each later change adds a quarter to its weight,
-  or a half in the same area of the car.
-- **Readings** have two decimals, and are from −100,000 to 100,000.
-- **One season** is kept at a time. If two tabs save in the same few milliseconds, the browser may
-  lose one of the changes.
+  or a half in the same area of the car. A member is cleared of a lost gain once the trial that's
+  most like today's car is on the combined car, or on one that descends from it.
+- **Readings** have two decimals, and are from −100,000 to 100,000. A paste is refused if a reading
+  has a mark that may be for thousands, or may have been split at a comma into the note's column.
+- **One season** is kept at a time. Replacing it comes with a warning, unless it's the example as it
+  came. A correction is refused if another tab has changed the same thing since its dialog opened.
 
 ## The code
 
