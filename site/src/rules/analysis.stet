@@ -82,6 +82,10 @@ pub fn analyze(season: Season, lens: Lens) -> Analysis {
   trials = run_trials(season.family, evidence)
   combinations = find_combinations(season.family, trials)
   ledger = draw_up(season, evidence, trials, combinations)
+
+  // Each step has a parent, so none is the starting car.
+  prove every step in ledger.steps { step.config != baseline }
+
   retests = rank_retests(season, trials, combinations, evidence.scatter)
   Analysis { evidence, trials, combinations, ledger, retests }
 }
