@@ -28,6 +28,13 @@ pub fn take_off(edit season: Season, parent: ConfigId, parts: [Text]) -> ConfigI
   season.add_config(name, parent, Change { removed: Set.of(parts) }, :several)
 }
 
+// Adds a configuration that makes the same change to the same parent.
+pub fn twin_of(edit season: Season, config: ConfigId) -> ConfigId {
+  entry = copy season.family.entry(config)
+  parent = entry.parent else panic("the baseline has no change to copy")
+  season.add_config("Twin {season.family.configs.size}", parent, entry.change, entry.area)
+}
+
 // Logs a session from each run's configuration and downforce. Every run's drag is 100.
 pub fn log_session(
   edit season: Season,

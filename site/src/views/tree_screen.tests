@@ -1,4 +1,8 @@
 import test_tabs { css, role }
+import ../rules/family { baseline }
+import ../rules/fixtures { log_session, measure, new_season, try_out, twin_of }
+import ../rules/runs { Amount }
+import ../rules/season { Season }
 import ./helpers { drifting_season, fit_part, open_with, worked_season }
 
 with test_tabs
@@ -71,4 +75,35 @@ test "a provisional step stands as high as its rough gain" {
   season.remove_run(season.sessions[0].runs[1].id)
   expect open_with(season, screen: "tree").attribute(css("[data-verdict=provisional] .dot"), "cy")
     == "24"
+}
+
+// What the panel says of a configuration's downforce.
+fn downforce_of(season: Season, config: Int) -> List<Text> {
+  tab = open_with(season, screen: "tree&config={config}")
+  expect tab.has_text(css(".season-bar p"), "scatter 0.10 pts")
+  tab.texts(css(".gains > :first-child dd"))
+}
+
+// One car gains 1.00, and then its twin gains `gain`.
+fn twins_when_second_gains(gain: Amount) -> List<Text> {
+  var season = new_season()
+  first = try_out(edit season, baseline, ["fin"], 1)
+  twin = twin_of(edit season, first)
+  measure(edit season, baseline, twin, gain)
+  downforce_of(season, first) + downforce_of(season, twin)
+}
+
+test "twins keep their own gains, and each has to beat the difference between them" {
+  expect twins_when_second_gains(-1)
+    == ["+1.00 ± 2.00", "Within scatter", "−1.00 ± 2.00", "Within scatter"]
+  expect twins_when_second_gains(0.7) == ["+1.00 ± 0.30", "Real gain", "+0.70 ± 0.30", "Real gain"]
+}
+
+test "a twin's provisional run widens no scatter" {
+  var season = new_season()
+  first = try_out(edit season, baseline, ["fin"], 1)
+  twin = twin_of(edit season, first)
+  log_session(edit season, baseline, [(baseline, 400), (twin, 399)])
+  expect downforce_of(season, first) == ["+1.00 ± 0.10", "Real gain"]
+  expect downforce_of(season, twin) == ["−1.00 ± 0.10", "Provisional"]
 }
