@@ -3,7 +3,7 @@ import ./combinations { Combination, find_combinations, is_from_trials }
 import ./comparison { compare }
 import ./evidence { Evidence, gather }
 import ./evidence_spec {
-  are_all_gaps, are_all_marks, has_measured, is_bracketed, marks_show_the_log,
+  are_all_gaps, are_all_marks, beats_twins, has_measured, is_bracketed, marks_show_the_log,
 }
 import ./family { baseline }
 import ./ledger { Ledger, draw_up }
@@ -56,6 +56,21 @@ pub fn analyze(season: Season, lens: Lens) -> Analysis {
         and trial.samples.size > 0
         and every sample in trial.samples { is_bracketed(season.sessions, sample.spot) }
     }
+  }
+
+  // Nor is a change, or the whole car's gain, unless it beats the difference between either of its
+  // cars and any twin of that car.
+  claim every id, trial in result.trials.by_config {
+    if trial.finding.verdict.is_real() {
+      season.family.configs.get(id)?.entry.parent is some(parent)
+        and beats_twins(trial.finding.gain, parent, season.family, found)
+        and beats_twins(trial.finding.gain, id, season.family, found)
+    }
+  }
+
+  claim if result.ledger.check is some(check) and check.whole_car.finding.verdict.is_real() {
+    beats_twins(check.whole_car.finding.gain, baseline, season.family, found)
+      and beats_twins(check.whole_car.finding.gain, check.config, season.family, found)
   }
 
   // The season is never judged unless one session measured both the starting car and an adopted one

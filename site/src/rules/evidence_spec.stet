@@ -1,7 +1,8 @@
 // What the evidence has to hold, said from the log alone. Only claims use these.
+import ./comparison { compare }
 import ./drift { has_reference, has_reference_on_both_sides, is_height_above_drift, is_rough_gain }
 import ./evidence { Evidence, Gap, Mark, Spot }
-import ./family { ConfigId }
+import ./family { ConfigId, Family }
 import ./lens { Lens }
 import ./runs { Amount, Session }
 
@@ -96,6 +97,28 @@ pub spec fn are_all_gaps(gaps: [Gap], misses: [Mark], corrected: [Mark]) -> Bool
 
 pub spec fn in_hundredths(gaps: [Gap]) -> [(ConfigId, Int)] {
   gaps.map(gap => (gap.config, gap.size.units))
+}
+
+// Whether the two have exactly the same parts, and the first was added first.
+pub spec fn are_twins(family: Family, earlier: ConfigId, later: ConfigId) -> Bool {
+  earlier < later
+    and family.configs.get(earlier) is some(one)
+    and family.configs.get(later) is some(other)
+    and one.parts.same_as(other.parts)
+}
+
+// Whether the gain is larger than each settled difference between this car and a twin of it.
+pub spec fn beats_twins(gain: Amount, car: ConfigId, family: Family, evidence: Evidence) -> Bool {
+  every earlier: ConfigId {
+    every later: ConfigId {
+      if (car == earlier or car == later)
+          and are_twins(family, earlier, later)
+          and compare(evidence, earlier, later) is some(between)
+          and not between.finding.is_provisional {
+        gain.abs() > between.finding.gain.abs()
+      }
+    }
+  }
 }
 
 // Whether one of the marks from this session is of the car, or against it.
