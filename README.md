@@ -12,9 +12,6 @@ experimental, and it has been tried only in Chromium.
 
 ## Questions for the owner
 
-- **Are two configurations with the same parts repeats of each other?** They aren't today, so one
-  can show a real gain of 1.00 and its twin a real loss of 1.00. The dialog warns of a twin. Pooling
-  them would call both results scatter.
 - **Should "real" need a wider margin?** A gain has only to beat a typical gap between repeats, so a
   part that does nothing will sometimes pass. Twice the scatter would pass fewer, and miss more.
 - **Should a provisional check of the whole car displace a settled one?** It does today if it's of a
@@ -55,12 +52,17 @@ and is larger than each of these:
 
 - The season's scatter. With no scatter to go by, nothing is real.
 - The own scatter of each of the two cars, and of each reference car that the comparison rests on.
+  A car's own scatter is at least its largest difference from a twin.
 - The scatter of the comparison's own repeats, of either car.
 - The scatter of the reference runs in each session that the comparison rests on.
 
 The season's scatter is made of every reference run's miss and every gap between successive
 corrected repeats, each booked to the car that ran. It's their root mean square, rounded up by less
 than a hundredth, and a sum's scatter adds its parts' as squares.
+
+**A gain is never called real unless it beats the measured difference between either of its cars and
+any twin of that car.** Twins are configurations with exactly the same parts. This is proved of each
+configuration's gain over its parent, and of the whole car's.
 
 **Each configuration's parts list is exactly its parent's with the logged changes applied.**
 This is proved of every family tree that the page can hold, including one that's been corrected or
@@ -108,7 +110,10 @@ The brief leaves these open.
   how far each reference run is off the line between its neighbors. It's a typical gap and not a
   confidence interval, so a narrow "real" gain can still be luck. A tie isn't real.
 - **Two cars are compared** directly if one was the other's reference, and otherwise through a
-  reference that they share. Two configurations with the same parts aren't pooled.
+  reference that they share.
+- **Twins** are the same car, so a difference between them is scatter. It's the size of the
+  later-added one's gain over the earlier, from corrected runs alone. They keep their own gains, the
+  season's scatter leaves them out, and only a session's reference configuration brackets a run.
 - **The booked total** includes steps that are within scatter, since they're on the car.
 - **The whole-car check** is of the latest adopted configuration that has shared a session with the
   starting car, not counting runs that are struck out. It's provisional until one session has both

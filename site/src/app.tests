@@ -17,6 +17,7 @@ test "the method is explained from any screen" {
   tab = open_tab("/?view=retests")
   tab.click("How it works")
   expect tab.count(css("dialog h3")) == 5
+  expect tab.has_text(css("dialog"), "own scatter is at least the largest difference")
   tab.click("Close")
   expect tab.count(css("dialog h3")) == 0
 }

@@ -3,15 +3,17 @@ import ./combinations { Combination, find_combinations, is_from_trials }
 import ./comparison { compare }
 import ./evidence { Evidence, gather }
 import ./evidence_spec {
-  are_all_gaps, are_all_marks, beats_twins, has_measured, is_bracketed, marks_show_the_log,
+  are_all_gaps, are_all_marks, are_all_twin_gaps, beats_gaps, beats_twins, gaps_cover_twins,
+  has_measured, is_bracketed, marks_show_the_log,
 }
-import ./family { baseline }
+import ./family { ConfigId, baseline }
 import ./ledger { Ledger, draw_up }
 import ./ledger_spec { has_its_promise, is_latest_check, is_settled }
 import ./lens { Lens }
 import ./retests { Retest, rank_retests }
 import ./season { Season }
 import ./trials { Trials, run_trials }
+import ./runs { Amount }
 
 pub data Analysis {
   evidence: Evidence,
@@ -30,6 +32,7 @@ pub fn analyze(season: Season, lens: Lens) -> Analysis {
   claim are_all_marks(found.provisional, :provisional, season.sessions, lens)
   claim are_all_marks(found.misses, :miss, season.sessions, lens)
   claim are_all_gaps(found.gaps, found.misses, found.corrected)
+  claim are_all_twin_gaps(found.twin_gaps, season.family, found.corrected)
 
   // The trials, the combinations and the ledger come from that evidence.
   claim every id, config in season.family.configs {
@@ -92,8 +95,18 @@ pub fn analyze(season: Season, lens: Lens) -> Analysis {
       and check.whole_car.finding.gain > scatter
   }
 
-  evidence = gather(season.sessions, lens)
+  evidence = gather(season, lens)
   proof marks_show_the_log(evidence.corrected, season.sessions, lens)
+  prove every gain: Amount {
+    every car: ConfigId {
+      if beats_gaps(gain, car, evidence.twin_gaps) {
+        beats_twins(gain, car, season.family, evidence)
+      }
+    }
+  } by {
+    gaps_cover_twins(gain, car, season.family, evidence)
+  }
+
   trials = run_trials(season.family, evidence)
   combinations = find_combinations(season.family, trials)
   ledger = draw_up(season, evidence, trials, combinations)

@@ -1,5 +1,6 @@
 // The gain from one configuration to another.
 import ./evidence { Evidence, Mark, Spot }
+import ./evidence_spec { beats_gaps }
 import ./family { ConfigId }
 import ./runs { Amount }
 import ./scatter { gaps_between, scatter_of }
@@ -26,6 +27,12 @@ pub fn compare(evidence: Evidence, from: ConfigId, to: ConfigId) -> Comparison? 
       and size > (evidence.own_scatter(from) else 0)
       and size > (evidence.own_scatter(to) else 0)
       and size > (spread(found.samples) else 0)
+  }
+
+  // So it beats each gap between either car and a twin.
+  claim if result is some(found) and found.finding.verdict.is_real() {
+    beats_gaps(found.finding.gain, from, evidence.twin_gaps)
+      and beats_gaps(found.finding.gain, to, evidence.twin_gaps)
   }
 
   // However quiet the rest of the season was, it also beats the scatter of what it rests on. That's
@@ -68,6 +75,11 @@ pub fn compare(evidence: Evidence, from: ConfigId, to: ConfigId) -> Comparison? 
 
   if compare_by(evidence.corrected, evidence, from, to, false) is some(found) { return found }
   compare_by(evidence.corrected + evidence.provisional, evidence, from, to, true)
+}
+
+// The gain that these runs show, with no verdict.
+pub fn gain_between(marks: [Mark], from: ConfigId, to: ConfigId) -> Amount? {
+  mean(samples_in(marks, from, to).map(sample => sample.gain))
 }
 
 fn compare_by(

@@ -1,6 +1,6 @@
 import ./evidence { gather }
 import ./family { baseline }
-import ./fixtures { fit, log_session, new_season }
+import ./fixtures { fit, log_session, new_season, take_off, twin_of }
 import ./lens { Lens }
 import ./runs { Reading }
 import ./season { Season }
@@ -17,7 +17,7 @@ fn season_of(sessions: [(ConfigId, List<(ConfigId, Reading)>)]) -> Season {
 }
 
 fn finding(season: Season, from: ConfigId, to: ConfigId) -> Finding? {
-  compare(gather(season.sessions, Lens {}), from, to)?.finding
+  compare(gather(season, Lens {}), from, to)?.finding
 }
 
 test "a gain is the mean of its repeats, and their gap is the scatter" {
@@ -61,7 +61,7 @@ fn quiet(car: ConfigId) -> (ConfigId, List<(ConfigId, Reading)>) {
 
 test "a quiet season doesn't excuse a part whose own repeats disagree" {
   season = season_of([quiet(0), (0, [(0, 400), (fin, 400.1), (fin, 401.1), (0, 400)])])
-  expect gather(season.sessions, Lens {}).scatter == 0.19
+  expect gather(season, Lens {}).scatter == 0.19
   expect finding(season, 0, fin) == Finding(0.6, 1, false)
 }
 
@@ -122,4 +122,50 @@ test "gains over two different references are never subtracted" {
   other = fit(edit season, baseline, ["vane"])
   log_session(edit season, other, [(other, 400), (fin, 401), (other, 400)])
   expect finding(season, fin, fence) is none
+}
+
+test "a gain has to beat its parent's difference from a twin, however the twin was built" {
+  var season = season_of([quiet(0), (fin, [(fin, 400), (fence, 400.6), (fin, 400)])])
+  twin = take_off(edit season, fence, ["fence"])
+  expect finding(season, fin, fence) == Finding(0.6, 0, false)
+  log_session(edit season, fin, [(fin, 400), (twin, 399.4), (fin, 400)])
+  expect finding(season, fin, fence) == Finding(0.6, 0.6, false)
+}
+
+test "a gain has to beat the difference between its reference car and a twin of that" {
+  var season = season_of([quiet(0), (0, [(0, 400), (fin, 401), (fence, 401.6), (0, 400)])])
+  twin = take_off(edit season, fin, ["fin"])
+  log_session(edit season, twin, [(twin, 400), (0, 401), (twin, 400)])
+  expect finding(season, fin, fence) == Finding(0.6, 1, false)
+}
+
+test "each of three twins has its own largest difference, or its repeats' scatter if that's more" {
+  var season = season_of([])
+  (second, third) = (twin_of(edit season, fin), twin_of(edit season, fin))
+  log_session(edit season, 0, [(0, 400), (fin, 401), (second, 401.2), (third, 401.5), (0, 400)])
+  cars = [0, fin, second, third]
+  evidence = gather(season, Lens {})
+  expect cars.map(car => evidence.own_scatter(car) else 0) == [0, 0.5, 0.3, 0.5]
+
+  // Twins aren't repeats, so there's still no scatter to judge by.
+  expect finding(season, 0, fin) == Finding(1, none, false)
+  log_session(edit season, 0, [(0, 400), (second, 400.2), (second, 402.2), (0, 400)])
+  expect gather(season, Lens {}).own_scatter(second) == 1.59
+}
+
+// The earlier twin's two references would count 2 to 1, and the later one's count equally.
+test "the difference between twins is the later one's gain over the earlier" {
+  var season = season_of([])
+  twin = twin_of(edit season, fin)
+  log_session(edit season, 0, [(0, 400), (fin, 401), (fin, 401), (twin, 401), (0, 400)])
+  log_session(edit season, fence, [(fence, 400), (fin, 399), (twin, 399.6), (fence, 400)])
+  expect finding(season, twin, fin)?.gain == -0.2
+  expect gather(season, Lens {}).own_scatter(fin) == 0.3
+}
+
+test "a twin of the reference car brackets no run" {
+  var season = season_of([])
+  twin = take_off(edit season, fin, ["fin"])
+  log_session(edit season, 0, [(0, 400), (fin, 401), (twin, 400)])
+  expect finding(season, 0, fin)?.verdict == :provisional
 }

@@ -1,13 +1,15 @@
 // What a season's runs show once the drift is out, ready for any two configurations to be compared.
 import ./drift
 import ./evidence_spec {
-  are_all_gaps, are_all_marks, are_marks_until, gaps_of_repeats, has_both, has_car, in_hundredths,
-  is_bracketed, is_unsettled, latest_gain,
+  are_all_gaps, are_all_marks, are_all_twin_gaps, are_marks_until, gaps_of_repeats, has_both,
+  has_car, in_hundredths, is_bracketed, is_unsettled, latest_gain,
 }
 import ./family { ConfigId }
 import ./lens { Lens }
-import ./runs { Amount, Session }
+import ./runs { Amount }
 import ./scatter { is_root_mean, scatter_of }
+import ./season { Season }
+import ./twins { TwinGap, find_twin_gaps }
 
 // Where a run is in the log, as the index of its session and its index there.
 pub data Spot { session: Size, place: Size }
@@ -27,6 +29,8 @@ pub type Evidence {
   // How far each reference run is off the line between its neighbors.
   pub readonly misses: List<Mark>,
   pub readonly gaps: List<Gap>,
+  // These count toward the twins' own scatters, and not toward the season's.
+  pub readonly twin_gaps: List<TwinGap>,
   // The whole season's scatter, which is none until something has been repeated.
   pub readonly scatter: Amount?,
 }
@@ -35,23 +39,24 @@ pub type Evidence {
     is_root_mean(scatter, @gaps.sum(gap => gap.size.units * gap.size.units), @gaps.size)
   }
 
-pub fn gather(sessions: [Session], lens: Lens) -> Evidence {
-  claim every mark in result.corrected { is_bracketed(sessions, mark.spot) }
+pub fn gather(season: Season, lens: Lens) -> Evidence {
+  claim every mark in result.corrected { is_bracketed(season.sessions, mark.spot) }
 
   // No run is left out, counted twice, or booked to another car.
-  claim are_all_marks(result.corrected, :corrected, sessions, lens)
-  claim are_all_marks(result.provisional, :provisional, sessions, lens)
-  claim are_all_marks(result.misses, :miss, sessions, lens)
+  claim are_all_marks(result.corrected, :corrected, season.sessions, lens)
+  claim are_all_marks(result.provisional, :provisional, season.sessions, lens)
+  claim are_all_marks(result.misses, :miss, season.sessions, lens)
 
   // The scatter is made of the misses and the corrected repeats, so no provisional run touches it.
   claim are_all_gaps(result.gaps, result.misses, result.corrected)
+  claim are_all_twin_gaps(result.twin_gaps, season.family, result.corrected)
 
   var corrected = List<Mark>(), provisional = List<Mark>(), misses = List<Mark>()
-  for index, session in sessions {
+  for index, session in season.sessions {
     for place, run in session.runs {
-      invariant are_marks_until(corrected, :corrected, sessions, lens, index, place)
-      invariant are_marks_until(provisional, :provisional, sessions, lens, index, place)
-      invariant are_marks_until(misses, :miss, sessions, lens, index, place)
+      invariant are_marks_until(corrected, :corrected, season.sessions, lens, index, place)
+      invariant are_marks_until(provisional, :provisional, season.sessions, lens, index, place)
+      invariant are_marks_until(misses, :miss, season.sessions, lens, index, place)
 
       spot = Spot { session: index, place }
       (config, reference) = (run.config, session.reference)
@@ -65,7 +70,9 @@ pub fn gather(sessions: [Session], lens: Lens) -> Evidence {
   }
 
   gaps = misses.map(miss => Gap { config: miss.config, size: miss.gain }) + repeat_gaps(corrected)
-  Evidence { corrected, provisional, misses, gaps, scatter: scatter_of(gaps.map(gap => gap.size)) }
+  twin_gaps = find_twin_gaps(season.family, corrected)
+  scatter = scatter_of(gaps.map(gap => gap.size))
+  Evidence { corrected, provisional, misses, gaps, twin_gaps, scatter }
 }
 
 fn repeat_gaps(marks: [Mark]) -> List<Gap> {
@@ -88,8 +95,32 @@ fn repeat_gaps(marks: [Mark]) -> List<Gap> {
   gaps
 }
 
-// The scatter between one configuration's own repeats.
+// The scatter between one configuration's repeats, or its widest gap from a twin if that's larger.
 pub fn Evidence.own_scatter(self, config: ConfigId) -> Amount? {
+  spec repeats = @repeat_scatter(config)
+  claim if repeats is some(least) { result is some(scatter) and scatter >= least }
+  claim every gap in @twin_gaps {
+    if gap.earlier == config or gap.later == config {
+      result is some(scatter) and scatter >= gap.size
+    }
+  }
+
+  // No other car's twins count against it.
+  claim result == repeats or any gap in @twin_gaps {
+    (gap.earlier == config or gap.later == config) and result == gap.size
+  }
+
+  var largest = @repeat_scatter(config)
+  for gap in @twin_gaps {
+    if gap.earlier == config or gap.later == config {
+      largest = max(largest else gap.size, gap.size)
+    }
+  }
+
+  largest
+}
+
+fn Evidence.repeat_scatter(self, config: ConfigId) -> Amount? {
   spec count = @gaps.count(gap => gap.config == config)
   spec squares =
     @gaps.sum(gap => if gap.config == config { gap.size.units * gap.size.units } else { 0 })
@@ -117,7 +148,7 @@ pub fn Evidence.session_scatter(self, session: Size) -> Amount? {
 // Keeps only the marks from sessions that measured both cars. If a session has only provisional
 // runs of one, all of its marks are provisional here. The scatter is still the season's.
 pub fn Evidence.back_to_back(self, one: ConfigId, other: ConfigId) -> Evidence {
-  claim result.scatter == @scatter and result.gaps == @gaps
+  claim result.scatter == @scatter and result.gaps == @gaps and result.twin_gaps == @twin_gaps
   claim result.corrected
     == @corrected.filter(mark => has_both(@corrected, mark.spot.session, one, other))
   claim result.provisional

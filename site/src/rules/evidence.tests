@@ -12,7 +12,7 @@ test "a later reference car's misses are its own, and a gain over it has to beat
   log_session(edit season, baseline, quiet)
   log_session(edit season, fin, [(fin, 400), (fin, 401), (fence, 401.1), (fin, 400)])
 
-  evidence = gather(season.sessions, Lens {})
+  evidence = gather(season, Lens {})
   expect evidence.scatter == 0.19
   expect evidence.own_scatter(baseline) == 0
   expect evidence.own_scatter(fin) == 1
@@ -34,6 +34,6 @@ test "a repeat is set against the latest corrected run of that car, over the sam
   ])
   log_session(edit season, vane, [(vane, 400), (fin, 394), (vane, 400)])
   log_session(edit season, baseline, [(baseline, 410), (fin, 410.9), (baseline, 410)])
-  expect gather(season.sessions, Lens {}).gaps
+  expect gather(season, Lens {}).gaps
     == [Gap { config: fin, size: 0.3 }, Gap { config: fin, size: -0.4 }]
 }

@@ -1,10 +1,11 @@
 // What the evidence has to hold, said from the log alone. Only claims use these.
-import ./comparison { compare }
+import ./comparison { compare, gain_between }
 import ./drift { has_reference, has_reference_on_both_sides, is_height_above_drift, is_rough_gain }
 import ./evidence { Evidence, Gap, Mark, Spot }
 import ./family { ConfigId, Family }
 import ./lens { Lens }
 import ./runs { Amount, Session }
+import ./twins { TwinGap }
 
 pub spec fn is_bracketed(sessions: [Session], spot: Spot) -> Bool {
   session = sessions.get(spot.session) else return false
@@ -107,6 +108,22 @@ pub spec fn are_twins(family: Family, earlier: ConfigId, later: ConfigId) -> Boo
     and one.parts.same_as(other.parts)
 }
 
+// Whether the gaps are just the sizes of the gains that these marks show between twins.
+pub spec fn are_all_twin_gaps(gaps: [TwinGap], family: Family, marks: [Mark]) -> Bool {
+  (every gap in gaps {
+    are_twins(family, gap.earlier, gap.later)
+      and gain_between(marks, gap.earlier, gap.later) is some(gain)
+      and gap.size == gain.abs()
+  })
+    and every later, _ in family.configs {
+      every earlier, _ in family.configs {
+        if are_twins(family, earlier, later) and gain_between(marks, earlier, later) is not none {
+          any gap in gaps { gap.earlier == earlier and gap.later == later }
+        }
+      }
+    }
+}
+
 // Whether the gain is larger than each settled difference between this car and a twin of it.
 pub spec fn beats_twins(gain: Amount, car: ConfigId, family: Family, evidence: Evidence) -> Bool {
   every earlier: ConfigId {
@@ -119,6 +136,18 @@ pub spec fn beats_twins(gain: Amount, car: ConfigId, family: Family, evidence: E
       }
     }
   }
+}
+
+pub spec fn beats_gaps(gain: Amount, car: ConfigId, gaps: [TwinGap]) -> Bool {
+  every gap in gaps {
+    if gap.earlier == car or gap.later == car { gain.abs() > gap.size }
+  }
+}
+
+// No twin is missing from the gaps, so to beat those is to beat every twin.
+pub proof fn gaps_cover_twins(gain: Amount, car: ConfigId, family: Family, evidence: Evidence) {
+  require are_all_twin_gaps(evidence.twin_gaps, family, evidence.corrected)
+  claim if beats_gaps(gain, car, evidence.twin_gaps) { beats_twins(gain, car, family, evidence) }
 }
 
 // Whether one of the marks from this session is of the car, or against it.

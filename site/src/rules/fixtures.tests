@@ -71,6 +71,4 @@ pub fn try_out(
   config
 }
 
-pub fn trials_of(season: Season) -> Trials {
-  run_trials(season.family, gather(season.sessions, Lens {}))
-}
+pub fn trials_of(season: Season) -> Trials { run_trials(season.family, gather(season, Lens {})) }

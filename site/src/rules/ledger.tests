@@ -6,12 +6,7 @@ import ./runs { Reading, Run }
 
 fn ledger_of(season: Season) -> Ledger {
   trials = trials_of(season)
-  draw_up(
-    season,
-    gather(season.sessions, Lens {}),
-    trials,
-    find_combinations(season.family, trials),
-  )
+  draw_up(season, gather(season, Lens {}), trials, find_combinations(season.family, trials))
 }
 
 // Two steps are adopted, of 1.00 and 0.50, and a larger gain is left on a side branch.

@@ -2,7 +2,7 @@
 import ./combinations { Combination }
 import ./comparison { compare }
 import ./evidence { Evidence }
-import ./evidence_spec { has_both }
+import ./evidence_spec { beats_gaps, has_both }
 import ./family { baseline }
 import ./ledger { Check, Step }
 import ./scatter { is_root_mean, squared_scatter }
@@ -63,14 +63,17 @@ pub spec fn is_latest_check(latest: Check?, steps: [Step], evidence: Evidence) -
 }
 
 // A settled check has a session with corrected runs for both cars, and a real one beats the
-// season's scatter.
+// season's scatter and both cars' gaps from their twins.
 pub spec fn is_well_founded(check: Check, evidence: Evidence) -> Bool {
   finding = check.whole_car.finding
   (finding.is_provisional or any mark in evidence.corrected {
     has_both(evidence.corrected, mark.spot.session, baseline, check.config)
   })
     and (if finding.verdict.is_real() {
-      evidence.scatter is some(scatter) and finding.gain.abs() > scatter
+      evidence.scatter is some(scatter)
+        and finding.gain.abs() > scatter
+        and beats_gaps(finding.gain, baseline, evidence.twin_gaps)
+        and beats_gaps(finding.gain, check.config, evidence.twin_gaps)
     })
 }
 

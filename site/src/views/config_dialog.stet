@@ -130,7 +130,9 @@ view Preview(draft: ConfigDraft) {
       />
       if draft.twin(family) is some(twin) {
         <p class="warning">
-          "{family.name(twin)} has the same parts. Runs of the two won't count as repeats."
+          "{family.name(twin)} has the same parts, so the two are twins. "
+          "Each keeps its own gain, but a difference between them counts as scatter for both. "
+          "It leaves the season's scatter alone, and only a session's reference configuration brackets a run."
         </p>
       }
     }

@@ -40,7 +40,9 @@ test "a change that's empty, impossible or misnamed is refused" {
   tab.click("Add configuration")
   expect tab.texts(role(:alert)) == ["fin is already on that car."]
   tab.type("Built on", "Launch")
-  expect tab.is_visible("fin has the same parts. Runs of the two won't count as repeats.")
+  expect tab.texts(css(".preview .warning")) == [
+    "fin has the same parts, so the two are twins. Each keeps its own gain, but a difference between them counts as scatter for both. It leaves the season's scatter alone, and only a session's reference configuration brackets a run.",
+  ]
   tab.click("Add configuration")
   expect tab.texts(role(:alert)) == ["Another configuration already has that name."]
   tab.click("Cancel")

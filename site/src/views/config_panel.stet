@@ -50,8 +50,7 @@ pub view ConfigPanel(config: Config) {
 view Gains(from: ConfigId, to: ConfigId) {
   <dl class="gains">
     for measure in Measure.all {
-      finding =
-        compare(gather(state.season.sessions, Lens { ..state.lens, measure }), from, to)?.finding
+      finding = compare(gather(state.season, Lens { ..state.lens, measure }), from, to)?.finding
       <div>
         <dt>{measure.label}</dt>
         <dd><Gain finding={finding}/><Scatter finding={finding}/></dd>
