@@ -133,3 +133,17 @@ test "a check is provisional until one session has both cars between references"
   expect check_after(sessions)?.is_provisional == false
   expect check_after(sessions)?.gain == 1.5
 }
+
+// The two are 1.00 apart back to back, and level by way of a third car, so their difference is
+// 0.50.
+test "a whole car with just the starting car's parts shows no real gain over it" {
+  var season = new_season()
+  fin = try_out(edit season, baseline, ["fin"], 1)
+  bare = take_off(edit season, fin, ["fin"])
+  season.adopt(bare)
+  measure(edit season, baseline, bare, 1)
+  side = fit(edit season, baseline, ["side"])
+  measure(edit season, side, baseline, 0)
+  measure(edit season, side, bare, 0)
+  expect ledger_of(season).check?.whole_car.finding == Finding(1, 1, false)
+}
