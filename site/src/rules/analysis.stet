@@ -3,8 +3,8 @@ import ./combinations { Combination, find_combinations, is_from_trials }
 import ./comparison { compare }
 import ./evidence { Evidence, gather }
 import ./evidence_spec {
-  are_all_gaps, are_all_marks, are_all_twin_gaps, beats_gaps, beats_twins, gaps_cover_twins,
-  has_measured, is_bracketed, marks_show_the_log,
+  are_all_gaps, are_all_marks, are_all_twin_gaps, are_twins, beats_gaps, beats_twins,
+  gaps_cover_twins, has_measured, is_bracketed, marks_show_the_log,
 }
 import ./family { ConfigId, baseline }
 import ./ledger { Ledger, draw_up }
@@ -74,6 +74,11 @@ pub fn analyze(season: Season, lens: Lens) -> Analysis {
   claim if result.ledger.check is some(check) and check.whole_car.finding.verdict.is_real() {
     beats_twins(check.whole_car.finding.gain, baseline, season.family, found)
       and beats_twins(check.whole_car.finding.gain, check.config, season.family, found)
+  }
+
+  // The starting car never shows a real gain or loss over its own twin.
+  claim if result.ledger.check is some(check) and are_twins(season.family, baseline, check.config) {
+    not check.whole_car.finding.verdict.is_real()
   }
 
   // The season is never judged unless one session measured both the starting car and an adopted one
