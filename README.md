@@ -62,7 +62,8 @@ than a hundredth, and a sum's scatter adds its parts' as squares.
 
 **A gain is never called real unless it beats the measured difference between either of its cars and
 any twin of that car.** Twins are configurations with exactly the same parts. This is proved of each
-configuration's gain over its parent, and of the whole car's.
+configuration's gain over its parent, and of the whole car's. So is that a whole car with just the
+starting car's parts never shows a real gain or loss over it.
 
 **Each configuration's parts list is exactly its parent's with the logged changes applied.**
 This is proved of every family tree that the page can hold, including one that's been corrected or

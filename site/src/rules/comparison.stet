@@ -58,6 +58,10 @@ pub fn compare(evidence: Evidence, from: ConfigId, to: ConfigId) -> Comparison? 
       and mean(found.samples.map(sample => sample.gain)) == found.finding.gain
   }
 
+  claim if result is some(found) and not found.finding.is_provisional {
+    can_be_compared(evidence.corrected, from, to)
+  }
+
   // The scatter is the largest of all those, so a gain that beats them all is real.
   claim if result is some(found) {
     spec used = if settled.is_empty() {
@@ -79,6 +83,8 @@ pub fn compare(evidence: Evidence, from: ConfigId, to: ConfigId) -> Comparison? 
 
 // The gain that these runs show, with no verdict.
 pub fn gain_between(marks: [Mark], from: ConfigId, to: ConfigId) -> Amount? {
+  claim (result is not none) == can_be_compared(marks, from, to)
+
   mean(samples_in(marks, from, to).map(sample => sample.gain))
 }
 
@@ -166,6 +172,10 @@ spec fn shows_gain(mark: Mark, from: ConfigId, to: ConfigId, marks: [Mark]) -> B
     or (mark.config == to and mark.reference == from)
     or (mark.config == to
       and any other in marks { other.config == from and other.reference == mark.reference })
+}
+
+pub spec fn can_be_compared(marks: [Mark], from: ConfigId, to: ConfigId) -> Bool {
+  any mark in marks { shows_gain(mark, from, to, marks) }
 }
 
 // Whether this run's reading goes into the gain between the two cars.

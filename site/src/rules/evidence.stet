@@ -1,4 +1,5 @@
 // What a season's runs show once the drift is out, ready for any two configurations to be compared.
+import ./comparison { can_be_compared, gain_between }
 import ./drift
 import ./evidence_spec {
   are_all_gaps, are_all_marks, are_all_twin_gaps, are_marks_until, gaps_of_repeats, has_both,
@@ -146,13 +147,23 @@ pub fn Evidence.session_scatter(self, session: Size) -> Amount? {
 }
 
 // Keeps only the marks from sessions that measured both cars. If a session has only provisional
-// runs of one, all of its marks are provisional here. The scatter is still the season's.
+// runs of one, all of its marks are provisional here. The scatter is still the season's. If
+// `other` is a later twin of `one`, what these sessions show between them is one more gap.
 pub fn Evidence.back_to_back(self, one: ConfigId, other: ConfigId) -> Evidence {
-  claim result.scatter == @scatter and result.gaps == @gaps and result.twin_gaps == @twin_gaps
+  claim result.scatter == @scatter and result.gaps == @gaps
+  claim if @has_twin_gap(one, other) and gain_between(result.corrected, one, other) is some(gain) {
+    result.twin_gaps == @twin_gaps + [TwinGap { earlier: one, later: other, size: gain.abs() }]
+  } else {
+    result.twin_gaps == @twin_gaps
+  }
+
   claim result.corrected
     == @corrected.filter(mark => has_both(@corrected, mark.spot.session, one, other))
   claim result.provisional
     == (@corrected + @provisional).filter(mark => is_unsettled(self, mark.spot.session, one, other))
+
+  // Two cars that can be compared back to back can be compared by the whole season.
+  claim if can_be_compared(result.corrected, one, other) { can_be_compared(@corrected, one, other) }
 
   marks = @corrected + @provisional
   settled = sessions_with(@corrected, one).intersection(sessions_with(@corrected, other))
@@ -162,11 +173,22 @@ pub fn Evidence.back_to_back(self, one: ConfigId, other: ConfigId) -> Evidence {
     unsettled.has(session) == is_unsettled(self, session, one, other)
   }
 
+  corrected = @corrected.filter(mark => settled.has(mark.spot.session))
+  var twin_gaps = @twin_gaps
+  if @has_twin_gap(one, other) and gain_between(corrected, one, other) is some(gain) {
+    twin_gaps.push(TwinGap { earlier: one, later: other, size: gain.abs() })
+  }
+
   Evidence {
     ..self,
-    corrected: @corrected.filter(mark => settled.has(mark.spot.session)),
+    corrected,
     provisional: marks.filter(mark => unsettled.has(mark.spot.session)),
+    twin_gaps,
   }
+}
+
+pub fn Evidence.has_twin_gap(self, earlier: ConfigId, later: ConfigId) -> Bool {
+  @twin_gaps.any(gap => gap.earlier == earlier and gap.later == later)
 }
 
 fn sessions_with(marks: [Mark], car: ConfigId) -> Set<Size> {

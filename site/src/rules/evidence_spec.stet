@@ -1,5 +1,5 @@
 // What the evidence has to hold, said from the log alone. Only claims use these.
-import ./comparison { compare, gain_between }
+import ./comparison { can_be_compared, compare, gain_between }
 import ./drift { has_reference, has_reference_on_both_sides, is_height_above_drift, is_rough_gain }
 import ./evidence { Evidence, Gap, Mark, Spot }
 import ./family { ConfigId, Family }
@@ -117,7 +117,7 @@ pub spec fn are_all_twin_gaps(gaps: [TwinGap], family: Family, marks: [Mark]) ->
   })
     and every later, _ in family.configs {
       every earlier, _ in family.configs {
-        if are_twins(family, earlier, later) and gain_between(marks, earlier, later) is not none {
+        if are_twins(family, earlier, later) and can_be_compared(marks, earlier, later) {
           any gap in gaps { gap.earlier == earlier and gap.later == later }
         }
       }

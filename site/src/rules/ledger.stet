@@ -89,17 +89,27 @@ fn latest_check(steps: [Step], evidence: Evidence) -> Check? {
 
   first_depth = if steps.size == 1 { 1 } else { 2 }
   for depth in reverse first_depth..=steps.size {
-    config = steps[depth - 1].config
-    whole_car = compare(evidence.back_to_back(baseline, config), baseline, config) else continue
-    return Check {
-      config,
-      depth,
-      surplus: surplus_over(steps[..depth], whole_car.finding),
-      whole_car,
-    }
+    if check_at(depth, steps, evidence) is some(check) { return check }
   }
 
   none
+}
+
+fn check_at(depth: Size, steps: [Step], evidence: Evidence) -> Check? {
+  require 1 <= depth <= steps.size
+  spec car = steps[depth - 1].config
+  claim result?.whole_car == compare(evidence.back_to_back(baseline, car), baseline, car)
+  claim if result is some(check) {
+    check.config == car
+      and check.depth == depth
+      and is_surplus(check.surplus, check.whole_car.finding, steps[..depth])
+  }
+
+  claim if result is some(check) { is_well_founded(check, evidence) }
+
+  config = steps[depth - 1].config
+  whole_car = try compare(evidence.back_to_back(baseline, config), baseline, config)
+  Check { config, depth, surplus: surplus_over(steps[..depth], whole_car.finding), whole_car }
 }
 
 fn surplus_over(steps: [Step], whole_car: Finding) -> Finding {

@@ -1,6 +1,6 @@
 // What the ledger has to hold. Only claims use these.
 import ./combinations { Combination }
-import ./comparison { compare }
+import ./comparison { can_be_compared, compare }
 import ./evidence { Evidence }
 import ./evidence_spec { beats_gaps, has_both }
 import ./family { baseline }
@@ -63,7 +63,7 @@ pub spec fn is_latest_check(latest: Check?, steps: [Step], evidence: Evidence) -
 }
 
 // A settled check has a session with corrected runs for both cars, and a real one beats the
-// season's scatter and both cars' gaps from their twins.
+// season's scatter and both cars' gaps from their twins, and has no such gap between them.
 pub spec fn is_well_founded(check: Check, evidence: Evidence) -> Bool {
   finding = check.whole_car.finding
   (finding.is_provisional or any mark in evidence.corrected {
@@ -74,6 +74,8 @@ pub spec fn is_well_founded(check: Check, evidence: Evidence) -> Bool {
         and finding.gain.abs() > scatter
         and beats_gaps(finding.gain, baseline, evidence.twin_gaps)
         and beats_gaps(finding.gain, check.config, evidence.twin_gaps)
+        and can_be_compared(evidence.corrected, baseline, check.config)
+        and not evidence.has_twin_gap(baseline, check.config)
     })
 }
 
