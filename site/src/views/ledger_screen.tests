@@ -1,8 +1,10 @@
-import test_tabs { css, in_row }
+import test_tabs { BrowserTab, css, in_row }
 import ../rules/family { baseline }
 import ../rules/fixtures { fit, log_session, measure, new_season, try_out }
 import ../rules/runs { Amount }
-import ./helpers { open_with, season_without_repeats, worked_season }
+import ../rules/parts { Change }
+import ../rules/season { Season }
+import ./helpers { log_run, open_with, season_without_repeats, worked_season }
 
 with test_tabs
 
@@ -125,4 +127,58 @@ test "a combined step has the verdict and the scatter of what it gained, and not
   expect tab.texts(css(".steps .verdict, .steps .scatter")) == ["Within scatter", "± 0.10"]
   expect tab.attribute(css(".steps .solid"), "data-verdict") == "noise"
   expect tab.texts(css(".car figcaption")) == ["Booked in each area, with +0.05 more elsewhere"]
+}
+
+// A and B each gain 1.00, but only 1.00 together. C is adopted on top of them, and isn't measured.
+fn season_short_at_b() -> Season {
+  var season = new_season()
+  for name in ["A", "B", "C"] {
+    parent = season.current
+    config = season.add_config(name, parent, Change { fitted: Set.of([Text(name)]) }, :floor)
+    season.adopt(config)
+    if name != "C" { measure(edit season, parent, config, 1) }
+    if name == "B" { measure(edit season, config, baseline, -1) }
+  }
+
+  season
+}
+
+fn expect_short_at_b(tab: BrowserTab) {
+  expect tab.texts(css("h1")) == ["The gains don't add up."]
+  expect tab.texts(css(".totals .figure")) == ["+2.00", "+2.00", "+1.00 ± 0.10"]
+  expect tab.has_text(css(".later"), "This covers the car up to B.")
+}
+
+test "a settled answer stays while the next check waits for its closing reference run" {
+  var season = season_short_at_b()
+  today = season.current
+  measure(edit season, season.family.lineage(today)[2], today, 0.5)
+  log_session(edit season, today, [(today, 400)])
+  tab = open_with(season)
+  expect_short_at_b(tab)
+  expect tab.count(css(".waiting")) == 0
+
+  tab.click("Run log")
+  log_run(tab, "Launch", "397.5")
+  tab.click("Ledger")
+  expect_short_at_b(tab)
+  expect tab.texts(css(".waiting")) == ["The check of C needs a reference run on both sides."]
+
+  tab.click("Run log")
+  log_run(tab, "C (reference)", "400")
+  tab.click("Ledger")
+  expect tab.texts(css("h1")) == ["The gains add up."]
+  expect tab.texts(css(".totals .figure")) == ["+2.50", "+2.50", "+2.50 ± 0.10"]
+  expect tab.count(css(".waiting, .later")) == 0
+}
+
+test "a settled answer stays while the next check waits for a step to be measured" {
+  var season = season_short_at_b()
+  today = season.current
+  log_session(edit season, today, [(today, 400), (baseline, 397.5), (today, 400)])
+  tab = open_with(season)
+  expect_short_at_b(tab)
+  expect tab.texts(css(".waiting")) == [
+    "The check of C isn't settled. C still has to be measured against its parent, between two reference runs.",
+  ]
 }
