@@ -8,7 +8,7 @@ import ./evidence_spec {
 }
 import ./family { ConfigId, baseline }
 import ./ledger { Ledger, draw_up }
-import ./ledger_spec { has_its_promise, is_latest_check, is_settled }
+import ./ledger_spec { first_depth, has_its_promise, has_settled_check, is_latest_check, is_settled }
 import ./lens { Lens }
 import ./retests { Retest, rank_retests }
 import ./season { Season }
@@ -91,6 +91,14 @@ pub fn analyze(season: Season, lens: Lens) -> Analysis {
         has_measured(session, baseline) and has_measured(session, check.config)
       })
       and every step in steps[..check.depth] { is_settled(step) }
+  }
+
+  // It's never too early to say while there's a scatter and any adopted car's check is settled,
+  // whatever else has been logged.
+  claim every depth in first_depth(steps)..=steps.size {
+    if has_settled_check(depth, steps, found) and found.scatter is not none {
+      result.ledger.answer() is :falls_short | :no_real_gain | :adds_up | :exceeds
+    }
   }
 
   // Its gains never add up unless the whole car gained more than the season's scatter.

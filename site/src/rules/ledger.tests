@@ -147,3 +147,34 @@ test "a whole car with just the starting car's parts shows no real gain over it"
   measure(edit season, side, bare, 0)
   expect ledger_of(season).check?.whole_car.finding == Finding(1, 1, false)
 }
+
+type Depth = Int where 0 <= it <= 4
+
+// Four steps are adopted. Each loose run is the last of a session that opens with its reference.
+test "the ledger goes by the latest settled check, whatever provisional runs are logged" (
+  unmeasured: Depth,
+  checked: List<Depth>,
+  loose_runs: List<(Depth, Depth, i8)>,
+) {
+  var season = new_season()
+  for depth in 1..=4 {
+    parent = season.current
+    car = fit(edit season, parent, ["part {depth}"])
+    season.adopt(car)
+    if depth != unmeasured { measure(edit season, parent, car, 1) }
+    if depth >= 2 and checked.has(depth) { measure(edit season, car, baseline, -2) }
+  }
+
+  cars = season.family.lineage(season.current)
+  latest = checked.filter(depth => depth >= 2 and not (1 <= unmeasured <= depth)).max() else return
+  before = ledger_of(season)
+  expect before.check?.config == cars[latest]
+  expect before.answer() == if latest == 2 { :adds_up } else { :falls_short }
+  for (reference, car, gain) in loose_runs {
+    if car == reference { continue }
+    runs: List<(ConfigId, Reading)> = [(cars[reference], 0), (cars[car], Amount.units(gain))]
+    log_session(edit season, cars[reference], runs)
+    after = ledger_of(season)
+    expect after.check == before.check and after.answer() == before.answer()
+  }
+}

@@ -43,18 +43,31 @@ pub spec fn is_surplus(surplus: Finding, whole_car: Finding, steps: [Step]) -> B
     }
 }
 
+// The first step is no check on a longer branch.
+pub spec fn first_depth(steps: [Step]) -> Int {
+  if steps.size == 1 { 1 } else { 2 }
+}
+
+// Whether one session measured the starting car and the car after `depth` steps, and every step up
+// to that car is settled.
+pub spec fn has_settled_check(depth: Int, steps: [Step], evidence: Evidence) -> Bool {
+  car = steps.get(depth - 1)?.config else return false
+  compare(evidence.back_to_back(baseline, car), baseline, car) is some(whole_car)
+    and not whole_car.finding.is_provisional
+    and every step in steps[..depth] { is_settled(step) }
+}
+
 // Whether the check sets the starting car against the last of the adopted cars that has been run
-// back to back with it. The first step is no check on a longer branch.
+// back to back with it.
 pub spec fn is_latest_check(latest: Check?, steps: [Step], evidence: Evidence) -> Bool {
-  first_depth = if steps.size == 1 { 1 } else { 2 }
-  (every depth in first_depth..=steps.size {
+  (every depth in first_depth(steps)..=steps.size {
     spec car = steps[depth - 1].config
     if depth > (latest?.depth else 0) {
       compare(evidence.back_to_back(baseline, car), baseline, car) is none
     }
   })
     and if latest is some(check) {
-      first_depth <= check.depth <= steps.size
+      first_depth(steps) <= check.depth <= steps.size
         and check.config == steps[check.depth - 1].config
         and compare(evidence.back_to_back(baseline, check.config), baseline, check.config)
           == check.whole_car
