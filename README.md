@@ -14,9 +14,6 @@ experimental, and it has been tried only in Chromium.
 
 - **Should "real" need a wider margin?** A gain has only to beat a typical gap between repeats, so a
   part that does nothing will sometimes pass. Twice the scatter would pass fewer, and miss more.
-- **Should a provisional check of the whole car displace a settled one?** It does today if it's of a
-  later car, so one unbracketed run turns "don't add up" into "too early to say". The earlier answer
-  could stay until the new check is settled.
 - **Should a package be named for a retest by itself?** Only its members are today. So one that was
   left off despite a real gain isn't named if each of its parts lost alone.
 - **Is the browser's ordinary storage enough?** A browser that's killed may lose its last minute of
@@ -65,6 +62,11 @@ any twin of that car.** Twins are configurations with exactly the same parts. Th
 configuration's gain over its parent, and of the whole car's. So is that a whole car with just the
 starting car's parts never shows a real gain or loss over it.
 
+**Logging a provisional run never turns a settled answer on the Ledger into "too early to say".**
+It's proved that the Ledger gives an answer whenever there's a scatter and any adopted car's check is
+settled, and that both depend on corrected runs alone. That logging a provisional run leaves the
+corrected runs, the check and the answer as they were is only tested.
+
 **Each configuration's parts list is exactly its parent's with the logged changes applied.**
 This is proved of every family tree that the page can hold, including one that's been corrected or
 opened from a file. So is that no change takes off a part that isn't there, or fits one that is, and
@@ -77,8 +79,9 @@ These are proved too, of the analysis that the page calls:
 - **Gains.** Every corrected run is counted once, with its own car and gain. A configuration's gain
   is the mean of what the runs show of it against its parent.
 - **The ledger.** Its steps are the lineage of today's car, each with its own gain. The whole-car
-  check is of the starting car against the latest adopted car that has shared a session with it, and
-  its surplus is the whole car's gain less what the steps up to that car promised.
+  check is the latest settled one, or the latest of all if none is settled, and a later one that it
+  passes over is the latest of all. Its surplus is the whole car's gain less what the steps up to that
+  car promised.
 - **The answer.** The season is judged only if one session measured both of those cars between
   reference runs, every step up to there is settled, and there's a scatter. The gains "don't add up"
   exactly when the shortfall beats its scatter. They "add up" exactly when the surplus is within it,
@@ -116,10 +119,13 @@ The brief leaves these open.
   later-added one's gain over the earlier, from corrected runs alone. They keep their own gains, the
   season's scatter leaves them out, and only a session's reference configuration brackets a run.
 - **The booked total** includes steps that are within scatter, since they're on the car.
-- **The whole-car check** is of the latest adopted configuration that has shared a session with the
-  starting car, not counting runs that are struck out. It's provisional until one session has both
-  cars between reference runs, or has one there against the other. The first step alone is no check
-  on a longer branch. Later steps are reported apart from it.
+- **A whole-car check** is of an adopted configuration that has shared a session with the starting
+  car, not counting runs that are struck out. It's settled once one session has both cars between
+  reference runs, or has one there against the other, and every step up to it is settled. The first
+  step alone is no check on a longer branch.
+- **The Ledger** goes by the latest settled check, and shows the latest unsettled one only if there's
+  none. Later steps are reported apart from it. If it passes over later checks, a line names the
+  latest one's car, and says if it needs a reference run and which step is the first to be measured.
 - **A combination** is a change that settled trials of smaller changes, or of the same change on a
   simpler car, make up exactly. Its shortfall has to beat their scatters, added as squares. The
   search for those trials gives up after 2,000 tries, which takes a dense web of overlapping

@@ -8,12 +8,15 @@ import ./evidence_spec {
 }
 import ./family { ConfigId, baseline }
 import ./ledger { Ledger, draw_up }
-import ./ledger_spec { first_depth, has_its_promise, has_settled_check, is_latest_check, is_settled }
+import ./ledger_spec {
+  first_depth, goes_by_right_check, has_its_promise, has_settled_check, is_settled,
+  settled_check_is_firm,
+}
 import ./lens { Lens }
 import ./retests { Retest, rank_retests }
+import ./runs { Amount }
 import ./season { Season }
 import ./trials { Trials, run_trials }
-import ./runs { Amount }
 
 pub data Analysis {
   evidence: Evidence,
@@ -48,7 +51,7 @@ pub fn analyze(season: Season, lens: Lens) -> Analysis {
       and has_its_promise(step, result.combinations)
   }
 
-  claim is_latest_check(result.ledger.check, steps, found)
+  claim goes_by_right_check(result.ledger, found)
 
   // No change is called real unless it beats the season's scatter, on runs that were made between
   // reference runs.
@@ -123,6 +126,10 @@ pub fn analyze(season: Season, lens: Lens) -> Analysis {
   trials = run_trials(season.family, evidence)
   combinations = find_combinations(season.family, trials)
   ledger = draw_up(season, evidence, trials, combinations)
+
+  proof if evidence.scatter is not none and ledger.check is some(check) {
+    settled_check_is_firm(check, ledger.steps, evidence)
+  }
 
   // Each step has a parent, so none is the starting car.
   prove every step in ledger.steps { step.config != baseline }

@@ -64,7 +64,7 @@ pub fn Combination.outcome(self) -> Outcome {
   }
 }
 
-spec fn can_be_judged(finding: Finding) -> Bool {
+pub spec fn can_be_judged(finding: Finding) -> Bool {
   not finding.is_provisional and finding.scatter is not none
 }
 

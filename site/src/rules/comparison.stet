@@ -58,8 +58,11 @@ pub fn compare(evidence: Evidence, from: ConfigId, to: ConfigId) -> Comparison? 
       and mean(found.samples.map(sample => sample.gain)) == found.finding.gain
   }
 
-  claim if result is some(found) and not found.finding.is_provisional {
-    can_be_compared(evidence.corrected, from, to)
+  claim (result is some(found) and not found.finding.is_provisional)
+    == can_be_compared(evidence.corrected, from, to)
+
+  claim if result is some(found) {
+    (found.finding.scatter is none) == (evidence.scatter is none)
   }
 
   // The scatter is the largest of all those, so a gain that beats them all is real.

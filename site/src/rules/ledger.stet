@@ -1,11 +1,12 @@
 // Totals the gains along the adopted branch, and checks the total against the whole car.
-import ./combinations { Combination }
+import ./combinations { Combination, can_be_judged }
 import ./comparison { Comparison, compare }
 import ./evidence { Evidence }
 import ./family { Area, ConfigId, Family, baseline }
 import ./ledger_spec {
-  has_its_promise, is_latest_check, is_settled, is_surplus, is_well_founded, promised_units,
-  promises_add_up,
+  are_members_firm, is_promise_firm, first_depth, goes_by_right_check, has_check, has_its_promise,
+  has_settled_check, is_latest_check, is_settled, is_surplus, is_true_check, is_well_founded,
+  promised_units, promises_add_up,
 }
 import ./runs { Amount }
 import ./scatter { total_of }
@@ -32,7 +33,13 @@ pub fn Step.promised(self) -> Amount {
 // how far that beat the promises of those steps.
 pub data Check { config: ConfigId, depth: Size, whole_car: Comparison, surplus: Finding }
 
-pub data Ledger { steps: List<Step>, check: Check? }
+fn Check.is_settled(self, steps: [Step]) -> Bool {
+  not @whole_car.finding.is_provisional and steps[..@depth].all(step => step.is_booked())
+}
+
+// The answer goes by `check`. `passed_over` is the latest check of all, if that isn't settled and
+// an earlier one is.
+pub data Ledger { steps: List<Step>, check: Check?, passed_over: Check? }
 
 pub fn booked_in(steps: [Step]) -> Amount {
   claim result == steps.sum(step => {
@@ -61,7 +68,11 @@ pub fn draw_up(
   claim result.steps.map(step => step.config) == season.family.lineage(season.current)[1..]
   claim every step in result.steps { step.finding == trials.finding(step.config) }
   claim every step in result.steps { has_its_promise(step, combinations) }
-  claim is_latest_check(result.check, result.steps, evidence)
+  claim if are_members_firm(combinations) {
+    every step in result.steps { is_promise_firm(step) }
+  }
+
+  claim goes_by_right_check(result, evidence)
   claim if result.check is some(check) { is_well_founded(check, evidence) }
 
   steps = season.family.lineage(season.current)[1..].map(config => {
@@ -69,10 +80,17 @@ pub fn draw_up(
     Step { config, finding, promise: promise_of(config, combinations) else finding }
   })
 
-  Ledger { check: latest_check(steps, evidence), steps }
+  choose_check(steps, evidence)
 }
 
 fn promise_of(config: ConfigId, combinations: [Combination]) -> Finding? {
+  claim match combinations.find_where(found => found.config == config and not found.is_undoing) {
+    some(index) => result == combinations[index].promised()
+    none => result is none
+  }
+
+  claim if are_members_firm(combinations) and result is some(promise) { can_be_judged(promise) }
+
   for combination in combinations {
     if combination.config == config and not combination.is_undoing { return combination.promised() }
   }
@@ -80,21 +98,37 @@ fn promise_of(config: ConfigId, combinations: [Combination]) -> Finding? {
   none
 }
 
-// Only a session that had both cars counts, since joining two sessions would be adding up steps
-// again. The first step is always measured against the baseline, so it's no check on a longer
-// branch.
-fn latest_check(steps: [Step], evidence: Evidence) -> Check? {
-  claim is_latest_check(result, steps, evidence)
-  claim if result is some(check) { is_well_founded(check, evidence) }
+// The first step is always measured against the baseline, so it's no check on a longer branch.
+fn choose_check(take steps: List<Step>, evidence: Evidence) -> Ledger {
+  claim result.steps == steps
+  claim goes_by_right_check(result, evidence)
+  claim if result.check is some(check) { is_well_founded(check, evidence) }
 
-  first_depth = if steps.size == 1 { 1 } else { 2 }
-  for depth in reverse first_depth..=steps.size {
-    if check_at(depth, steps, evidence) is some(check) { return check }
+  var unsettled: Check? = none
+  least_depth = if steps.size == 1 { 1 } else { 2 }
+  for depth in reverse least_depth..=steps.size {
+    invariant every later in depth + 1..=steps.size {
+      not has_settled_check(later, steps, evidence)
+    }
+
+    invariant if unsettled is some(latest) {
+      latest.depth > depth
+        and is_latest_check(latest, steps, evidence)
+        and is_well_founded(latest, evidence)
+    } else {
+      every later in depth + 1..=steps.size { not has_check(later, steps, evidence) }
+    }
+
+    check = check_at(depth, steps, evidence) else continue
+    if check.is_settled(steps) { return Ledger { steps, check, passed_over: unsettled } }
+    if unsettled is none { unsettled = check }
   }
 
-  none
+  Ledger { steps, check: unsettled, passed_over: none }
 }
 
+// Only a session that had both cars counts, since joining two sessions would be adding up steps
+// again.
 fn check_at(depth: Size, steps: [Step], evidence: Evidence) -> Check? {
   require 1 <= depth <= steps.size
   spec car = steps[depth - 1].config
@@ -106,6 +140,8 @@ fn check_at(depth: Size, steps: [Step], evidence: Evidence) -> Check? {
   }
 
   claim if result is some(check) { is_well_founded(check, evidence) }
+  claim (result is some(check) and check.is_settled(steps))
+    == has_settled_check(depth, steps, evidence)
 
   config = steps[depth - 1].config
   whole_car = try compare(evidence.back_to_back(baseline, config), baseline, config)
@@ -149,6 +185,7 @@ pub fn Ledger.answer(self) -> Answer {
     @check is some(check) and not check.surplus.is_provisional and check.surplus.scatter is not none
   }
 
+  claim if result == :too_early { @check is some(check) and not can_be_judged(check.surplus) }
   claim (result == :nothing_adopted) == @steps.is_empty()
   claim (result == :unchecked) == (not @steps.is_empty() and @check is none)
 

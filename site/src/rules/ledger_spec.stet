@@ -1,10 +1,10 @@
 // What the ledger has to hold. Only claims use these.
-import ./combinations { Combination }
+import ./combinations { Combination, can_be_judged }
 import ./comparison { can_be_compared, compare }
 import ./evidence { Evidence }
 import ./evidence_spec { beats_gaps, has_both }
-import ./family { baseline }
-import ./ledger { Check, Step }
+import ./family { ConfigId, baseline }
+import ./ledger { Check, Ledger, Step }
 import ./scatter { is_root_mean, squared_scatter }
 import ./verdict { Finding }
 
@@ -48,30 +48,62 @@ pub spec fn first_depth(steps: [Step]) -> Int {
   if steps.size == 1 { 1 } else { 2 }
 }
 
-// Whether one session measured the starting car and the car after `depth` steps, and every step up
-// to that car is settled.
-pub spec fn has_settled_check(depth: Int, steps: [Step], evidence: Evidence) -> Bool {
+// Whether the car after `depth` steps has been run back to back with the starting car.
+pub spec fn has_check(depth: Int, steps: [Step], evidence: Evidence) -> Bool {
   car = steps.get(depth - 1)?.config else return false
-  compare(evidence.back_to_back(baseline, car), baseline, car) is some(whole_car)
-    and not whole_car.finding.is_provisional
-    and every step in steps[..depth] { is_settled(step) }
+  compare(evidence.back_to_back(baseline, car), baseline, car) is not none
 }
 
-// Whether the check sets the starting car against the last of the adopted cars that has been run
-// back to back with it.
+// Whether the sessions that have corrected runs for both show this car's gain over the starting
+// car.
+spec fn is_measured_whole(car: ConfigId, evidence: Evidence) -> Bool {
+  marks = evidence.corrected
+  shared = marks.filter(mark => has_both(marks, mark.spot.session, baseline, car))
+  can_be_compared(shared, baseline, car)
+}
+
+// Whether the car after `depth` steps has been measured so, and every step up to it is settled.
+pub spec fn has_settled_check(depth: Int, steps: [Step], evidence: Evidence) -> Bool {
+  car = steps.get(depth - 1)?.config else return false
+  is_measured_whole(car, evidence) and every step in steps[..depth] { is_settled(step) }
+}
+
+// Whether the check sets the starting car against an adopted one, and against its steps' promises.
+pub spec fn is_true_check(check: Check, steps: [Step], evidence: Evidence) -> Bool {
+  first_depth(steps) <= check.depth <= steps.size
+    and check.config == steps[check.depth - 1].config
+    and compare(evidence.back_to_back(baseline, check.config), baseline, check.config)
+      == check.whole_car
+    and is_surplus(check.surplus, check.whole_car.finding, steps[..check.depth])
+}
+
+// Whether the check is of the last adopted car that has been run back to back with the starting
+// one.
 pub spec fn is_latest_check(latest: Check?, steps: [Step], evidence: Evidence) -> Bool {
   (every depth in first_depth(steps)..=steps.size {
-    spec car = steps[depth - 1].config
-    if depth > (latest?.depth else 0) {
-      compare(evidence.back_to_back(baseline, car), baseline, car) is none
+    if depth > (latest?.depth else 0) { not has_check(depth, steps, evidence) }
+  }) and if latest is some(check) { is_true_check(check, steps, evidence) }
+}
+
+// Whether the ledger goes by the latest settled check, or by the latest of all if none is settled.
+// It has to name the latest of all if it passes over that.
+pub spec fn goes_by_right_check(ledger: Ledger, evidence: Evidence) -> Bool {
+  steps = ledger.steps
+  (every depth in first_depth(steps)..=steps.size {
+    if has_settled_check(depth, steps, evidence) {
+      ledger.check is some(check)
+        and check.depth >= depth
+        and has_settled_check(check.depth, steps, evidence)
     }
   })
-    and if latest is some(check) {
-      first_depth(steps) <= check.depth <= steps.size
-        and check.config == steps[check.depth - 1].config
-        and compare(evidence.back_to_back(baseline, check.config), baseline, check.config)
-          == check.whole_car
-        and is_surplus(check.surplus, check.whole_car.finding, steps[..check.depth])
+    and if ledger.passed_over is some(later) {
+      is_latest_check(later, steps, evidence)
+        and ledger.check is some(check)
+        and check.depth < later.depth
+        and is_true_check(check, steps, evidence)
+        and has_settled_check(check.depth, steps, evidence)
+    } else {
+      is_latest_check(ledger.check, steps, evidence)
     }
 }
 
@@ -82,6 +114,8 @@ pub spec fn is_well_founded(check: Check, evidence: Evidence) -> Bool {
   (finding.is_provisional or any mark in evidence.corrected {
     has_both(evidence.corrected, mark.spot.session, baseline, check.config)
   })
+    and finding.is_provisional == (not is_measured_whole(check.config, evidence))
+    and (finding.scatter is none) == (evidence.scatter is none)
     and (if finding.verdict.is_real() {
       evidence.scatter is some(scatter)
         and finding.gain.abs() > scatter
@@ -100,4 +134,29 @@ pub proof fn promises_add_up(steps: [Step]) {
     == steps.sum(step => squared_scatter(step.promise))
 
   if steps.size > 0 { promises_add_up(steps[..steps.size - 1]) }
+}
+
+pub spec fn are_members_firm(combinations: [Combination]) -> Bool {
+  every combination in combinations {
+    every member in combination.members { can_be_judged(member.finding) }
+  }
+}
+
+// Whether the step's promise can be judged by, if its own gain can.
+pub spec fn is_promise_firm(step: Step) -> Bool {
+  if step.finding is some(found) and can_be_judged(found) {
+    step.promise is some(promise) and can_be_judged(promise)
+  }
+}
+
+// Once there's a scatter, a settled check always has a surplus that can be judged.
+pub proof fn settled_check_is_firm(check: Check, steps: [Step], evidence: Evidence) {
+  require is_true_check(check, steps, evidence) and is_well_founded(check, evidence)
+  require every step in steps {
+    is_promise_firm(step) and if step.finding is some(found) { found.scatter is not none }
+  }
+
+  claim if evidence.scatter is not none and has_settled_check(check.depth, steps, evidence) {
+    can_be_judged(check.surplus)
+  }
 }

@@ -15,6 +15,10 @@ pub fn run_trials(family: Family, evidence: Evidence) -> Trials {
       and compare(evidence, parent, id) == trial
   }
 
+  claim every _, trial in result.by_config {
+    (trial.finding.scatter is none) == (evidence.scatter is none)
+  }
+
   // None is left out.
   claim every id, config in family.configs {
     if config.entry.parent is some(parent) and not result.by_config.has(id) {

@@ -37,9 +37,23 @@ fn explanation(ledger: Ledger, baseline_name: Str, unit: Str) -> Text {
 }
 
 fn what_to_settle(steps: [Step]) -> Text {
-  step = steps.first_where(it => not it.is_booked())
-    else return "The check of the whole car needs a reference run on both sides."
+  step_to_measure(steps) else "The check of the whole car needs a reference run on both sides."
+}
+
+fn step_to_measure(steps: [Step]) -> Text? {
+  step = try steps.first_where(it => not it.is_booked())
   "{state.name_of(step.config)} still has to be measured against its parent, between two reference runs."
+}
+
+fn what_it_waits_for(check: Check, steps: [Step]) -> Text {
+  name = state.name_of(check.config)
+  opening = if check.whole_car.finding.is_provisional {
+    "The check of {name} needs a reference run on both sides."
+  } else {
+    "The check of {name} isn't settled."
+  }
+
+  if step_to_measure(steps[..check.depth]) is some(need) { "{opening} {need}" } else { opening }
 }
 
 pub view SeasonAnswer(ledger: Ledger) {
@@ -56,6 +70,9 @@ pub view SeasonAnswer(ledger: Ledger) {
         "This covers the car up to {state.name_of(ledger.steps[depth - 1].config)}. "
         "Not yet checked: {later.size.with_noun("later step")}, booked at {signed(booked_in(later))}."
       </p>
+    }
+    if ledger.passed_over is some(check) {
+      <p class="waiting">{what_it_waits_for(check, ledger.steps)}</p>
     }
   </div>
 }

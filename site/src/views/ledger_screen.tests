@@ -47,6 +47,7 @@ test "a check that's waiting on a run says which" {
   expect tab.texts(css(".explanation"))
     == ["The check of the whole car needs a reference run on both sides."]
   expect tab.is_visible("Measured on the whole car (provisional)")
+  expect tab.count(css(".waiting")) == 0
   season.remove_run(season.sessions[3].runs[3].id)
   expect open_with(season).texts(css(".explanation"))
     == ["vane still has to be measured against its parent, between two reference runs."]
@@ -180,5 +181,19 @@ test "a settled answer stays while the next check waits for a step to be measure
   expect_short_at_b(tab)
   expect tab.texts(css(".waiting")) == [
     "The check of C isn't settled. C still has to be measured against its parent, between two reference runs.",
+  ]
+}
+
+test "of several checks that are passed over, the line names the latest and what it needs" {
+  var season = season_short_at_b()
+  earlier = season.current
+  log_session(edit season, earlier, [(earlier, 400), (baseline, 397.5), (earlier, 400)])
+  today = season.add_config("D", earlier, Change { fitted: Set.of(["D"]) }, :floor)
+  season.adopt(today)
+  log_session(edit season, today, [(today, 400), (baseline, 397)])
+  tab = open_with(season)
+  expect_short_at_b(tab)
+  expect tab.texts(css(".waiting")) == [
+    "The check of D needs a reference run on both sides. C still has to be measured against its parent, between two reference runs.",
   ]
 }
