@@ -1,6 +1,7 @@
-import test_tabs { css }
+import test_tabs { BrowserTab, css }
 import ../rules/family { baseline }
 import ../rules/fixtures { fit, log_session, new_season, try_out }
+import ../rules/runs { Amount }
 import ./helpers { log_run, open_with, worked_season }
 
 with test_tabs
@@ -69,4 +70,42 @@ test "a part that was carried over and adopted on trust is run again on the adop
 
 test "a new season has nothing to retest" {
   expect open_with(new_season(), screen: "retests").is_visible("No decision is in doubt")
+}
+
+// Two parts are tried alone and together, and then something else is adopted.
+fn open_with_package(alone: Amount, together: Amount) -> BrowserTab {
+  var season = new_season()
+  try_out(edit season, baseline, ["A"], alone, area: :floor)
+  try_out(edit season, baseline, ["B"], alone, area: :floor)
+  try_out(edit season, baseline, ["A", "B"], together, area: :floor)
+  today = try_out(edit season, baseline, ["C"], 0.5, area: :floor)
+  season.adopt(today)
+  open_with(season, screen: "retests")
+}
+
+test "a winning package that was left off is named until it's retested, though its parts lost" {
+  tab = open_with_package(-1, 3)
+  expect not tab.is_visible("No decision is in doubt")
+  expect tab.texts(css(".retests h2, .reason, .stake strong, .stake small"))
+    == ["A+B on Launch", "Left off despite a real gain", "3.20", "pts at stake, weighted × 1.50"]
+
+  tab.click("Plan a retest of A+B on Launch")
+  tab.click("Add configuration")
+  expect tab.texts(css(".parts li")) == ["+ A", "+ B", "C", "floor", "old wing"]
+  tab.click("Run log")
+  log_run(tab, "C on Launch with A+B on Launch", "403.5")
+  tab.click("Retests")
+  expect tab.texts(css(".retests h2")) == ["A+B on Launch"]
+  expect tab.is_visible("See the planned retest of A+B on Launch")
+  tab.click("Run log")
+  log_run(tab, "Launch (reference)", "400")
+  tab.click("Retests")
+  expect tab.is_visible("No decision is in doubt")
+}
+
+test "a winning package's members are still named for themselves" {
+  tab = open_with_package(1, 2)
+  expect tab.texts(css(".retests h2")) == ["A+B on Launch", "A on Launch", "B on Launch"]
+  expect tab.texts(css(".stake strong")) == ["2.20", "1.20", "1.20"]
+  expect tab.count(css(".stake small", text: "pts at stake, weighted × 1.50")) == 3
 }
