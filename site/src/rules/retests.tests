@@ -227,3 +227,55 @@ fn suspects(season: Season) -> List<Text> {
     .map(retest => "{retest.reversal.removed.keys().join("+")}: {retest.stake}")
     .sorted()
 }
+
+// How the package fared on one of the adopted cars. An untried one is logged, and never run.
+type Fate = absent | untried | won | tied | lost | won_and_taken_off
+
+// A fin and a fence are tried as a package on any of four adopted cars, with a vane on top of each.
+fn retests_around_package(fates: [Fate], is_tried_alone: Bool) -> List<Retest> {
+  var season = new_season()
+  for part in ["a", "b", "c"] { adopt(edit season, part, 0.05, area: :floor) }
+  members = [fit(edit season, baseline, ["fin"]), fit(edit season, baseline, ["fence"])]
+  for depth, car in season.family.lineage(season.current) {
+    if fates[depth] == :absent { continue }
+    package = fit(edit season, car, ["fence", "fin"], area: :floor)
+    try_out(edit season, package, ["vane {depth}"], 0)
+    match fates[depth] {
+      :absent | :untried => {}
+      :won | :won_and_taken_off => measure(edit season, car, package, 3)
+      :tied => measure(edit season, car, package, 0)
+      :lost => measure(edit season, car, package, -3)
+    }
+
+    if fates[depth] == :won_and_taken_off {
+      bare = take_off(edit season, package, ["fence", "fin"])
+      measure(edit season, package, bare, -2)
+    }
+  }
+
+  if is_tried_alone {
+    for member in members { measure(edit season, baseline, member, 1) }
+  }
+
+  analyze(season, Lens {}).retests
+}
+
+fn is_of_package(retest: Retest) -> Bool { retest.reversal.size() == 2 }
+
+// The package may be tried on the cars in any mix of ways, so long as it wins on one.
+test "a winning package is listed as if its parts had never been tried alone" (
+  fates: [Fate; 4],
+  winner: Depth,
+) {
+  var all = fates
+  if all[winner] != :won_and_taken_off { all[winner] = :won }
+  expect retests_around_package(all, true).filter(is_of_package)
+    == retests_around_package(all, false).filter(is_of_package)
+}
+
+test "whether a package won or lost changes no other decision's figures" (fates: [Fate; 4]) {
+  wins = fates.map(fate => if fate == :won_and_taken_off { Fate.won } else { fate })
+  losses = wins.map(fate => if fate == :won { Fate.lost } else { fate })
+  expect retests_around_package(wins, true).filter(retest => not is_of_package(retest))
+    == retests_around_package(losses, true).filter(retest => not is_of_package(retest))
+}
