@@ -14,8 +14,6 @@ experimental, and it has been tried only in Chromium.
 
 - **Should "real" need a wider margin?** A gain has only to beat a typical gap between repeats, so a
   part that does nothing will sometimes pass. Twice the scatter would pass fewer, and miss more.
-- **Should a package be named for a retest by itself?** Only its members are today. So one that was
-  left off despite a real gain isn't named if each of its parts lost alone.
 - **Is the browser's ordinary storage enough?** A browser that's killed may lose its last minute of
   saves, and two tabs that save in the same few milliseconds may lose one. Keeping each run as a
   record of its own would narrow both, but saved seasons would have to be moved over.
@@ -134,6 +132,10 @@ The brief leaves these open.
   plus any gain that its adopted combination lost. Each later change adds a quarter to its weight,
   or a half in the same area of the car. A member is cleared of a lost gain once the trial that's
   most like today's car is on the combined car, or on one that descends from it.
+- **A combination is retested** through its members. It's also a decision by itself if it's left off,
+  can still go on today's car, and has a trial of its own that's a real gain. It then has the figures
+  that it would if its parts had never been tried alone, so every trial of the same change counts, and
+  it's listed once, under the first. It adds to no other decision's weight.
 - **Readings** have two decimals, and are from −100,000 to 100,000. A paste is refused if a reading
   has a mark that may be for thousands, or may have been split at a comma into the note's column.
 - **One season** is kept at a time. Replacing it comes with a warning, unless it's the example as it

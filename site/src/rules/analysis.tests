@@ -192,10 +192,11 @@ test "every suggested retest can be built on today's car" (deeds: List<Deed>, me
 test "running a suggested retest takes it off the list" (
   builds: List<(Pick, Part, Part)>,
   adopted: Pick,
+  gain: i8,
 ) {
   var season = season_after(builds.map(((parent, part, also)) => Deed.build(parent, part, also)))
   for entry in season.family.entries() {
-    fixtures.measure(edit season, entry.parent else continue, entry.id, 0)
+    fixtures.measure(edit season, entry.parent else continue, entry.id, Amount.units(gain))
   }
 
   today = picked(season, adopted).id

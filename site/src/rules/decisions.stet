@@ -2,6 +2,7 @@
 import ./combinations { Combination }
 import ./family { ConfigId, Entry, Family }
 import ./parts { Change, Parts }
+import ./trials { Trials }
 
 // A trial `is_undoing` if it made the decision's change backwards.
 pub data Trial { config: ConfigId, is_undoing: Bool }
@@ -40,6 +41,31 @@ pub fn list_decisions(
   }
 
   decisions
+}
+
+// A combination is a decision by itself too if its own trial is a real gain, and it could go on
+// today's car. It's the decision that it would be if its parts had never been tried alone, so it
+// takes the place of any that's about the same change.
+pub fn with_winning_packages(
+  take decisions: List<Decision>,
+  family: Family,
+  current: ConfigId,
+  combinations: [Combination],
+  trials: Trials,
+) -> List<Decision> {
+  winners = combinations
+    .filter(found => {
+      found.members.size > 1
+        and trials.finding(found.config)?.verdict == :gain
+        and family.entry(found.config).change.fits(family.config(current).parts)
+    })
+    .map(found => found.config)
+  if winners.is_empty() { return decisions }
+
+  packages = list_decisions(family, current, [])
+    .filter(decision => decision.trials.any(trial => winners.has(trial.config)))
+  decisions.retain(other => not packages.any(package => package.is_about(other.first.change)))
+  (decisions + packages).sorted_by(decision => decision.first.id)
 }
 
 // Whether `later` swapped a part that `earlier` fitted for some new one.

@@ -1,6 +1,6 @@
 // Ranks old decisions by how much reversing each could win, and how much the car has changed since.
 import ./combinations { Combination }
-import ./decisions { Decision, Trial, list_decisions }
+import ./decisions { Decision, Trial, list_decisions, with_winning_packages }
 import ./family { Area, ConfigId, Family }
 import ./parts { Change }
 import ./runs { Amount }
@@ -66,8 +66,9 @@ pub fn rank_retests(
     found => found.outcome() == :vanished and not found.is_undoing and branch.has(found.config)
   )
 
+  // Ages are counted in `decisions`, since a package's members already count for it.
   var retests = List<Retest>()
-  for decision in decisions {
+  for decision in with_winning_packages(decisions, family, season.current, combinations, trials) {
     trial = best_trial(decision, decisions, family, trials)
     finding = trials.finding(trial.config)
       .map(found => if trial.is_undoing { found.reversed() } else { found })

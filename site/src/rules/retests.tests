@@ -279,3 +279,26 @@ test "whether a package won or lost changes no other decision's figures" (fates:
   expect retests_around_package(wins, true).filter(retest => not is_of_package(retest))
     == retests_around_package(losses, true).filter(retest => not is_of_package(retest))
 }
+
+test "a package isn't named by itself unless it won, and could go on today's car" {
+  var season = new_season()
+  fin = try_out(edit season, baseline, ["fin"], -1)
+  try_out(edit season, baseline, ["fence"], -1)
+  package = try_out(edit season, baseline, ["fence", "fin"], each(0.1, 0.11))
+  season.adopt(each(baseline, fin, package))
+  is_available = season.current == baseline
+  adopt(edit season, "sure", 2)
+  found = analyze(season, Lens {})
+  has_won = found.trials.finding(package)?.gain == 0.11
+  expect found.retests.any(retest => retest.config == package) == (has_won and is_available)
+}
+
+test "taking several parts off is a winning package too, if that was a real gain" {
+  var season = new_season()
+  adopt(edit season, "fin", 1)
+  both = adopt(edit season, "fence", 1)
+  bare = take_off(edit season, both, ["fin", "fence"])
+  measure(edit season, both, bare, 3)
+  adopt(edit season, "sure", 2)
+  expect listed(season) == ["{bare}: Left off despite a real gain, 3.20, 4.00"]
+}
