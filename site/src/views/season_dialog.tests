@@ -1,5 +1,5 @@
 import json
-import test_tabs { css, open_tab, role }
+import test_tabs { BrowserTab, css, open_tab, role, wait }
 import ../example { example_season }
 import ../rules/family { baseline }
 import ../rules/fixtures { fit, log_session }
@@ -129,4 +129,46 @@ test "a saved season that can't be read is reported" {
   tab.store(:local, "season", "[1, 2")
   tab.reload()
   expect tab.has_text(role(:alert), "couldn't be read")
+}
+
+fn start_season(tab: BrowserTab, title: Str) {
+  tab.click("Season")
+  tab.click("New season…")
+  tab.type("Title", title)
+  tab.click("Start season")
+}
+
+// Takes each download of an unreadable season that the Season menu offers.
+fn rescued_by_menu(tab: BrowserTab) -> List<Text> {
+  before = tab.downloads().size
+  tab.click("Season")
+  labels = tab.texts(role(:menuitem)).filter(label => label.contains("unreadable"))
+  tab.press("escape")
+  for label in labels {
+    tab.click("Season")
+    tab.click(role(:menuitem, label))
+    wait(1s)
+  }
+
+  tab.downloads()[before..].map(file => file.text())
+}
+
+test "a saved season that can't be read can be downloaded, even after a new one is started" {
+  tab = open_tab("/")
+  tab.store(:local, "season", `{"settings": oops`)
+  tab.reload()
+  tab.click("Download the unreadable text")
+  expect tab.downloads().map(file => file.text()) == [`{"settings": oops`]
+  start_season(tab, "Fresh")
+  tab.reload()
+  expect not tab.is_visible("Download the unreadable text")
+  expect rescued_by_menu(tab) == [`{"settings": oops`]
+}
+
+test "a browser that never had an unreadable season offers none" {
+  tab = open_tab("/")
+  expect not tab.is_visible("Download the unreadable text") and rescued_by_menu(tab).is_empty()
+  start_season(tab, "Fresh")
+  tab.reload()
+  expect not tab.is_visible("Download the unreadable text") and rescued_by_menu(tab).is_empty()
 }
