@@ -172,3 +172,44 @@ test "a browser that never had an unreadable season offers none" {
   tab.reload()
   expect not tab.is_visible("Download the unreadable text") and rescued_by_menu(tab).is_empty()
 }
+
+table Damage | text: Str {
+  cut_short  | `{"settings": {"title": "K7`
+  empty      | ""
+  odd_bytes  | "\u{feff} Größe −1\r\n\n"
+  wrong_type | "[1, 2]"
+}
+
+// The damage is another tab's write, so the page hears of it without a reload.
+type Mishap = spoil(Damage) | save | reload
+
+test "every unreadable text that the browser holds is offered unchanged, whatever has followed" (
+  mishaps: [Mishap; 5],
+) {
+  set_time_limit(120s)
+  tab = open_tab("/?view=log")
+  var held = Set<Text>(), unreadable: Text? = none
+  for mishap in mishaps {
+    match mishap {
+      :spoil(damage) => {
+        tab.store(:local, "season", damage.text)
+        unreadable = Text(damage.text)
+      }
+      :save => {
+        log_run(tab, "Nose cape", "342")
+        if unreadable.take() is some(text) { held.add(text) }
+      }
+      :reload => tab.reload()
+    }
+
+    expect tab.is_visible("Download the unreadable text") == (unreadable is not none)
+    var all = copy held
+    if unreadable is some(text) {
+      tab.click("Download the unreadable text")
+      expect tab.downloads().last()?.text() == text
+      all.add(text)
+    }
+
+    expect rescued_by_menu(tab).sorted() == all.keys().sorted()
+  }
+}
