@@ -140,6 +140,9 @@ The brief leaves these open.
   has a mark that may be for thousands, or may have been split at a comma into the note's column.
 - **One season** is kept at a time. Replacing it comes with a warning, unless it's the example as it
   came. A correction is refused if another tab has changed the same thing since its dialog opened.
+- **A saved season that can't be read** gives way to the example, with a warning that offers its text
+  as a download, unchanged. The Season menu offers it too for as long as the browser holds it. If that
+  has happened more than once, the menu numbers them from the oldest.
 
 ## The code
 

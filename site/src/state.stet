@@ -8,8 +8,10 @@ import ./rules/family { ConfigId }
 import ./rules/lens { Lens, Measure }
 import ./rules/season as seasons { Season }
 
+const season_key = "season"
+
 // Undo would erase another tab's work, so the history goes when that tab saves.
-live store = storage.slot("season", example_season(), on.outside_change: @history.clear())
+live store = storage.slot(season_key, example_season(), on.outside_change: @history.clear())
 
 // A season as it once was, and the change that had made it so.
 data Version { season: Season, made_by: Text }
@@ -27,6 +29,32 @@ pub live has_own_work = @season != example_season()
 pub live is_unreadable = @store.is_unreadable
 pub live can_undo = @history.can_undo()
 pub live can_redo = @history.can_redo()
+
+// Each saved season that couldn't be read and that the browser still holds, with the latest last.
+pub var unreadable_texts = List<Text>()
+
+live other_tabs = storage.watch(season_key, on.outside_change: find_unreadable())
+
+task follow_unreadable {
+  restart on @is_unreadable, @season
+
+  find_unreadable()
+}
+
+// Before the slot saves over such a text, it copies it to "season.unread", then "season.unread.2",
+// and so on.
+fn find_unreadable() {
+  var texts = Storage.keys(:local)
+    .filter(key => key.starts_with("{season_key}.unread"))
+    .sorted_by(key => key.size)
+    .filter_map(key => Storage.get(:local, key))
+  if @is_unreadable and Storage.get(:local, season_key) is some(latest) {
+    texts.retain(text => text != latest)
+    texts.push(latest)
+  }
+
+  @unreadable_texts = texts
+}
 
 pub fn judge_by(chosen: Measure) { @measure = chosen }
 

@@ -12,6 +12,8 @@ fn download(text: Str, extension: Str) {
   Files.download(File([text], "{state.season.settings.title}.{extension}"))
 }
 
+pub fn download_unreadable(text: Str) { Files.download(File([text], "Unreadable season.json")) }
+
 pub view FilesDialog(on.open: Season, on.close) {
   var problem: Text? = none
 

@@ -1,6 +1,7 @@
 // The line above every screen, which names the season and chooses what it's judged by.
 import ../rules/lens { Measure }
 import ../state
+import ./files_dialog { download_unreadable }
 import ./season_dialog { open_season_dialog }
 
 fn tip_for(measure: Measure) -> Text {
@@ -17,7 +18,12 @@ pub view SeasonBar() {
 
   if state.is_unreadable {
     <p class="alert danger" role="alert">
-      "The season saved in this browser couldn't be read, so this is the example. Open a downloaded copy from the Season menu."
+      <span>
+        "The season saved in this browser couldn't be read, so this is the example. Open a downloaded copy from the Season menu. "
+        if state.unreadable_texts.last() is some(text) {
+          <button class="link" on.click={download_unreadable(text)}>"Download the unreadable text"</button>
+        }
+      </span>
     </p>
   }
   <div class="row season-bar">

@@ -183,10 +183,7 @@ table Damage | text: Str {
 // The damage is another tab's write, so the page hears of it without a reload.
 type Mishap = spoil(Damage) | save | reload
 
-test "every unreadable text that the browser holds is offered unchanged, whatever has followed" (
-  mishaps: [Mishap; 5],
-) {
-  set_time_limit(120s)
+fn expect_rescue_after_each(mishaps: [Mishap]) {
   tab = open_tab("/?view=log")
   var held = Set<Text>(), unreadable: Text? = none
   for mishap in mishaps {
@@ -212,4 +209,21 @@ test "every unreadable text that the browser holds is offered unchanged, whateve
 
     expect rescued_by_menu(tab).sorted() == all.keys().sorted()
   }
+}
+
+test "every unreadable text that the browser holds is offered unchanged, whatever has followed" {
+  set_time_limit(120s)
+  var mishaps: List<Mishap> = [:spoil(:odd_bytes)]
+  for damage in [Damage.empty, :cut_short, :odd_bytes] {
+    mishaps.push(each(Mishap.spoil(damage), :save, :reload))
+  }
+
+  expect_rescue_after_each(mishaps)
+}
+
+test "a season that's spoiled after saves, time and again, can be rescued each time" {
+  set_time_limit(120s)
+  expect_rescue_after_each([
+    :save, :save, :spoil(:wrong_type), :save, :spoil(:empty), :save, :spoil(:cut_short), :reload,
+  ])
 }

@@ -5,7 +5,7 @@ import widgets/menus { Menu, MenuItem }
 import ../example { example_season }
 import ../rules/season { Season }
 import ../state
-import ./files_dialog { FilesDialog }
+import ./files_dialog { FilesDialog, download_unreadable }
 import ./season_dialog { open_season_dialog }
 
 action switch_to(other: Season) {
@@ -33,6 +33,15 @@ pub view SeasonMenu() {
     view label() { "Season" <Icon name={icons.chevron_down}/> }
     <MenuItem on.click={open_season_dialog(:settings)}>"Settings…"</MenuItem>
     <MenuItem on.click={@shows_files = true}>"Download or open…"</MenuItem>
+    for i, text in state.unreadable_texts key i {
+      <MenuItem on.click={download_unreadable(text)}>
+        if state.unreadable_texts.size == 1 {
+          "Download the unreadable season"
+        } else {
+          "Download unreadable season {i + 1}"
+        }
+      </MenuItem>
+    }
     <MenuItem on.click={open_season_dialog(:new_season)}>"New season…"</MenuItem>
     <MenuItem on.click={switch_to(example_season())}>"Open the example"</MenuItem>
   </Menu>
