@@ -5,10 +5,10 @@ configurations, and shows whether a season of small gains adds up on the whole c
 browser with no server, and keeps the season there. It's written in Stet, whose pages are
 experimental, and it has been tried only in Chromium.
 
-    stet run --watch    # serves it at http://127.0.0.1:8080
-    stet test           # some of the page tests need Chromium
+    stet run --watch       # serves it at http://127.0.0.1:8080
+    stet test --scripts    # needs Chromium, and Python for the check of colors
     stet prove
-    stet release        # writes a static site to site/dist
+    stet release           # writes a static site to site/dist
 
 ## Questions for the owner
 
@@ -97,7 +97,9 @@ The proofs are about calls that return, and they stop at site/src/rules. The res
 - The heights in the family tree, and the total for each area of the car.
 - That an edit, a paste or a save changes the log as it should.
 - All that the screens show, and that they use the season's own cost of drag. Page tests read which
-  verdict each gain is drawn in. Nothing checks the color that the style sheets give to a verdict.
+  verdict each gain is drawn in. test/verdict_colors.py reads the pixels of the Ledger's steps and
+  the family tree's dots, in both themes. A real gain is green, a real loss red, a result within
+  scatter gray and a provisional one amber, so neither of the last two looks like a real gain.
 
 A reading's range and a file's ids are checked at run time, as they come in.
 

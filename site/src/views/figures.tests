@@ -1,6 +1,6 @@
 // A color calls a gain real as loudly as a word does, so these read the verdict that each figure is
 // drawn in. Every season here has gains whose sign and verdict disagree.
-import test_tabs { BrowserTab, css, role }
+import test_tabs { BrowserTab, css, role, wait }
 import ../rules/family { baseline }
 import ../rules/fixtures { fit, log_session, measure, new_season, try_out }
 import ../rules/season { Season }
@@ -23,6 +23,30 @@ fn season_of_every_verdict() -> Season {
   blind = fit(edit season, rash, ["blind"], area: :rear_wing)
   season.adopt(blind)
   season
+}
+
+// For test/verdict_colors.py. It saves a picture, and returns the edges of each selector's matches
+// in that picture's pixels.
+pub fn photograph(name: Str, screen: Str, selectors: [Str], is_dark: Bool) -> Text {
+  tab = open_with(season_of_every_verdict(), screen: screen)
+  tab.set_dark_mode(is_dark)
+
+  // At twice the size, the strokes of small letters have pixels of their own pure color.
+  tab.resize(1280, 700, pixel_ratio: 2.0)
+  if screen == "ledger" { tab.scroll_by(css("h1"), 0.0, 2000.0) }
+  wait(1s)
+  tab.screenshot(name)
+  selectors
+    .map(selector => {
+      tab.bounding_boxes(css(selector))
+        .map(
+          box => [box.x, box.y, box.x + box.width, box.y + box.height]
+            .map(edge => "{2.0 * edge}")
+            .join(" ")
+        )
+        .join(";")
+    })
+    .join("|")
 }
 
 // The text of each `part` of the matches that are drawn in a verdict's color, after that verdict.

@@ -21,7 +21,9 @@ pub view SeasonBar() {
       <span>
         "The season saved in this browser couldn't be read, so this is the example. Open a downloaded copy from the Season menu. "
         if state.unreadable_texts.last() is some(text) {
-          <button class="link" on.click={download_unreadable(text)}>"Download the unreadable text"</button>
+          <button class="link" on.click={download_unreadable(text)}>
+            "Download the unreadable text"
+          </button>
         }
       </span>
     </p>
