@@ -10,14 +10,6 @@ experimental, and it has been tried only in Chromium.
     stet prove
     stet release           # writes a static site to site/dist
 
-## Questions for the owner
-
-- **Should "real" need a wider margin?** A gain has only to beat a typical gap between repeats, so a
-  part that does nothing will sometimes pass. Twice the scatter would pass fewer, and miss more.
-- **Is the browser's ordinary storage enough?** A browser that's killed may lose its last minute of
-  saves, and two tabs that save in the same few milliseconds may lose one. Keeping each run as a
-  record of its own would narrow both, but saved seasons would have to be moved over.
-
 ## Using it
 
 The first visit opens an invented season. Look around, and then choose **Start your own**.
@@ -111,8 +103,9 @@ The brief leaves these open.
   clock. It never crosses sessions. A run that's struck out keeps its place, and one that's deleted
   doesn't. Sessions stay in the order that they were started, whatever their dates.
 - **Scatter** is the root mean square of the gaps between successive corrected repeats, along with
-  how far each reference run is off the line between its neighbors. It's a typical gap and not a
-  confidence interval, so a narrow "real" gain can still be luck. A tie isn't real.
+  how far each reference run is off the line between its neighbors.
+- **"Real"** means beating one scatter, and a tie doesn't. That's a typical gap and not a confidence
+  interval, so a narrow real gain can be luck.
 - **Two cars are compared** directly if one was the other's reference, and otherwise through a
   reference that they share.
 - **Twins** are the same car, so a difference between them is scatter. It's the size of the
@@ -142,6 +135,8 @@ The brief leaves these open.
   has a mark that may be for thousands, or may have been split at a comma into the note's column.
 - **One season** is kept at a time. Replacing it comes with a warning, unless it's the example as it
   came. A correction is refused if another tab has changed the same thing since its dialog opened.
+- **The browser's ordinary storage** holds it, so a save can be lost. A browser that's killed may lose
+  its last minute of saves, and two tabs that save in the same few milliseconds may lose one.
 - **A saved season that can't be read** gives way to the example, with a warning that offers its text
   as a download, unchanged. The Season menu offers it too for as long as the browser holds it. If that
   has happened more than once, the menu numbers them from the oldest.
