@@ -173,6 +173,10 @@ pub fn Evidence.back_to_back(self, one: ConfigId, other: ConfigId) -> Evidence {
     unsettled.has(session) == is_unsettled(self, session, one, other)
   }
 
+  prove every session: Size {
+    settled.has(session) == has_both(@corrected, session, one, other)
+  }
+
   corrected = @corrected.filter(mark => settled.has(mark.spot.session))
   var twin_gaps = @twin_gaps
   if @has_twin_gap(one, other) and gain_between(corrected, one, other) is some(gain) {
