@@ -70,8 +70,8 @@ These are proved too, of the analysis that the page calls:
   is the mean of what the runs show of it against its parent.
 - **The ledger.** Its steps are the lineage of today's car, each with its own gain. The whole-car
   check is the latest settled one, or the latest of all if none is settled, and a later one that it
-  passes over is the latest of all. Its surplus is the whole car's gain less what the steps up to that
-  car promised.
+  passes over is the latest of all. Its surplus is the whole car's gain less what the steps up to
+  that car promised.
 - **The answer.** The season is judged only if one session measured both of those cars between
   reference runs, every step up to there is settled, and there's a scatter. The gains "don't add up"
   exactly when the shortfall beats its scatter. They "add up" exactly when the surplus is within it,
@@ -116,9 +116,10 @@ The brief leaves these open.
   car, not counting runs that are struck out. It's settled once one session has both cars between
   reference runs, or has one there against the other, and every step up to it is settled. The first
   step alone is no check on a longer branch.
-- **The Ledger** goes by the latest settled check, and shows the latest unsettled one only if there's
-  none. Later steps are reported apart from it. If it passes over later checks, a line names the
-  latest one's car, and says if it needs a reference run and which step is the first to be measured.
+- **The Ledger** goes by the latest settled check, and shows the latest unsettled one only if
+  there's none. Later steps are reported apart from it. If it passes over later checks, a line names
+  the latest one's car, and says if it needs a reference run and which step is the first to be
+  measured.
 - **A combination** is a change that settled trials of smaller changes, or of the same change on a
   simpler car, make up exactly. Its shortfall has to beat their scatters, added as squares. The
   search for those trials gives up after 2,000 tries, which takes a dense web of overlapping
@@ -127,19 +128,19 @@ The brief leaves these open.
   plus any gain that its adopted combination lost. Each later change adds a quarter to its weight,
   or a half in the same area of the car. A member is cleared of a lost gain once the trial that's
   most like today's car is on the combined car, or on one that descends from it.
-- **A combination is retested** through its members. It's also a decision by itself if it's left off,
-  can still go on today's car, and has a trial of its own that's a real gain. It then has the figures
-  that it would if its parts had never been tried alone, so every trial of the same change counts, and
-  it's listed once, under the first. It adds to no other decision's weight.
+- **A combination is retested** through its members. It's also a decision by itself if it's left
+  off, can still go on today's car, and has a trial of its own that's a real gain. It then has the
+  figures that it would if its parts had never been tried alone, so every trial of the same change
+  counts, and it's listed once, under the first. It adds to no other decision's weight.
 - **Readings** have two decimals, and are from −100,000 to 100,000. A paste is refused if a reading
   has a mark that may be for thousands, or may have been split at a comma into the note's column.
 - **One season** is kept at a time. Replacing it comes with a warning, unless it's the example as it
   came. A correction is refused if another tab has changed the same thing since its dialog opened.
-- **The browser's ordinary storage** holds it, so a save can be lost. A browser that's killed may lose
-  its last minute of saves, and two tabs that save in the same few milliseconds may lose one.
-- **A saved season that can't be read** gives way to the example, with a warning that offers its text
-  as a download, unchanged. The Season menu offers it too for as long as the browser holds it. If that
-  has happened more than once, the menu numbers them from the oldest.
+- **The browser's ordinary storage** is used, so a save can be lost. A browser that's killed may
+  lose its last minute of saves, and two tabs that save in the same few milliseconds may lose one.
+- **A saved season that can't be read** gives way to the example, with a warning that offers its
+  text as a download, unchanged. The Season menu offers it too for as long as the browser holds it.
+  If that has happened more than once, the menu numbers them from the oldest.
 
 ## The code
 

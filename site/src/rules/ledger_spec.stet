@@ -136,6 +136,7 @@ pub proof fn promises_add_up(steps: [Step]) {
   if steps.size > 0 { promises_add_up(steps[..steps.size - 1]) }
 }
 
+// A firm finding is settled and has a scatter.
 pub spec fn are_members_firm(combinations: [Combination]) -> Bool {
   every combination in combinations {
     every member in combination.members { can_be_judged(member.finding) }
