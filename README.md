@@ -15,7 +15,8 @@ experimental, and it has been tried only in Chromium.
 The first visit opens an invented season. Look around, and then choose **Start your own**.
 
 1. In the **Run log**, start a session and run its reference car. Add configurations, log their runs
-   (or paste them from a spreadsheet), and rerun the reference every few runs.
+   (or paste them from a spreadsheet), and rerun the reference every few runs. Or **Import a sheet**,
+   which makes the sessions and configurations from each run's parts.
 2. In the **Family tree**, adopt what works. To combine parts, add a configuration that borrows
    their changes.
 3. Now and then, run today's car and the starting car in one session. The **Ledger** sets that
@@ -24,6 +25,37 @@ The first visit opens an invented season. Look around, and then choose **Start y
 
 Any screen can be judged by downforce, by drag saved, or by the net of the two. The last 50 changes
 can be undone until the page is reloaded, or another tab saves. The Season menu downloads a backup.
+
+The family tree's axis fits the configurations in view. A retest's large figure is its stake times
+its weight, which is what the list is ranked by.
+
+## Importing a sheet
+
+A sheet is pasted text or a CSV file. Its first row names the columns, in any order or case. Parts,
+Downforce and Drag are required. Session, Date, Configuration, Reference car, Parent, Area, Standing
+and Note are optional, and others are ignored. Parts is the car's whole list, split at semicolons. A
+Standing of "Struck out" strikes the run out. The exported CSV is such a sheet.
+
+Rows with the same Session and Date (as 2027-01-04) are one session, and must be together. A new
+session goes last. Its reference is what its first row gives under Reference car, or else that row's
+car. A session that's logged already keeps its reference and its runs. The rows have to match those
+in order, by car and readings, and further rows are added. If two sessions match, the rows are bad.
+
+Taking the rows in order, a row's car is:
+
+1. The configuration that it names. Its Parts must match, or be blank. Any other row needs parts.
+2. The configuration that has its parts. Among twins, that's the session's reference, then today's
+   car, then the first added.
+3. A new one. Without a name, it's named after its change, with "on" its parent and then a number if
+   that's taken. Unless Parent names one, its parent is whichever differs by the fewest parts, of the
+   reference and the cars in the session's earlier rows. Ties go to the reference, and then to the
+   latest row. A new reference is built on the previous session's, or else on today's car.
+
+Parent may use an earlier row's name, and Reference car the name of any row in its session. In a
+season with no runs and only the starting car, the first reference becomes the starting car.
+
+Nothing changes until the preview is accepted, and one bad row refuses the whole sheet. An import
+adopts nothing, and one Undo takes it all back.
 
 ## The rules that it keeps
 
@@ -61,6 +93,12 @@ corrected runs, the check and the answer as they were is only tested.
 This is proved of every family tree that the page can hold, including one that's been corrected or
 opened from a file. So is that no change takes off a part that isn't there, or fits one that is, and
 that replaying a log keeps each change as it was logged.
+
+**An imported run's configuration has exactly the parts that its row lists.**
+
+**Importing the same sheet again never logs a run twice.**
+
+**An import never changes a run that's already logged, or its configuration's parts.**
 
 These are proved too, of the analysis that the page calls:
 
