@@ -78,8 +78,8 @@ view RetestRow(retest: Retest, rank: Int) {
       </small>
     </div>
     <p class="stake">
-      <strong>"{retest.stake}"</strong>
-      <small class="muted">"{state.unit} at stake, weighted × {retest.weight()}"</small>
+      <strong>"{retest.priority()}"</strong>
+      <small class="muted">"{retest.stake} {state.unit} at stake × {retest.weight()} weight"</small>
     </p>
     if retest.step_to_rerun is some(step) {
       <a class="button" href={place.of_config(step)} aria-label="Run {name} again">

@@ -1,4 +1,4 @@
-import test_tabs { BrowserTab, css }
+import test_tabs { BrowserTab, css, open_tab }
 import ../rules/family { baseline }
 import ../rules/fixtures { fit, log_session, new_season, try_out }
 import ../rules/runs { Amount }
@@ -13,13 +13,24 @@ test "each retest gives its reason, its stake and its age" {
   expect tab.texts(css(".retests h2")) == ["fence", "vane"]
   expect tab.texts(css(".reason"))
     == ["Part of a combination that lost gain: fence+fin", "Adopted on a result within scatter"]
-  expect tab.texts(css(".stake strong")) == ["0.10", "0.15"]
+  expect tab.texts(css(".stake strong")) == ["0.22", "0.19"]
   expect tab.texts(css(".stake small"))
-    == ["pts at stake, weighted × 2.25", "pts at stake, weighted × 1.25"]
+    == ["0.10 pts at stake × 2.25 weight", "0.15 pts at stake × 1.25 weight"]
   expect tab.texts(css(".history")) == [
     "Measured +0.80 ± 0.10 · 3 changes to the car since, 2 in the same area",
     "Measured +0.05 ± 0.10 · 1 change to the car since",
   ]
+}
+
+test "the large figure is the one that the list is ranked by" {
+  tab = open_tab("/?view=retests")
+  expect tab.texts(css(".retests h2, .stake strong, .stake small"))[..9] == [
+    "Edge wing", "1.68", "0.56 pts at stake × 3.00 weight",
+    "Cooling louvres", "1.46", "0.73 pts at stake × 2.00 weight",
+    "Tall gurney", "1.31", "0.75 pts at stake × 1.75 weight",
+  ]
+  figures = tab.texts(css(".stake strong"))
+  expect figures == figures.sorted().reversed()
 }
 
 test "a retest is planned, run, and leaves the list once it's bracketed" {
@@ -87,7 +98,7 @@ test "a winning package that was left off is named until it's retested, though i
   tab = open_with_package(-1, 3)
   expect not tab.is_visible("No decision is in doubt")
   expect tab.texts(css(".retests h2, .reason, .stake strong, .stake small"))
-    == ["A+B on Launch", "Left off despite a real gain", "3.20", "pts at stake, weighted × 1.50"]
+    == ["A+B on Launch", "Left off despite a real gain", "4.80", "3.20 pts at stake × 1.50 weight"]
 
   tab.click("Plan a retest of A+B on Launch")
   tab.click("Add configuration")
@@ -106,6 +117,7 @@ test "a winning package that was left off is named until it's retested, though i
 test "a winning package's members are still named for themselves" {
   tab = open_with_package(1, 2)
   expect tab.texts(css(".retests h2")) == ["A+B on Launch", "A on Launch", "B on Launch"]
-  expect tab.texts(css(".stake strong")) == ["2.20", "1.20", "1.20"]
-  expect tab.count(css(".stake small", text: "pts at stake, weighted × 1.50")) == 3
+  expect tab.texts(css(".stake strong")) == ["3.30", "1.80", "1.80"]
+  expect tab.texts(css(".stake small"))
+    == ["2.20", "1.20", "1.20"].map(stake => "{stake} pts at stake × 1.50 weight")
 }
