@@ -7,7 +7,7 @@ import ./season { Season }
 
 const header: List<Text> = [
   "Run", "Session", "Date", "Configuration", "Reference car", "Downforce", "Drag", "Standing",
-  "Downforce gain", "Drag saved", "Parts", "Note",
+  "Downforce gain", "Drag saved", "Parts", "Note", "Parent", "Area",
 ]
 
 // A provisional run's gains are left blank, so that a formula can't add them in by accident.
@@ -18,11 +18,12 @@ pub fn log_as_csv(season: Season) -> Text {
     downforce = drift.standings(session, Lens { measure: :downforce })
     drag = drift.standings(session, Lens { measure: :drag })
     for place, run in session.runs {
+      entry = season.family.entry(run.config)
       out.write_row([
         Spot { session: index, place }.label(),
         session.title,
         "{session.date}",
-        season.family.name(run.config),
+        entry.name,
         season.family.name(session.reference),
         "{run.downforce}",
         "{run.drag}",
@@ -31,6 +32,8 @@ pub fn log_as_csv(season: Season) -> Text {
         corrected_gain(drag[place]),
         season.family.config(run.config).parts.keys().sorted().join("; "),
         run.note,
+        if entry.parent is some(parent) { season.family.name(parent) } else { "" },
+        entry.area.label,
       ])
     }
   }

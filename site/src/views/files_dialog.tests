@@ -47,9 +47,10 @@ test "the export has each run's parts and corrected gains, and none for a provis
   open_files(tab)
   tab.click("Export runs as CSV")
   rows = csv.rows(tab.downloads()[0].body.utf8_lossy(), ',')
+  expect rows[0][10..] == ["Parts", "Note", "Parent", "Area"]
   expect rows[2..].map(row => row.join(",")) == [
-    "1.02,Session,2027-01-04,Fin,Launch,402.00,100.30,Corrected,1.00,-0.20,fin; floor; old wing,",
-    "1.03,Session,2027-01-04,Launch,Launch,402.00,100.20,Reference,,,floor; old wing,",
-    "1.04,Session,2027-01-04,Fin,Launch,404.00,100.50,Provisional,,,fin; floor; old wing,",
+    "1.02,Session,2027-01-04,Fin,Launch,402.00,100.30,Corrected,1.00,-0.20,fin; floor; old wing,,Launch,Floor",
+    "1.03,Session,2027-01-04,Launch,Launch,402.00,100.20,Reference,,,floor; old wing,,,Other or several",
+    "1.04,Session,2027-01-04,Fin,Launch,404.00,100.50,Provisional,,,fin; floor; old wing,,Launch,Floor",
   ]
 }
