@@ -38,8 +38,8 @@ pub view GridLines(axis: Axis) {
 }
 
 // A box in which a wide chart scrolls sideways, while its axis stays put.
-pub view Plot(axis: Axis, id: HtmlName, children: view()) {
-  <div class="plot" id={id}>
+pub view Plot(axis: Axis, id: HtmlName, children: view(), ...div) {
+  <div class="plot" id={id} ...>
     <svg class="ticks" height={axis.height} aria-hidden="true">
       for i, amount in axis.ticks() key i {
         <text class="tick" x="88%" y={axis.y(amount) + 4.0}>"{amount}"</text>

@@ -2,6 +2,7 @@ figure { margin: 0 }
 .node { overflow: visible }
 a { text-decoration: none }
 
+.edges { overflow: hidden }
 .edge { stroke: var(--noise); stroke-width: 1.5 }
 .edge.adopted { stroke: var(--primary); stroke-width: 4; stroke-linecap: round }
 .edge.unsure .rise { stroke-dasharray: 3 5 }

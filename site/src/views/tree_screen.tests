@@ -1,6 +1,7 @@
-import test_tabs { css, role }
+import test_tabs { BrowserTab, css, role, wait }
 import ../rules/family { baseline }
 import ../rules/fixtures { log_session, measure, new_season, try_out, twin_of }
+import ../rules/parts { Change }
 import ../rules/runs { Amount }
 import ../rules/season { Season }
 import ./helpers { drifting_season, fit_part, open_with, worked_season }
@@ -18,6 +19,46 @@ test "each configuration stands as high as the gains that lead to it" {
   // The last edge is flap's, which rises from the level of vane.
   expect tab.attribute(css(".edge:last-of-type .rise"), "y1") == "174"
   expect tab.count(css(".edge.adopted")) == 3 and tab.count(css(".edge")) == 5
+}
+
+// Each of 250 adopted steps gains 0.10, and 49 more trials on today's car lose that much.
+fn season_of_300_configurations() -> Season {
+  var season = new_season()
+  for step in 1..300 {
+    parent = season.current
+    change = Change {
+      removed: Set.of(if step == 1 { ["old wing"] } else { [season.family.name(parent)] }),
+      fitted: Set.of(["wing {step}"]),
+    }
+
+    config = season.add_config("wing {step}", parent, change, :rear_wing)
+    gain: Amount = if step <= 250 { 0.1 } else { -0.1 }
+    log_session(edit season, parent, [(parent, 400), (config, 400 + gain), (parent, 400)])
+    if step <= 250 { season.adopt(config) }
+  }
+
+  season
+}
+
+fn ends_of_axis(tab: BrowserTab) -> List<Text> {
+  wait(1s)
+  ticks = tab.texts(css(".tick"))
+  [ticks[0], ticks[ticks.size - 1]]
+}
+
+// About 45 columns are in view at first, and 16 on a phone.
+test "the axis fits the configurations in view, as the tree is scrolled or resized" {
+  set_time_limit(120s)
+  tab = open_with(season_of_300_configurations(), screen: "tree")
+  tab.resize(1200, 800)
+  expect ends_of_axis(tab) == ["24.00", "25.00"]
+  tab.scroll_by(css("#tree-plot"), -540.0, 0.0)
+  expect ends_of_axis(tab) == ["20.00", "25.00"]
+  tab.scroll_by(css("#tree-plot"), -5000.0, 0.0)
+  expect ends_of_axis(tab) == ["0.00", "5.00"]
+  expect tab.attribute(css(".node:nth-of-type(26) .dot"), "cy") == "200"
+  tab.resize(390, 800)
+  expect ends_of_axis(tab) == ["0.00", "2.00"]
 }
 
 test "picking a configuration shows its parts and the runs behind its gain" {
