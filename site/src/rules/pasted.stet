@@ -8,11 +8,16 @@ pub data PastedRun { config: ConfigId, downforce: Reading, drag: Reading, note: 
 
 pub data BadRow { number: Int, reason: Text }
 
+pub const misplaced_quote = "has a quotation mark or a line break out of place"
+
+pub const split_reading =
+  "may have a comma inside a reading. Take it out, or put a space after each comma between cells"
+
 // One bad row refuses them all, since leaving out a run would change the drift of its neighbors.
 pub fn read_runs(text: Str, season: Season) -> List<PastedRun> {
   separator = csv.guess_separator(text)
   rows = csv.rows(text, separator) catch error {
-    fail BadRow { number: error.line, reason: "has a quotation mark or a line break out of place" }
+    fail BadRow { number: error.line, reason: misplaced_quote }
   }
 
   var runs = List<PastedRun>()
@@ -20,10 +25,7 @@ pub fn read_runs(text: Str, season: Season) -> List<PastedRun> {
     if row.all(cell => cell.is_blank()) or (index == 0 and is_header(row, season)) { continue }
     runs.push(read_row(row, index + 1, season))
     if separator == ',' and may_split_a_reading(row) {
-      fail BadRow {
-        number: index + 1,
-        reason: "may have a comma inside a reading. Take it out, or put a space after each comma between cells",
-      }
+      fail BadRow { number: index + 1, reason: split_reading }
     }
   }
 
@@ -37,13 +39,16 @@ fn is_header(row: [Text], season: Season) -> Bool {
     and not is_number(row[2])
 }
 
-fn is_number(cell: Str) -> Bool { cell.replace(",", "").trim().to_float() is not none }
+pub fn is_number(cell: Str) -> Bool { cell.replace(",", "").trim().to_float() is not none }
 
 // A reading such as 1,200.5 or 400,5 would become two cells, and push a number into the note.
 fn may_split_a_reading(row: [Text]) -> Bool {
-  row.size > 3
-    and is_number(row[3])
-    and [1, 2].any(at => not row[at].has('.') and row[at + 1].bytes.first()?.is_digit() == true)
+  row.size > 3 and is_number(row[3]) and [1, 2].any(at => may_run_on(row, at))
+}
+
+// Whether the next cell could be the rest of the reading in this one.
+pub fn may_run_on(row: [Text], at: Int) -> Bool {
+  row.get(at + 1)?.bytes.first()?.is_digit() == true and not row[at].has('.')
 }
 
 fn read_row(row: [Text], number: Int, season: Season) -> PastedRun {
@@ -66,7 +71,7 @@ fn read_row(row: [Text], number: Int, season: Season) -> PastedRun {
 }
 
 // A comma or a point is a decimal mark only if it can't be marking thousands.
-fn read_reading(cell: Str, number: Int) -> Reading {
+pub fn read_reading(cell: Str, number: Int) -> Reading {
   typed = cell.trim()
   spelled = if typed.cut(',').1 is some(decimals) and decimals.size <= 2 {
     typed.replace(",", ".")

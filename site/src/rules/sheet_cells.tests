@@ -1,0 +1,60 @@
+import csv
+
+// Each row's number, parts and readings.
+fn rows_of(text: Str) -> List<Text> {
+  cells = read_cells(text)
+  cells.lines.map(line => {
+    "{line.number}: {[Column.parts, :downforce, :drag].map(it => cells.get(line, it)).join("|")}"
+  })
+}
+
+fn bad_numbers(text: Str) -> List<Int> { read_cells(text).bad_rows.map(bad => bad.number) }
+
+test "columns are found in any order or case, and others are ignored" {
+  expect rows_of("\u{feff}DRAG, Speed, parts ,Speed,Downforce\n100,50,Nose,50, 400")
+    == ["2: Nose|400|100"]
+}
+
+test "the semicolons in Parts are never taken to split the cells" {
+  meant: List<Text> = ["2: a; b; c; d; e|400|100"]
+  expect rows_of("parts,downforce,drag\r\na; b; c; d; e,400,100\r\n") == meant
+  expect rows_of("parts\tdownforce\tdrag\na; b; c; d; e\t400\t100") == meant
+  expect rows_of("parts;downforce;drag\r\"a; b; c; d; e\";400;100\r") == meant
+  expect bad_numbers("parts;downforce;drag\na; b;400;100") == [2]
+}
+
+test "a header that lacks a column, or names one twice, is refused" {
+  expect rows_of("parts,downforce\nNose,400") fails BadHeader.lacks([:drag])
+  expect rows_of("Nose,400,100") fails BadHeader.lacks([:parts, :downforce, :drag])
+  expect rows_of("parts,drag,downforce,Drag") fails BadHeader.repeats(:drag)
+}
+
+test "blank rows count, and line breaks inside a cell don't" {
+  expect rows_of("\nparts,downforce,drag,note\na,1,2,\"wet\nday\"\n\n,,,\nb,3")
+    == ["2: a|1|2", "5: b|3|"]
+}
+
+test "an inch mark is part of its cell, but a quotation that never closes is bad" {
+  expect rows_of("parts\tdownforce\tdrag\n1\" gurney\t400\t100") == ["2: 1\" gurney|400|100"]
+  expect bad_numbers("parts,downforce,drag\na,1,2\n\n\"b,1,2\nc,1,2") == [4]
+  expect bad_numbers("parts,downforce,drag\n\"b\"c,1,2") == [2]
+}
+
+test "a reading that may be split at its comma is bad" {
+  expect bad_numbers("parts,downforce,drag\na,400,5,100\na,400,100\na,400,100,") == [2]
+  expect bad_numbers("parts,downforce,drag,speed\na,400,5,100,\na,400,100,50") == [2]
+  expect bad_numbers("parts,downforce,drag,note\na,1,200,100\na, 400, 100, 25\na,400,100,Wet")
+    == [2]
+}
+
+test "a cell reads as it did before it was exported" {
+  part = each("=Fin", "-2 flap", "+5mm; -2 flap", "'Fin", "Fin, tall")
+  var out = csv.Writer.for_people(',')
+  out.write_row(["Parts", "Downforce", "Drag"])
+  out.write_row([part, "-4.00", "1.00"])
+  expect rows_of(out.take_text()) == ["2: {part}|-4.00|1.00"]
+}
+
+test "no text under a header makes the reader panic" (text: Text) {
+  _ = rows_of("parts,downforce,drag,note\n{text}") catch _ { return }
+}
