@@ -77,16 +77,27 @@ pub fn known_parts(family: Family) -> Parts {
   Parts.of(family.entries().flat_map(entry => entry.change.fitted.keys()))
 }
 
-// Spells each typed part as it's already known, so that "edge WING" isn't taken for a new one.
-pub fn respell(typed: [Text], known: Parts) -> List<Text> {
-  var spellings = Map.of(known.keys(), part => (unicode.name_key(part), Text(part)))
+// How each part is spelled. One that's new keeps the spelling that it's first typed in.
+pub type Spellings { by_key: Map<Text, Text> }
+
+pub fn Spellings.new(known: Parts) -> Spellings {
+  Spellings { by_key: Map.of(known.keys(), part => (unicode.name_key(part), Text(part))) }
+}
+
+pub fn Spellings.respell(edit self, typed: [Text]) -> Parts {
   var parts = Parts()
   for part in typed {
     if unicode.trim(part).is_empty() { continue }
-    parts.add(spellings.get_or_insert(unicode.name_key(part), unicode.trim(part)))
+    parts.add(@by_key.get_or_insert(unicode.name_key(part), unicode.trim(part)))
   }
 
-  parts.keys()
+  parts
+}
+
+// Spells each typed part as it's already known, so that "edge WING" isn't taken for a new one.
+pub fn respell(typed: [Text], known: Parts) -> List<Text> {
+  var spellings = Spellings(known)
+  spellings.respell(typed).keys()
 }
 
 test "typed parts take their known spelling, once each" {

@@ -96,7 +96,7 @@ fn may_split_a_reading(row: [Text], columns: Map<Column, Size>, width: Int) -> B
   readings.any(at => may_run_on(row, at)) and readings.any(at => {
     not readings.has(at + 1)
       and is_number(row.get(at + 1) else "")
-      and (row.size > width or columns.get(:note) == at + 1)
+      and (row.size > width or (columns.get(:note) is some(note) and note == at + 1))
   })
 }
 
