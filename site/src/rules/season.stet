@@ -163,9 +163,21 @@ pub fn Season.log_run(
   drag: Reading,
   note: Str = "",
 ) -> RunId {
+  @append_run(@session_index(session), config, downforce, drag, note)
+}
+
+// The same, for the session at an index.
+pub fn Season.append_run(
+  edit self,
+  index: Size,
+  config: ConfigId,
+  downforce: Reading,
+  drag: Reading,
+  note: Str,
+  is_struck_out: Bool = false,
+) -> RunId {
   if not @family.has(config) { fail Refusal.missing }
-  index = @session_index(session)
-  @sessions[index].runs.push(Run { id: @next_id, config, downforce, drag, note })
+  @sessions[index].runs.push(Run { id: @next_id, config, downforce, drag, note, is_struck_out })
   @take_id()
 }
 
