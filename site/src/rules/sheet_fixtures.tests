@@ -1,0 +1,47 @@
+// Run sheets for tests, and shorthand for importing them.
+import time
+import ./config_draft { known_parts }
+import ./season { Season, Settings }
+import ./sheet_cells { read_cells }
+import ./sheet_import { import_sheet }
+import ./sheet_rows { read_sheet }
+
+// A season with only its starting car, which has no parts.
+pub fn bare_season() -> Season { Season(Settings { title: "Test season" }, "Launch car", Set()) }
+
+// Adds a Drag column, which is 100.00 in every row.
+pub fn sheet_text(header: Str, rows: [Text]) -> Text {
+  "{header},drag\n" + rows.map(row => "{row},100.00\n").join("")
+}
+
+// The reference drifts up by 0.10 a run.
+pub const day_1_rows: List<Text> = [
+  "Nose; Wing 1,400.00",
+  "Nose; Wing 1; Fin,401.05",
+  "fin; wing 1; NOSE,401.25",
+  "Nose; Wing 1; Vane,401.10",
+  "Nose; Wing 1; Fin; Vane,401.50",
+  "Nose; Wing 2,400.80",
+  "Nose; Wing 3,400.10",
+  "Nose; Wing 1,400.70",
+]
+
+pub const day_1 = sheet_text("parts,downforce", day_1_rows)
+
+// Its reference is new, and isn't its first row.
+pub const day_2 = sheet_text("Reference car,Configuration,Parent,Area,Parts,Downforce", [
+  "Race,Old car,,,Nose; Wing 1,408.70",
+  "Race,Race,,,Nose; Wing 2; Fin,410.00",
+  "Race,Flap,,Rear wing,Nose; Wing 2; Fin; Flap,410.50",
+  "Race,Tab,Race,,Nose; Wing 2; Fin; Flap; Tab,410.90",
+  "Race,Launch car,,,,408.80",
+  "Race,Baseline repeat,,,Nose; Wing 2; Fin,410.00",
+])
+
+// Where the sheet doesn't say, Day 1 is 2027-01-04, Day 2 is the day after, and so on.
+pub fn imported(season: Season, text: Str, day: Int = 1) -> Season {
+  date = time.Date.of(2027, 1, 3 + day)
+  import_sheet(season, read_sheet(read_cells(text), "Day {day}", date, known_parts(season.family)))
+}
+
+pub fn after_day_1() -> Season { imported(bare_season(), day_1) }
