@@ -4,6 +4,7 @@ import ./config_draft { ConfigDraft }
 import ./family { Area, ConfigId, Family }
 import ./parts { Change, change_between }
 import ./pasted { BadRow }
+import ./runs { Run }
 import ./season { Season }
 import ./sheet_rows { Row }
 
@@ -25,8 +26,8 @@ pub fn Roster.named(self, name: Str) -> ConfigId? {
   if name.is_empty() { none } else { @by_name.get(name_key(name)) }
 }
 
-// Returns the row's car, or none if that's new. `reference` is none while it's being worked out.
-pub fn Roster.find(self, season: Season, row: Row, reference: ConfigId?) -> ConfigId? {
+// Returns the row's car, or none if that's new. Among twins, `preferred` comes first.
+pub fn Roster.find(self, season: Season, row: Row, preferred: ConfigId?) -> ConfigId? {
   family = season.family
   if @named(row.name) is some(car) {
     if row.parts.is_empty() or has_parts_of(family, car, row) { return car }
@@ -46,13 +47,28 @@ pub fn Roster.find(self, season: Season, row: Row, reference: ConfigId?) -> Conf
     fail BadRow { number: row.number, reason }
   }
 
-  if reference is some(car) and has_parts_of(family, car, row) { return car }
+  if preferred is some(car) and has_parts_of(family, car, row) { return car }
   if has_parts_of(family, season.current, row) { return season.current }
   for car, config in family.configs {
     if config.parts.same_as(row.parts) { return car }
   }
 
   none
+}
+
+// Whether the row is of this logged run's car. What was added or adopted since doesn't count against
+// it, or a sheet that was imported once might be refused the next time.
+pub fn Roster.is_car_of(self, season: Season, row: Row, run: Run) -> Bool {
+  // A name may have gone to another car since, even by a later row of the same sheet. Runs and
+  // configurations take their ids from one counter, so the ids say which came first.
+  if @named(row.name) is some(car)
+      and car > run.id
+      and not row.parts.is_empty()
+      and not has_parts_of(season.family, car, row) {
+    return has_parts_of(season.family, run.config, row)
+  }
+
+  @find(season, row, run.config) == run.config
 }
 
 fn has_parts_of(family: Family, car: ConfigId, row: Row) -> Bool {

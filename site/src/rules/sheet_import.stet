@@ -1,4 +1,5 @@
-// Logs a run sheet's sessions in a season.
+// Logs a run sheet in a season. A row is logged only if its session has no run at its place yet.
+import ./evidence { Spot }
 import ./pasted { BadRow, read_reading }
 import ./roster { Roster }
 import ./season { Season }
@@ -31,21 +32,52 @@ fn first_for_each_row(bad_rows: [BadRow]) -> List<BadRow> {
 // Returns the bad rows.
 fn import_session(edit season: Season, edit roster: Roster, listed: SheetSession) -> List<BadRow> {
   var bad_rows = List<BadRow>()
-  reference = settle_reference(edit season, edit roster, listed.rows) catch bad {
-    bad_rows.push(bad)
-    previous_reference(season)
+  index = if listed.index_in(season.sessions) is some(logged) {
+    if listed.index_in(season.sessions[logged + 1..]) is not none {
+      reason = "matches more than one logged session called {listed.title} on {listed.date}"
+      return listed.rows.map(row => BadRow { number: row.number, reason })
+    }
+
+    logged
+  } else {
+    reference = settle_reference(edit season, edit roster, listed.rows) catch bad {
+      bad_rows.push(bad)
+      previous_reference(season)
+    }
+
+    _ = season.add_session(listed.title, listed.date, reference) catch _ {
+      panic("the reference is in the family")
+    }
+
+    season.sessions.size - 1
   }
 
-  _ = season.add_session(listed.title, listed.date, reference) catch _ {
-    panic("the reference is in the family")
-  }
-
-  index = season.sessions.size - 1
-  for row in listed.rows {
-    log_row(edit season, edit roster, index, row) catch bad { bad_rows.push(bad) }
+  for place, row in listed.rows {
+    if place < season.sessions[index].runs.size {
+      match_row(season, edit roster, Spot { session: index, place }, row) catch bad {
+        bad_rows.push(bad)
+      }
+    } else {
+      log_row(edit season, edit roster, index, row) catch bad { bad_rows.push(bad) }
+    }
   }
 
   bad_rows
+}
+
+// Fails unless the row is the run that's logged at this spot.
+fn match_row(season: Season, edit roster: Roster, spot: Spot, row: Row) {
+  run = season.sessions[spot.session].runs[spot.place]
+  is_same_car = roster.is_car_of(season, row, run)
+  if is_same_car { roster.note(row, run.config) }
+  (downforce, drag) = (read_reading(row.downforce, row.number), read_reading(row.drag, row.number))
+  if not is_same_car or downforce != run.downforce or drag != run.drag {
+    name = season.family.name(run.config)
+    fail BadRow {
+      number: row.number,
+      reason: "differs from run {spot.label()}, which is logged as {name} with downforce {run.downforce} and drag {run.drag}",
+    }
+  }
 }
 
 fn log_row(edit season: Season, edit roster: Roster, index: Size, row: Row) {

@@ -1,9 +1,12 @@
+import ../example { example_season }
 import ./analysis { analyze }
 import ./family { baseline }
 import ./fixtures { fit, log_session, new_season, trials_of }
 import ./lens { Lens }
 import ./parts { Change }
-import ./sheet_fixtures { after_day_1, bare_season, day_1, day_2, imported, sheet_text }
+import ./runs { Run }
+import ./sheet { log_as_csv }
+import ./sheet_fixtures { after_day_1, bare_season, day_1, day_1_rows, day_2, imported, sheet_text }
 import ./drift
 
 // Each configuration from `first` on, with its parent, its change and its gain.
@@ -167,4 +170,87 @@ test "a row's note is kept, and a struck-out row is struck out" {
   expect imported(bare_season(), text).sessions[0].runs
       .map(run => "{run.downforce} {run.is_struck_out} {run.note}")
     == ["400.00 false ", "-4.50 true Wet, cold"]
+}
+
+fn first_rows(count: Size) -> Text { sheet_text("parts,downforce", day_1_rows[..count]) }
+
+test "a sheet that has grown adds only its further rows, and a run that was struck out stays so" {
+  var season = imported(bare_season(), first_rows(7))
+  expect last_session(season).count(run => run.ends_with("Provisional")) == 6
+  run = copy season.sessions[0].runs[2]
+  season.amend_run(run, Run { ..run, is_struck_out: true })
+
+  grown = imported(season, day_1)
+  expect grown.sessions.size == 1 and grown.sessions[0].runs[..7] == season.sessions[0].runs
+  expect last_session(grown)[3..] == [
+    "Fin: Struck out", "Vane: Corrected", "Fin on Vane: Corrected", "Wing 2: Corrected",
+    "Wing 3: Corrected", "Launch car: Reference",
+  ]
+  expect tree(grown)[1] == "Fin: Launch car +Fin = 0.95"
+  expect trials_of(grown).finding(run.config)?.verdict == :unrepeated
+  expect imported(grown, day_1) == grown and imported(grown, first_rows(4)) == grown
+}
+
+test "a row that differs from its logged run in car, downforce or drag is bad" {
+  changed =
+    each("Fin,401.06,100.00", "Fin,401.05,100.01", "Vane,401.05,100.00", "Tab,401.05,100.00")
+  expect faults(after_day_1(), day_1.replace("Fin,401.05,100.00", changed), day: 1)
+    == ["3 differs from run 1.02, which is logged as Fin with downforce 401.05 and drag 100.00"]
+}
+
+test "a logged session keeps its place, its reference and its runs' notes, and lends its cars as parents" {
+  season = imported(after_day_1(), day_2, day: 2)
+  rows = (day_1_rows + ["Nose; Wing 3; Slot,401"]).map(row => "day 1,Fin,Struck out,Wet,{row}")
+  grown = imported(season, sheet_text("Session,Reference car,Standing,Note,Parts,Downforce", rows))
+  expect grown.sessions.map(it => "{it.title} {it.runs.size}") == ["Day 1 9", "Day 2 6"]
+  expect grown.sessions[0].reference == baseline
+    and grown.sessions[0].runs[..8] == season.sessions[0].runs
+  expect tree(grown).last() == "Slot: Wing 3 +Slot"
+}
+
+test "rows that match two logged sessions are bad" {
+  var season = after_day_1()
+  _ = season.add_session("DAY 1", season.sessions[0].date, baseline)
+  expect faults(season, first_rows(2), day: 1)
+    == [2, 3].map(row => "{row} matches more than one logged session called Day 1 on 2027-01-04")
+}
+
+test "an unnamed row still matches its run once a twin is adopted, but one that names the twin doesn't" {
+  var season = after_day_1()
+  twin = season.add_config("Twin", baseline, Change { fitted: Set.of(["Fin"]) }, :several)
+  season.adopt(twin)
+  expect imported(season, day_1) == season
+  named = sheet_text("Configuration,Parts,Downforce", [",{day_1_rows[0]}", "Twin,{day_1_rows[1]}"])
+  expect faults(season, named, day: 1).map(fault => fault[..23]) == ["3 differs from run 1.02"]
+}
+
+test "a row still matches its run after a later row gave its name to a new car" {
+  text = sheet_text("Session,Configuration,Parts,Downforce", [
+    "A,Baseline,Nose; Wing 1,400",
+    "B,Baseline,Nose; Wing 4,401",
+  ])
+  season = imported(after_day_1(), text)
+  expect tree(season).last() == "Baseline: Launch car -Wing 1 +Wing 4"
+  expect imported(season, text) == season
+  expect faults(season, text.replace("B,Baseline", "B,Fin"), day: 1)
+    == ["3 is named Fin, but its parts list adds Wing 4 and lacks Wing 1; Fin"]
+}
+
+// Each configuration's name, parent, area and parts, in no particular order.
+fn outline(season: Season) -> List<Text> {
+  season.family.configs
+    .map((_, config) => {
+      parent = config.entry.parent.map(id => Text(season.family.name(id))) else ""
+      "{config.entry.name}|{parent}|{config.entry.area.label}|{config.parts.keys().sorted().join(";")}"
+    })
+    .sorted()
+}
+
+test "the example's export adds nothing to the example, and rebuilds it in a new season" {
+  (example, text) = (example_season(), log_as_csv(example_season()))
+  expect imported(example, text) == example
+  rebuilt = imported(bare_season(), text)
+  expect rebuilt.sessions.size == 6 and rebuilt.sessions.sum(it => it.runs.size) == 52
+  expect outline(rebuilt).size == 18 and outline(rebuilt) == outline(example)
+  expect log_as_csv(rebuilt) == text
 }

@@ -4,6 +4,7 @@ import unicode
 import ./config_draft { Spellings }
 import ./parts { Parts }
 import ./pasted { BadRow }
+import ./runs { Session }
 import ./sheet_cells { Cells, Line }
 
 // The parts are spelled as the season spells them. The other cells are as they were typed, since
@@ -25,6 +26,11 @@ pub data SheetSession { title: Text, date: time.Date, rows: List<Row> }
 
 pub fn SheetSession.is_called(self, title: Str, date: time.Date) -> Bool {
   @date == date and unicode.name_key(@title) == unicode.name_key(title)
+}
+
+// The first of the logged sessions that has this one's title and date.
+pub fn SheetSession.index_in(self, sessions: [Session]) -> Size? {
+  sessions.find_where(session => @is_called(session.title, session.date))
 }
 
 pub data Sheet { sessions: List<SheetSession>, bad_rows: List<BadRow> }
