@@ -18,6 +18,7 @@ import ./views/retests_screen { RetestsScreen }
 import ./views/combinations_screen { CombinationsScreen }
 import ./views/tree_screen { TreeScreen }
 import ./views/config_dialog { ConfigDialog }
+import ./views/import_dialog { ImportDialog }
 import ./views/ledger_screen { LedgerScreen }
 
 const config = site.Config { base: "./" }
@@ -67,6 +68,7 @@ view Page() {
       }
     </main>
     <ConfigDialog/>
+    <ImportDialog/>
     <SeasonDialog/>
     <SessionDialog/>
     <dialog.ConfirmDialog/>

@@ -2,7 +2,7 @@
 .session { --gap: 1rem }
 
 .sessions { display: grid; gap: 0.25rem }
-.sessions button { margin-block-end: 0.5rem }
+.sessions button:last-of-type { margin-block-end: 0.5rem }
 .sessions a { display: grid; padding: 0.55rem 0.75rem; border-radius: var(--radius); color: inherit; text-decoration: none; overflow-wrap: anywhere }
 .sessions a:hover { background: var(--muted) }
 .sessions a[aria-current] { background: color-mix(in srgb, var(--primary) 13%, transparent) }

@@ -6,6 +6,7 @@ import ../rules/drift
 import ../rules/runs { Session }
 import ../state
 import ./drift_chart { DriftChart }
+import ./import_dialog { open_import }
 import ./paste_dialog { PasteDialog }
 import ./run_form { RunForm }
 import ./run_table { RunTable }
@@ -24,7 +25,10 @@ pub view LogScreen() {
       <p>
         "A session is one unbroken spell in the tunnel, with one reference car that you rerun now and then."
       </p>
-      <button class="primary" on.click={start_session()}>"New session"</button>
+      <div class="row">
+        <button class="primary" on.click={start_session()}>"New session"</button>
+        <button on.click={open_import()}>"Import a sheet"</button>
+      </div>
     </div>
     return
   }
@@ -34,6 +38,7 @@ pub view LogScreen() {
   <div class="log">
     <nav class="sessions" aria-label="Sessions">
       <button on.click={start_session()}><Icon name={icons.plus}/>"New session"</button>
+      <button on.click={open_import()}><Icon name={icons.file_spreadsheet}/>"Import a sheet"</button>
       for index, session in reverse sessions {
         <a href={place.of_session(session.id)} aria-current={if index == shown { "page" }}>
           <strong>"{index + 1}. {session.title}"</strong>

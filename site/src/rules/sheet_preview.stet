@@ -1,0 +1,63 @@
+// What importing a sheet would do to a season.
+import time
+import ./config_draft { known_parts }
+import ./drift
+import ./family { ConfigId, Entry, baseline }
+import ./lens { Lens }
+import ./parts { Parts }
+import ./runs { SessionId }
+import ./season { Season }
+import ./sheet_import { import_sheet }
+import ./sheet_rows { Sheet }
+
+// `logged_runs` counts the sheet's rows that are logged already. `provisional_runs` is of the whole
+// session as it will stand, since a new reference run can settle an old run.
+pub data SessionPreview {
+  key id: SessionId,
+  title: Text,
+  date: time.Date,
+  reference: ConfigId,
+  new_runs: Int,
+  logged_runs: Int,
+  provisional_runs: Int,
+}
+
+pub data Preview {
+  before: Season,
+  after: Season,
+  sessions: List<SessionPreview>,
+  // This is none unless the sheet changes it.
+  starting_car: Entry?,
+  new_configs: List<Entry>,
+  new_parts: Parts,
+}
+
+pub fn preview_of(before: Season, sheet: Sheet) -> Preview {
+  after = import_sheet(before, sheet)
+  sessions = sheet.sessions.map(listed => {
+    index = listed.index_in(after.sessions) else panic("each of the sheet's sessions is logged")
+    session = after.sessions[index]
+    new_runs = session.runs.size - (before.sessions.get(index)?.runs.size else 0)
+    SessionPreview {
+      id: session.id,
+      title: session.title,
+      date: session.date,
+      reference: session.reference,
+      new_runs,
+      logged_runs: listed.rows.size - new_runs,
+      provisional_runs: drift.standings(session, Lens {}).count(it => it is :provisional(_)),
+    }
+  })
+
+  start = after.family.entry(baseline)
+  Preview {
+    before,
+    after,
+    sessions,
+    starting_car: if start != before.family.entry(baseline) { start } else { none },
+    new_configs: after.family.entries().filter(entry => not before.family.has(entry.id)),
+    new_parts: known_parts(after.family).difference(known_parts(before.family)),
+  }
+}
+
+pub fn Preview.new_runs(self) -> Int { @sessions.sum(session => session.new_runs) }

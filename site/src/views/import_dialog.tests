@@ -1,0 +1,140 @@
+import json
+import test_tabs { BrowserTab, css, open_tab, role }
+import ../rules/season { Season }
+import ../rules/sheet_fixtures { after_day_1, bare_season, day_1, day_1_rows, day_2, sheet_text }
+import ./helpers { open_with }
+
+with test_tabs
+
+fn preview(tab: BrowserTab, text: Str, day: Int = 1) {
+  tab.click("Import a sheet")
+  tab.type(css("textarea"), text)
+  tab.type("Session", "Day {day}")
+  tab.type("Date", "2027-01-0{3 + day}")
+}
+
+fn saved(tab: BrowserTab) -> Season? { json.try_decode<Season>(try tab.stored(:local, "season")) }
+
+test "a sheet is previewed before anything changes, and one Undo takes it all back" {
+  tab = open_with(bare_season(), screen: "log")
+  preview(tab, day_1)
+  expect tab.texts(css(".summary"))
+    == ["8 new runs, 0 already logged, 0 provisional, and 5 new configurations."]
+  expect tab.texts(css(".starting-car h3, .starting-car li"))
+    == ["The starting car becomes Launch car, with these parts", "Nose", "Wing 1"]
+  expect tab.texts(css(".new-parts li")) == ["Fin", "Nose", "Vane", "Wing 1", "Wing 2", "Wing 3"]
+  expect saved(tab) == bare_season()
+
+  tab.click("Import")
+  expect saved(tab) == after_day_1()
+  expect tab.texts(css(".runs .figure"))
+    == ["–", "+0.95", "+1.05", "+0.80", "+1.10", "+0.30", "−0.50", "–"]
+  tab.click("Undo")
+  expect saved(tab) == bare_season()
+}
+
+test "the preview gives each session's reference, and each new configuration's parent and change" {
+  tab = open_with(after_day_1(), screen: "log")
+  preview(tab, day_2, day: 2)
+  expect tab.texts(css(".sheet-sessions tbody tr > *"))
+    == ["Day 2 · Jan 5, 2027", "Race", "6", "0", "1"]
+  expect tab.texts(css(".new-configs tbody tr > :not(:last-child), .new-configs li")) == [
+    "Race", "Launch car", "+ Wing 2", "+ Fin", "− Wing 1",
+    "Flap", "Race", "+ Flap",
+    "Tab", "Race", "+ Flap", "+ Tab",
+  ]
+  expect tab.texts(css(".new-parts li")) == ["Flap", "Tab"]
+  expect tab.count(css(".starting-car")) == 0
+}
+
+test "a sheet that has grown shows what's new, and then has nothing to import" {
+  tab = open_with(bare_season(), screen: "log")
+  preview(tab, sheet_text("parts,downforce", day_1_rows[..7]))
+  expect tab.texts(css(".sheet-sessions tbody tr > *"))[2..] == ["7", "0", "6"]
+  tab.click("Import")
+  preview(tab, day_1)
+  expect tab.texts(css(".summary"))
+    == ["1 new run, 7 already logged, 0 provisional, and 0 new configurations."]
+  expect tab.texts(css(".sheet-sessions tbody tr > *"))[2..] == ["1", "7", "0"]
+  tab.click("Import")
+  preview(tab, sheet_text("parts,downforce", day_1_rows[..4]))
+  expect tab.texts(css(".summary")) == ["There's nothing new: 4 runs are already logged."]
+  expect tab.is_disabled("Import")
+}
+
+test "bad rows are all listed, and refuse the sheet" {
+  tab = open_with(after_day_1(), screen: "log")
+  preview(tab, day_1.replace("401.05", "401.06") + ",400,100")
+  expect tab.texts(role(:alert)) == ["The sheet has 2 bad rows, so none of it can be imported."]
+  expect tab.texts(css(".bad-rows li")) == [
+    "Row 3 differs from run 1.02, which is logged as Fin with downforce 401.05 and drag 100.00.",
+    "Row 10 has no parts.",
+  ]
+  expect tab.is_disabled("Import")
+  tab.press_in("Session", "enter")
+  tab.type(css("textarea"), "parts,downforce\nNose,400")
+  expect tab.texts(role(:alert)) == ["The first row names no Drag column."]
+  expect tab.is_disabled("Import") and saved(tab) == after_day_1()
+}
+
+test "the dialog asks for just the Session or Date that the sheet lacks" {
+  tab = open_with(bare_season(), screen: "log")
+  tab.click("Import a sheet")
+  tab.type(css("textarea"), sheet_text("session,parts,downforce", ["Day 1,Nose,400"]))
+  expect tab.texts(css("dialog .pair label, .hint"))
+    == ["Date", "Give the session's date to see a preview."]
+  tab.type(css("textarea"), sheet_text("date,parts,downforce", ["2027-01-04,Nose,400"]))
+  expect tab.texts(css("dialog .pair label, .hint"))
+    == ["Session", "Give the session's title to see a preview."]
+  expect tab.is_disabled("Import")
+}
+
+fn drop(tab: BrowserTab, bytes: [u8]) {
+  tab.click("Import a sheet")
+  tab.add_file("runs.csv", "text/csv", bytes)
+  tab.drop_files(css(".drop-zone"), ["runs.csv"])
+}
+
+test "the example's exported file is all logged there, and gives a new season the same ledger" {
+  set_time_limit(120s)
+  tab = open_tab("/?view=log")
+  tab.click("Season")
+  tab.click("Download or open…")
+  tab.click("Export runs as CSV")
+  tab.click("Close")
+  file = tab.downloads()[0].body
+  drop(tab, file)
+  expect tab.texts(css(".summary")) == ["There's nothing new: 52 runs are already logged."]
+  tab.close()
+
+  other = open_with(bare_season(), screen: "log")
+  drop(other, file)
+  other.click("Import")
+  expect other.texts(css(".season-bar p")) == ["Test season · 52 runs · scatter 0.11 pts"]
+  other.click(css("hgroup a", text: "Spoon rear wing"))
+  other.click("Adopt")
+  other.click("Ledger")
+  expect other.texts(css(".totals .figure")) == ["+7.49", "+6.05", "+5.62 ± 0.20"]
+}
+
+test "a file that isn't text is refused" {
+  tab = open_with(bare_season(), screen: "log")
+  drop(tab, [0xff, 0xfe, 0x41])
+  expect tab.texts(role(:alert)) == ["runs.csv couldn't be read. Save it as a CSV file in UTF-8."]
+}
+
+test "a sheet that another tab imports meanwhile isn't logged twice, even if this tab hasn't heard" {
+  is_heard = each(true, false)
+  tab = open_with(bare_season(), screen: "log")
+  preview(tab, day_1)
+  var theirs = after_day_1()
+  theirs.adopt(theirs.sessions[0].runs[1].config)
+  tab.store(:local, "season", json.encode(theirs), is_heard: is_heard)
+  if not is_heard {
+    tab.click("Import")
+    expect tab.texts(role(:alert)) == ["Another tab has changed this. Cancel, and open it again."]
+  }
+
+  expect tab.texts(css(".summary")) == ["There's nothing new: 8 runs are already logged."]
+  expect saved(tab) == theirs
+}

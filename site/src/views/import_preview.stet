@@ -1,0 +1,98 @@
+// What an import would do: its totals, and then its new parts, sessions and configurations.
+import fields
+import locale
+import extra/data_table
+import ../rules/parts { Change, Parts }
+import ../rules/sheet_preview { Preview }
+import ./parts_views { PartsList }
+
+pub view ImportPreview(preview: Preview) {
+  logged = preview.sessions.sum(session => session.logged_runs)
+  provisional = preview.sessions.sum(session => session.provisional_runs)
+
+  <div class="stack preview">
+    <p class="alert summary" role="status">
+      if preview.new_runs() == 0 {
+        "There's nothing new: {logged.with_noun("run is", "runs are")} already logged."
+      } else {
+        "{preview.new_runs().with_noun("new run")}, {logged.with_commas()} already logged, {provisional.with_commas()} provisional, and {preview.new_configs.size.with_noun("new configuration")}."
+      }
+    </p>
+    if preview.starting_car is some(car) {
+      <div class="stack starting-car">
+        <h3>"The starting car becomes {car.name}, with these parts"</h3>
+        <PartsList parts={car.change.fitted} change={Change {}}/>
+      </div>
+    }
+    if not preview.new_parts.is_empty() {
+      <div class="stack new-parts">
+        <h3>"{preview.new_parts.size.with_noun("part")} never seen before"</h3>
+        <PartsList parts={preview.new_parts} change={Change {}}/>
+      </div>
+    }
+    <h3>{preview.sessions.size.with_noun("session")}</h3>
+    <Sessions preview={preview}/>
+    if not preview.new_configs.is_empty() {
+      <h3>{preview.new_configs.size.with_noun("new configuration")}</h3>
+      <NewConfigs preview={preview}/>
+    }
+  </div>
+}
+
+data SessionRow { id: Int, title: Text, reference: Text, new: Int, logged: Int, provisional: Int }
+SessionRow is fields.Fields
+
+const session_columns: List<data_table.Column> = [
+  data_table.column("title", "Session", sortable: false, cell_class: "wrap"),
+  data_table.column("reference", "Reference car", sortable: false, cell_class: "wrap"),
+  data_table.column("new", "New", sortable: false),
+  data_table.column("logged", "Already logged", sortable: false),
+  data_table.column("provisional", "Provisional", sortable: false),
+]
+
+view Sessions(preview: Preview) {
+  live rows = preview.sessions.map(session => SessionRow {
+    id: session.id,
+    title: "{session.title} · {locale.date(session.date)}",
+    reference: preview.after.family.name(session.reference),
+    new: session.new_runs,
+    logged: session.logged_runs,
+    provisional: session.provisional_runs,
+  })
+
+  live table = data_table.table(@rows, row => "{row.id}", session_columns)
+
+  <data_table.Table table={@table} label="Sessions in the sheet" class="sheet-sessions"/>
+  if @table.page_count > 1 { <data_table.Footer table={@table}/> }
+}
+
+data ConfigRow { id: Int, name: Text, parent: Text }
+ConfigRow is fields.Fields
+
+const config_columns: List<data_table.Column> = [
+  data_table.column("name", "Configuration", sortable: false, cell_class: "wrap"),
+  data_table.column("parent", "Built on", sortable: false, cell_class: "wrap"),
+  data_table.column("change", "Change", cell_class: "wrap", has_data: false),
+]
+
+view NewConfigs(preview: Preview) {
+  live family = preview.after.family
+  live rows = preview.new_configs.map(entry => ConfigRow {
+    id: entry.id,
+    name: entry.name,
+    parent: @family.name(entry.parent else panic("only the starting car has no parent")),
+  })
+
+  live table = data_table.table(@rows, row => "{row.id}", config_columns)
+
+  <data_table.Table table={@table} label="New configurations" class="new-configs">
+    view cell(row, field) {
+      config = @family.configs.get(row.id) else return
+      match field {
+        "change" => <PartsList parts={Parts()} change={config.entry.change}/>
+        else => "{@table.cell_text(row, field)}"
+      }
+    }
+  </data_table.Table>
+  if @table.page_count > 1 { <data_table.Footer table={@table}/> }
+}
