@@ -20,8 +20,8 @@ test "a sheet is previewed before anything changes, and one Undo takes it all ba
   preview(tab, day_1)
   expect tab.texts(css(".summary"))
     == ["8 new runs, 0 already logged, 0 provisional, and 5 new configurations."]
-  expect tab.texts(css(".starting-car h3, .starting-car li"))
-    == ["The starting car becomes Launch car, with these parts", "Nose", "Wing 1"]
+  expect tab.texts(css(".starting-car summary, .starting-car li"))
+    == ["The starting car becomes Launch car, with 2 parts", "Nose", "Wing 1"]
   expect tab.texts(css(".new-parts li")) == ["Fin", "Nose", "Vane", "Wing 1", "Wing 2", "Wing 3"]
   expect saved(tab) == bare_season()
 
@@ -137,4 +137,45 @@ test "a sheet that another tab imports meanwhile isn't logged twice, even if thi
 
   expect tab.texts(css(".summary")) == ["There's nothing new: 8 runs are already logged."]
   expect saved(tab) == theirs
+}
+
+// Each of 50 sessions has 20 runs, and tries six new parts. The last goes on the next one's
+// reference.
+fn long_sheet() -> Text {
+  var car = List.filled_by(30, i => "Starting part {i}"), rows = List<Text>()
+  for week in 1..=50 {
+    for place in 0..20 {
+      is_reference = place % 3 == 0 or place == 19
+      tried: List<Text> = if is_reference { [] } else { ["Front wing endplate {week}.{place / 3}"] }
+      downforce = if is_reference { "400.00" } else { "400.{44 + 4 * (place % 3)}" }
+      rows.push("Week {week},2027-01-04,{(car + tried).join("; ")},{downforce}")
+    }
+
+    car.push("Front wing endplate {week}.5")
+  }
+
+  sheet_text("Session,Date,Parts,Downforce", rows)
+}
+
+test "a thousand runs are previewed on a phone, and imported" {
+  set_time_limit(120s)
+  tab = open_with(bare_season(), screen: "log")
+  tab.resize(360, 740)
+  drop(tab, long_sheet())
+  expect tab.texts(css(".summary"))
+    == ["1,000 new runs, 0 already logged, 0 provisional, and 300 new configurations."]
+  sections: List<Text> = ["50 sessions", "300 new configurations", "330 parts never seen before"]
+  expect tab.texts(css("dialog summary"))[1..] == sections
+  expect tab.count(css("details[open]")) == 0
+  for section in sections { tab.click(css("summary", text: section)) }
+  expect tab.count(css(".new-parts[open] li")) == 330
+  tab.click(css(".sheet-sessions + * button", text: "2"))
+  expect tab.texts(css(".sheet-sessions tbody tr:last-child > :first-child"))
+    == ["Week 50 · Jan 4, 2027"]
+  expect not tab.overflows_horizontally(css("dialog"))
+  button = tab.bounding_box("Import")
+  expect button.y + button.height <= 740.0 and button.x + button.width <= 360.0
+  tab.click("Import")
+  expect tab.has_text(css(".season-bar p"), "· 1,000 runs ·")
+  expect tab.count(css(".sessions a")) == 50
 }

@@ -1,10 +1,12 @@
-// What an import would do: its totals, and then its new parts, sessions and configurations.
+// What an import would do: its totals, and then its sessions, new configurations and new parts.
 import fields
 import locale
 import extra/data_table
 import ../rules/parts { Change, Parts }
 import ../rules/sheet_preview { Preview }
 import ./parts_views { PartsList }
+
+const longest_unfolded = 25
 
 pub view ImportPreview(preview: Preview) {
   logged = preview.sessions.sum(session => session.logged_runs)
@@ -15,28 +17,42 @@ pub view ImportPreview(preview: Preview) {
       if preview.new_runs() == 0 {
         "There's nothing new: {logged.with_noun("run is", "runs are")} already logged."
       } else {
-        "{preview.new_runs().with_noun("new run")}, {logged.with_commas()} already logged, {provisional.with_commas()} provisional, and {preview.new_configs.size.with_noun("new configuration")}."
+        <span>"{preview.new_runs().with_noun("new run")}, "</span>
+        <span>"{logged.with_commas()} already logged, "</span>
+        <span>"{provisional.with_commas()} provisional, "</span>
+        <span>"and {preview.new_configs.size.with_noun("new configuration")}."</span>
       }
     </p>
     if preview.starting_car is some(car) {
-      <div class="stack starting-car">
-        <h3>"The starting car becomes {car.name}, with these parts"</h3>
-        <PartsList parts={car.change.fitted} change={Change {}}/>
-      </div>
+      parts = car.change.fitted
+      <Section class="starting-car" title="The starting car becomes {car.name}, with {parts.size.with_noun("part")}" size={parts.size}>
+        <PartsList parts={parts} change={Change {}}/>
+      </Section>
+    }
+    <Section title={preview.sessions.size.with_noun("session")} size={preview.sessions.size}>
+      <Sessions preview={preview}/>
+    </Section>
+    if not preview.new_configs.is_empty() {
+      count = preview.new_configs.size
+      <Section title={count.with_noun("new configuration")} size={count}>
+        <NewConfigs preview={preview}/>
+      </Section>
     }
     if not preview.new_parts.is_empty() {
-      <div class="stack new-parts">
-        <h3>"{preview.new_parts.size.with_noun("part")} never seen before"</h3>
+      count = preview.new_parts.size
+      <Section class="new-parts" title="{count.with_noun("part")} never seen before" size={count}>
         <PartsList parts={preview.new_parts} change={Change {}}/>
-      </div>
-    }
-    <h3>{preview.sessions.size.with_noun("session")}</h3>
-    <Sessions preview={preview}/>
-    if not preview.new_configs.is_empty() {
-      <h3>{preview.new_configs.size.with_noun("new configuration")}</h3>
-      <NewConfigs preview={preview}/>
+      </Section>
     }
   </div>
+}
+
+// A long list starts folded, so that it doesn't bury the others on a phone.
+view Section(title: Str, size: Int, children: view(), ...details) {
+  <details open={size <= longest_unfolded} ...>
+    <summary>{title}</summary>
+    children()
+  </details>
 }
 
 data SessionRow { id: Int, title: Text, reference: Text, new: Int, logged: Int, provisional: Int }

@@ -1,8 +1,9 @@
 .log { display: grid; grid-template-columns: 14rem minmax(0, 1fr); gap: 1rem 2rem; align-items: start }
 .session { --gap: 1rem }
+.empty .row { margin-block-start: 0.75rem }
 
 .sessions { display: grid; gap: 0.25rem }
-.sessions button:last-of-type { margin-block-end: 0.5rem }
+.starters { display: grid; gap: 0.25rem; margin-block-end: 0.5rem }
 .sessions a { display: grid; padding: 0.55rem 0.75rem; border-radius: var(--radius); color: inherit; text-decoration: none; overflow-wrap: anywhere }
 .sessions a:hover { background: var(--muted) }
 .sessions a[aria-current] { background: color-mix(in srgb, var(--primary) 13%, transparent) }

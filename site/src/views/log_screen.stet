@@ -37,8 +37,12 @@ pub view LogScreen() {
 
   <div class="log">
     <nav class="sessions" aria-label="Sessions">
-      <button on.click={start_session()}><Icon name={icons.plus}/>"New session"</button>
-      <button on.click={open_import()}><Icon name={icons.file_spreadsheet}/>"Import a sheet"</button>
+      <div class="starters">
+        <button on.click={start_session()}><Icon name={icons.plus}/>"New session"</button>
+        <button on.click={open_import()}>
+          <Icon name={icons.file_spreadsheet}/>"Import a sheet"
+        </button>
+      </div>
       for index, session in reverse sessions {
         <a href={place.of_session(session.id)} aria-current={if index == shown { "page" }}>
           <strong>"{index + 1}. {session.title}"</strong>
