@@ -7,6 +7,7 @@ import ./pasted { BadRow }
 import ./runs { Run }
 import ./season { Season }
 import ./sheet_rows { Row }
+import ./sheet_spec { has_listed_parts, keeps_cars }
 
 pub type Roster {
   // These are by name_key. A row may call a car something other than its configuration's name.
@@ -28,6 +29,10 @@ pub fn Roster.named(self, name: Str) -> ConfigId? {
 
 // Returns the row's car, or none if that's new. Among twins, `preferred` comes first.
 pub fn Roster.find(self, season: Season, row: Row, preferred: ConfigId?) -> ConfigId? {
+  claim if succeeds and result is some(car) and season.family.has(car) {
+    has_listed_parts(season.family, car, row)
+  }
+
   family = season.family
   if @named(row.name) is some(car) {
     if row.parts.is_empty() or has_parts_of(family, car, row) { return car }
@@ -56,8 +61,8 @@ pub fn Roster.find(self, season: Season, row: Row, preferred: ConfigId?) -> Conf
   none
 }
 
-// Whether the row is of this logged run's car. What was added or adopted since doesn't count against
-// it, or a sheet that was imported once might be refused the next time.
+// Whether the row is of this logged run's car. What was added or adopted since doesn't count
+// against it, or a sheet that was imported once might be refused the next time.
 pub fn Roster.is_car_of(self, season: Season, row: Row, run: Run) -> Bool {
   // A name may have gone to another car since, even by a later row of the same sheet. Runs and
   // configurations take their ids from one counter, so the ids say which came first.
@@ -87,6 +92,10 @@ fn mismatch(family: Family, car: ConfigId, row: Row) -> Text {
 // Adds the car of a row that `find` says is new. Unless the row names a parent, it's built on the
 // nearest of `candidates`, and the first of them wins a tie.
 pub fn Roster.add(edit self, edit season: Season, row: Row, candidates: [ConfigId]) -> ConfigId {
+  claim has_listed_parts(season.family, result, row)
+  claim keeps_cars(old season.family, season.family)
+  claim season.sessions == old season.sessions and season.current == old season.current
+
   @check_parent_and_area(row)
   parent = @parent_of(row)
     else Set.of(candidates)

@@ -94,7 +94,7 @@ fn find_columns(header: [Column?]) -> Map<Column, Size> {
 fn may_split_a_reading(row: [Text], columns: Map<Column, Size>, width: Int) -> Bool {
   readings = [columns[:downforce], columns[:drag]]
   readings.any(at => may_run_on(row, at)) and readings.any(at => {
-    not readings.has(at + 1)
+    not readings.has(Size(at + 1))
       and is_number(row.get(at + 1) else "")
       and (row.size > width or (columns.get(:note) is some(note) and note == at + 1))
   })

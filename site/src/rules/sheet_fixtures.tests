@@ -7,7 +7,9 @@ import ./sheet_import { import_sheet }
 import ./sheet_rows { read_sheet }
 
 // A season with only its starting car, which has no parts.
-pub fn bare_season() -> Season { Season(Settings { title: "Test season" }, "Launch car", Set()) }
+pub fn bare_season() -> Season {
+  Season(Settings { title: "Test season" }, "Launch car", Set())
+}
 
 // Adds a Drag column, which is 100.00 in every row.
 pub fn sheet_text(header: Str, rows: [Text]) -> Text {

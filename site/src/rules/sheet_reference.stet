@@ -1,4 +1,5 @@
-// Works out the reference of a sheet's session. That comes before its rows, whose cars depend on it.
+// Works out the reference of a sheet's session. That comes before its rows, whose cars depend on
+// it.
 import unicode { name_key }
 import ./family { ConfigId, Entry, baseline }
 import ./parts { Change }
@@ -6,6 +7,7 @@ import ./pasted { BadRow }
 import ./roster { Roster }
 import ./season { Season }
 import ./sheet_rows { Row, Sheet }
+import ./sheet_spec { keeps_cars }
 
 // The place of the row whose car is the reference, if one of these is.
 fn reference_row(rows: [Row]) -> Size? {
@@ -15,6 +17,9 @@ fn reference_row(rows: [Row]) -> Size? {
 
 // In a season with no runs and only the starting car, the first reference becomes the starting car.
 pub fn with_starting_car(season: Season, sheet: Sheet) -> Season {
+  claim result.sessions == season.sessions and result.current == season.current
+  claim identical(result, season) or every session in season.sessions { session.runs.is_empty() }
+
   if season.family.configs.size > 1 or season.sessions.any(session => not session.runs.is_empty()) {
     return season
   }
@@ -40,6 +45,9 @@ pub fn previous_reference(season: Season) -> ConfigId {
 
 // Returns the reference for a new session that has these rows, having added it if it's new.
 pub fn settle_reference(edit season: Season, edit roster: Roster, rows: [Row]) -> ConfigId {
+  claim keeps_cars(old season.family, season.family)
+  claim season.sessions == old season.sessions and season.current == old season.current
+
   first = rows[0]
   if roster.named(first.reference) is some(car) { return car }
   place = reference_row(rows) else fail BadRow {
@@ -57,7 +65,8 @@ pub fn settle_reference(edit season: Season, edit roster: Roster, rows: [Row]) -
   for at in line {
     earlier = if at == place { rows[..0] } else { rows[..at] }
     known = earlier.reversed().filter_map(row => roster.find(season, row, none) catch _ { none })
-    car = roster.find(season, rows[at], none) else roster.add(edit season, rows[at], [previous] + known)
+    car = roster.find(season, rows[at], none)
+      else roster.add(edit season, rows[at], [previous] + known)
     roster.note(rows[at], car)
   }
 
@@ -69,5 +78,7 @@ fn parent_row(season: Season, roster: Roster, rows: [Row], place: Size) -> Size?
   row = rows[place]
   if row.parent.is_empty() or roster.named(row.parent) is not none { return none }
   if roster.find(season, row, none) is not none { return none }
-  rows[..place].find_last_where(it => name_key(it.name) == name_key(row.parent) and not it.parts.is_empty())
+  rows[..place].find_last_where(
+    it => name_key(it.name) == name_key(row.parent) and not it.parts.is_empty()
+  )
 }

@@ -25,7 +25,11 @@ pub view ImportPreview(preview: Preview) {
     </p>
     if preview.starting_car is some(car) {
       parts = car.change.fitted
-      <Section class="starting-car" title="The starting car becomes {car.name}, with {parts.size.with_noun("part")}" size={parts.size}>
+      <Section
+        class="starting-car"
+        title="The starting car becomes {car.name}, with {parts.size.with_noun("part")}"
+        size={parts.size}
+      >
         <PartsList parts={parts} change={Change {}}/>
       </Section>
     }
