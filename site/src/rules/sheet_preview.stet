@@ -5,7 +5,7 @@ import ./drift
 import ./family { ConfigId, Entry, baseline }
 import ./lens { Lens }
 import ./parts { Parts }
-import ./runs { SessionId }
+import ./runs { Session, SessionId }
 import ./season { Season }
 import ./sheet_import { import_sheet }
 import ./sheet_rows { Sheet }
@@ -20,6 +20,8 @@ pub data SessionPreview {
   new_runs: Int,
   logged_runs: Int,
   provisional_runs: Int,
+  // A logged session that this new one seems to repeat, as it would if that had been renamed.
+  seems_to_repeat: Session?,
 }
 
 pub data Preview {
@@ -46,6 +48,9 @@ pub fn preview_of(before: Season, sheet: Sheet) -> Preview {
       new_runs,
       logged_runs: listed.rows.size - new_runs,
       provisional_runs: drift.standings(session, Lens {}).count(it => it is :provisional(_)),
+      seems_to_repeat: before.sessions.first_where(
+        other => index >= before.sessions.size and begin_alike(session, other)
+      ),
     }
   })
 
@@ -58,6 +63,14 @@ pub fn preview_of(before: Season, sheet: Sheet) -> Preview {
     new_configs: after.family.entries().filter(entry => not before.family.has(entry.id)),
     new_parts: known_parts(after.family).difference(known_parts(before.family)),
   }
+}
+
+// Whether two sessions have the same cars and readings, for as long as the shorter one lasts.
+fn begin_alike(one: Session, other: Session) -> Bool {
+  count = min(one.runs.size, other.runs.size)
+  count > 0
+    and one.runs[..count].map(run => (run.config, run.downforce, run.drag))
+      == other.runs[..count].map(run => (run.config, run.downforce, run.drag))
 }
 
 pub fn Preview.new_runs(self) -> Int { @sessions.sum(session => session.new_runs) }

@@ -62,6 +62,19 @@ test "a sheet that has grown shows what's new, and then has nothing to import" {
   expect tab.is_disabled("Import")
 }
 
+test "the preview warns of a new session that repeats a logged one's runs" {
+  tab = open_with(after_day_1(), screen: "log")
+  preview(tab, day_1 + "Nose,400,100", day: 2)
+  expect tab.texts(css(".preview .warning")) == [
+    "Day 2 would be a new session, but it repeats runs of Day 1 on 2027-01-04. If they're the same runs, give the two the same title and date.",
+  ]
+  tab.type(css("textarea"), day_1.replace("400.70", "400.71"))
+  expect tab.count(css(".preview .warning")) == 0
+  tab.click("Cancel")
+  preview(tab, day_1)
+  expect tab.count(css(".preview .warning")) == 0
+}
+
 test "bad rows are all listed, and refuse the sheet" {
   tab = open_with(after_day_1(), screen: "log")
   preview(tab, day_1.replace("401.05", "401.06") + ",400,100")

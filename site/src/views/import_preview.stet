@@ -23,6 +23,12 @@ pub view ImportPreview(preview: Preview) {
         <span>"and {preview.new_configs.size.with_noun("new configuration")}."</span>
       }
     </p>
+    for session in preview.sessions {
+      other = session.seems_to_repeat else continue
+      <p class="alert warning">
+        "{session.title} would be a new session, but it repeats runs of {other.title} on {other.date}. If they're the same runs, give the two the same title and date."
+      </p>
+    }
     if preview.starting_car is some(car) {
       parts = car.change.fitted
       <Section
