@@ -95,10 +95,18 @@ opened from a file. So is that no change takes off a part that isn't there, or f
 that replaying a log keeps each change as it was logged.
 
 **An imported run's configuration has exactly the parts that its row lists.**
+It's proved that once a sheet is accepted, each row has a run at its place in its session, and that
+if the row lists parts, the run's configuration has just those. No other run is logged.
 
 **Importing the same sheet again never logs a run twice.**
+It's proved that an import never starts a session with the title and date of another, that a session
+which it adds to ends with one run for each row, and that nothing is logged if each row has a run at
+its place already. A session is known only by its title and date. If either has changed, the rows
+are a new session, and the preview warns that they repeat a logged one's runs.
 
 **An import never changes a run that's already logged, or its configuration's parts.**
+This is proved. So is that logged sessions keep their places and references, and that nothing is
+adopted.
 
 These are proved too, of the analysis that the page calls:
 
@@ -126,6 +134,9 @@ The proofs are about calls that return, and they stop at site/src/rules. The res
   again" is of a car on the adopted branch.
 - The heights in the family tree, and the total for each area of the car.
 - That an edit, a paste or a save changes the log as it should.
+- The rest of an import: reading the text into rows, sessions and parts; the readings; which twin,
+  name, parent and reference are chosen; that a sound sheet is accepted, the second time too; and
+  the preview.
 - All that the screens show, and that they use the season's own cost of drag. Page tests read which
   verdict each gain is drawn in. test/verdict_colors.py reads the pixels of the Ledger's steps and
   the family tree's dots, in both themes. A real gain is green, a real loss red, a result within
@@ -135,7 +146,7 @@ A reading's range and a file's ids are checked at run time, as they come in.
 
 ## What was decided
 
-The brief leaves these open.
+The brief and the tickets leave these open.
 
 - **Drift** is a straight line from one reference run to the next, by run order and not by the
   clock. It never crosses sessions. A run that's struck out keeps its place, and one that's deleted
@@ -172,6 +183,18 @@ The brief leaves these open.
   counts, and it's listed once, under the first. It adds to no other decision's weight.
 - **Readings** have two decimals, and are from −100,000 to 100,000. A paste is refused if a reading
   has a mark that may be for thousands, or may have been split at a comma into the note's column.
+- **A sheet's cells** are split by commas, tabs or semicolons, whichever its header uses. It's
+  refused if it names a column twice. A row is bad if it has more cells than the header, or a blank
+  under Session or Date. A file has to be UTF-8. A part whose name has a semicolon can't be listed.
+- **A sheet's sessions** match whatever their titles' case. The dialog's Session and Date start
+  blank, so that yesterday's sheet doesn't pass for a new session. "The previous session" is the last
+  in the log. The preview's provisional runs are all of the session's, old and new.
+- **A sheet's reference** is settled before its session's other rows, so it takes its own row's name.
+  If its Parent is a new row above it, that's settled first, with the previous reference standing in.
+- **Parent and Area** are read only for a car that the sheet adds, and its first row decides. So an
+  export can go into a new season only if each parent was run no later than its child.
+- **A row matches its logged run** whichever twin that's of, unless the row names another twin. It
+  still matches by its parts if its name has since gone to a newer car with other parts.
 - **One season** is kept at a time. Replacing it comes with a warning, unless it's the example as it
   came. A correction is refused if another tab has changed the same thing since its dialog opened.
 - **The browser's ordinary storage** is used, so a save can be lost. A browser that's killed may
@@ -183,8 +206,9 @@ The brief leaves these open.
 ## The code
 
 - site/src/rules/ has the rules and their claims, and knows nothing of the page. analysis.stet shows
-  the order that they run in, and what's proved of the whole. The two `_spec` files say what the
-  evidence and the ledger have to hold. Keep them apart from the code that they check.
+  the order that they run in, and what's proved of the whole. The `_spec` files say what the
+  evidence, the ledger and an import have to hold. Keep them apart from the code that they check. A
+  sheet goes through sheet_cells, sheet_rows, sheet_import and sheet_preview, in that order.
 - site/src/state.stet saves the season, and place.stet reads the address.
 - site/src/views/ has the screens, each beside its styles and its page tests.
 
