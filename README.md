@@ -29,6 +29,16 @@ can be undone until the page is reloaded, or another tab saves. The Season menu 
 The family tree's axis fits the configurations in view. A retest's large figure is its stake times
 its weight, which is what the list is ranked by.
 
+## Splitting a session
+
+If the balance was re-zeroed partway through a session, choose **Split session here** in the menu of
+the first run after the jump. That run and those after it move, unchanged and in order, to a new
+session directly after the old one, with the same date and reference car. A session can't be split
+at its first run. No run is corrected across a split, and one Undo takes it back.
+
+The old session keeps its title. The new one's ends in " (2)", or in the lowest higher number that no
+session on that date has, in any case. That replaces a number in brackets at the old title's end.
+
 ## Importing a sheet
 
 A sheet is pasted text or a CSV file. Its first row names the columns, in any order or case. Parts,
@@ -40,6 +50,12 @@ Rows with the same Session and Date (as 2027-01-04) are one session, and must be
 session goes last. Its reference is what its first row gives under Reference car, or else that row's
 car. A session that's logged already keeps its reference and its runs. The rows have to match those
 in order, by car and readings, and further rows are added. If two sessions match, the rows are bad.
+
+A sheet may still list a split session as one. So rows past the end of a half go on into the next
+half, whatever that's now called, and further rows are added to the last. To add to an earlier half,
+the sheet has to list the next one too, as the export does. If the session that a sheet names was
+split, and has since been renamed or deleted, its rows are bad while a half that the sheet doesn't
+list is still logged.
 
 Taking the rows in order, a row's car is:
 
