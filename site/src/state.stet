@@ -77,6 +77,7 @@ pub fn change<R: Owned>(
         seasons.Refusal(:blank_name) => "Give it a name."
         seasons.Refusal(:name_taken) => "Another configuration already has that name."
         seasons.Refusal(:in_use) => "Runs or other configurations still depend on it."
+        seasons.Refusal(:first_run) => "A session can't be split at its first run."
         family.Refusal(:no_change) => "Take off or fit at least one part."
         family.Refusal(:misfit(name)) =>
           "“{name}” would then take off a part that isn't there, or fit one that already is."

@@ -47,6 +47,11 @@ pub fn log_session(
   session
 }
 
+// Splits at the run with this label, so (2, 6) is run 2.06.
+pub fn split_at(edit season: Season, session: Int, run: Int) {
+  _ = season.split_session(copy season.sessions[session - 1].runs[run - 1].id)
+}
+
 // Logs a session in which `config` scores `gain` over `reference`, twice and 0.10 apart. If every
 // session is one of these, the scatter is 0.10 too.
 pub fn measure(edit season: Season, reference: ConfigId, config: ConfigId, gain: Amount) {

@@ -5,6 +5,7 @@ import unicode
 import ./family { Area, ConfigId, Entry, Family, baseline }
 import ./parts { Change, Parts }
 import ./runs { Amount, Reading, Run, RunId, Session, SessionId }
+import ./split_title { title_after_split }
 
 // How much downforce one unit of drag is worth.
 pub type DragCost = Amount where 0 <= it <= 10, "must be from 0 to 10"
@@ -20,7 +21,7 @@ pub Settings is Json
 
 // Something is `missing` if another tab has just deleted it. A correction names what it was made
 // from, and is `stale` if another tab has changed that since.
-pub type Refusal = missing | stale | blank_name | name_taken | in_use
+pub type Refusal = missing | stale | blank_name | name_taken | in_use | first_run
 
 // The adopted branch is the lineage of `current`, which is the car as it would race today.
 pub type Season {
@@ -143,6 +144,24 @@ pub fn Season.amend_session(
 }
 
 pub fn Season.remove_session(edit self, id: SessionId) { _ = @sessions.remove(@session_index(id)) }
+
+// Moves a run and those after it to a new session, directly after theirs.
+pub fn Season.split_session(edit self, at: RunId) -> SessionId {
+  (index, place) = @locate(at)
+  if place == 0 { fail Refusal.first_run }
+  whole = @sessions[index]
+  later = Session {
+    id: @next_id,
+    title: title_after_split(whole, @sessions),
+    date: whole.date,
+    reference: whole.reference,
+    runs: whole.runs[place..],
+  }
+
+  @sessions[index].runs.truncate(place)
+  @sessions.insert(index + 1, later)
+  @take_id()
+}
 
 // Runs
 
