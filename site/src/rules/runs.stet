@@ -23,6 +23,11 @@ pub data Run {
 
 pub Run is Json
 
+// A session as it was called when it was split. It may since have been renamed or deleted.
+pub data Origin { id: SessionId, title: Text, date: time.Date }
+
+pub Origin is Json
+
 // One unbroken spell in the tunnel. Every run of the `reference` configuration is a reference run.
 pub data Session {
   key id: SessionId,
@@ -30,9 +35,18 @@ pub data Session {
   date: time.Date,
   reference: ConfigId,
   runs: List<Run> = [],
+  // The session that this was split from comes last, after any that it was split from in turn. Only
+  // an import reads this, and no figure depends on it.
+  split_from: List<Origin> = [],
 }
 
 pub Session is Json
+
+// Whether this was split off a session that `earlier` is part of too.
+pub fn Session.continues(self, earlier: Session) -> Bool {
+  @split_from.first() is some(original)
+    and original.id == (earlier.split_from.first()?.id else earlier.id)
+}
 
 pub fn Session.involves(self, config: ConfigId) -> Bool {
   @reference == config or @runs.any(run => run.config == config)

@@ -4,7 +4,7 @@ import time
 import unicode
 import ./family { Area, ConfigId, Entry, Family, baseline }
 import ./parts { Change, Parts }
-import ./runs { Amount, Reading, Run, RunId, Session, SessionId }
+import ./runs { Amount, Origin, Reading, Run, RunId, Session, SessionId }
 import ./split_title { title_after_split }
 
 // How much downforce one unit of drag is worth.
@@ -156,6 +156,7 @@ pub fn Season.split_session(edit self, at: RunId) -> SessionId {
     date: whole.date,
     reference: whole.reference,
     runs: whole.runs[place..],
+    split_from: whole.split_from + [Origin { id: whole.id, title: whole.title, date: whole.date }],
   }
 
   @sessions[index].runs.truncate(place)

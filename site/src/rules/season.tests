@@ -108,3 +108,8 @@ test "a split season has the figures of one that was logged that way" (
 
   expect analyze(season, Lens { measure }) == analyze(example_with_breaks(breaks), Lens { measure })
 }
+
+test "a season that was saved before sessions could be split still reads" {
+  saved = json.encode(example_season()).replace(`,"split_from":[]`, "")
+  expect not saved.contains("split_from") and json.try_decode<Season>(saved) == example_season()
+}

@@ -3,7 +3,7 @@ import time
 import ./config_draft { known_parts }
 import ./season { Season, Settings }
 import ./sheet_cells { read_cells }
-import ./sheet_import { import_sheet }
+import ./sheet_preview { preview_of }
 import ./sheet_rows { read_sheet }
 
 // A season with only its starting car, which has no parts.
@@ -43,7 +43,8 @@ pub const day_2 = sheet_text("Reference car,Configuration,Parent,Area,Parts,Down
 // Where the sheet doesn't say, Day 1 is 2027-01-04, Day 2 is the day after, and so on.
 pub fn imported(season: Season, text: Str, day: Int = 1) -> Season {
   date = time.Date.of(2027, 1, 3 + day)
-  import_sheet(season, read_sheet(read_cells(text), "Day {day}", date, known_parts(season.family)))
+  sheet = read_sheet(read_cells(text), "Day {day}", date, known_parts(season.family))
+  preview_of(season, sheet).after
 }
 
 pub fn after_day_1() -> Season { imported(bare_season(), day_1) }

@@ -9,6 +9,7 @@ import ./runs { Session, SessionId }
 import ./season { Season }
 import ./sheet_import { import_sheet }
 import ./sheet_rows { Sheet }
+import ./sheet_splits { follow_splits }
 
 // `logged_runs` counts the sheet's rows that are logged already. `provisional_runs` is of the whole
 // session as it will stand, since a new reference run can settle an old run.
@@ -35,8 +36,9 @@ pub data Preview {
 }
 
 pub fn preview_of(before: Season, sheet: Sheet) -> Preview {
-  after = import_sheet(before, sheet)
-  sessions = sheet.sessions.map(listed => {
+  followed = follow_splits(sheet, before.sessions)
+  after = import_sheet(before, followed)
+  sessions = followed.sessions.map(listed => {
     index = listed.index_in(after.sessions) else panic("each of the sheet's sessions is logged")
     session = after.sessions[index]
     new_runs = session.runs.size - (before.sessions.get(index)?.runs.size else 0)

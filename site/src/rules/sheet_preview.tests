@@ -135,6 +135,26 @@ test "a sheet that's imported as it grows gives the season that it would all at 
   expect preview(partly, rows).after == preview(before, rows).after
 }
 
+test "however its sessions are split as a sheet grows, each row is logged once and in order" (
+  drawn: DrawnRows,
+  cut: u8,
+  picks: List<u8>,
+) {
+  rows = mended(bare_season(), drawn.map(row => Drawn { ..row, reference: none }))
+  var season = preview(bare_season(), rows[..Int(cut) % (rows.size + 1)]).after
+  for pick in picks {
+    splittable = season.sessions.flat_map(session => session.runs[1..].map(run => run.id))
+    if splittable.is_empty() { break }
+    _ = season.split_session(splittable[Int(pick) % splittable.size])
+  }
+
+  grown = preview(season, rows).after
+  expect new_runs(bare_season(), grown).map(run => (parts_of(grown, run.config), "{run.downforce}"))
+    == rows.map(row => (row.listed(), "{row.downforce}.00"))
+  again = preview(grown, rows)
+  expect again.after == grown and again.sessions.sum(it => it.logged_runs) == rows.size
+}
+
 test "with no Parent, a new car is built on the nearest in its session, and a new reference on the last" (
   drawn: DrawnRows,
 ) {
