@@ -15,6 +15,7 @@ pub live screen = Screen.from_name(router.query("view") else "") else :ledger
 
 // An old link may name something that has been deleted, so look these up before using them.
 pub live session = router.query("session")?.to_int()
+pub live split_from = router.query("from")?.to_int()
 pub live config = router.query("config")?.to_int()
 
 pub fn of_screen(screen: Screen) -> Href { "?view={screen.name}" }
@@ -22,3 +23,6 @@ pub fn of_screen(screen: Screen) -> Href { "?view={screen.name}" }
 pub fn of_config(id: ConfigId) -> Href { "?view=tree&config={id}" }
 
 pub fn of_session(id: SessionId) -> Href { "?view=log&session={id}" }
+
+// If the split is undone, this shows the session that has its runs back.
+pub fn of_split(id: SessionId, from: SessionId) -> Href { "?view=log&session={id}&from={from}" }

@@ -62,6 +62,23 @@ test "a sheet that has grown shows what's new, and then has nothing to import" {
   expect tab.is_disabled("Import")
 }
 
+test "after a split, the sheet's rows are shown in the halves that have them" {
+  tab = open_with(after_day_1(), screen: "log")
+  tab.click("Change run 1.06")
+  tab.click("Split session here")
+  tab.reload()
+  preview(tab, day_1)
+  expect tab.texts(css(".summary")) == ["There's nothing new: 8 runs are already logged."]
+  expect tab.is_disabled("Import")
+  tab.type(css("textarea"), day_1 + "Nose; Wing 1,400.80,100")
+  expect tab.texts(css(".sheet-sessions tbody tr > *")) == [
+    "Day 1 · Jan 4, 2027", "Launch car", "0", "5", "4",
+    "Day 1 (2) · Jan 4, 2027", "Launch car", "1", "3", "2",
+  ]
+  tab.click("Import")
+  expect tab.texts(css("h1, text.run")) == ["Day 1 (2)", "2.01", "2.02", "2.03", "2.04"]
+}
+
 test "the preview warns of a new session that repeats a logged one's runs" {
   tab = open_with(after_day_1(), screen: "log")
   preview(tab, day_1 + "Nose,400,100", day: 2)

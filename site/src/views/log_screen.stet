@@ -33,7 +33,9 @@ pub view LogScreen() {
     return
   }
 
-  shown = sessions.find_where(session => session.id == place.session) else sessions.size - 1
+  shown = sessions.find_where(session => session.id == place.session)
+    else sessions.find_where(session => session.id == place.split_from)
+    else sessions.size - 1
 
   <div class="log">
     <nav class="sessions" aria-label="Sessions">

@@ -61,6 +61,7 @@ pub view RunTable(session: Session, index: Size) {
           if standing.gain() is some(gain) { {signed(gain)} } else { "–" }
         </span>
         "actions" => <RunMenu
+          session={session.id}
           run={run}
           name={row.label}
           is_first={row.place == 0}
