@@ -5,6 +5,7 @@ import unicode
 import ./family { Area, ConfigId, Entry, Family, baseline }
 import ./parts { Change, Parts }
 import ./runs { Amount, Origin, Reading, Run, RunId, Session, SessionId }
+import ./split_spec { is_split, keeps_every_run, runs_in_order }
 import ./split_title { title_after_split }
 
 // How much downforce one unit of drag is worth.
@@ -147,6 +148,30 @@ pub fn Season.remove_session(edit self, id: SessionId) { _ = @sessions.remove(@s
 
 // Moves a run and those after it to a new session, directly after theirs.
 pub fn Season.split_session(edit self, at: RunId) -> SessionId {
+  spec was = old self
+
+  // No run is lost, changed or put out of order.
+  claim runs_in_order(@sessions) == runs_in_order(was.sessions)
+  claim identical(@family, was.family) and @current == was.current and @settings == was.settings
+  claim if succeeds {
+    any index, session in was.sessions {
+      any place, run in session.runs {
+        run.id == at
+          and is_split(was.sessions, @sessions, index, place)
+          and @sessions[index + 1].id == result
+      }
+    }
+  }
+
+  // It's refused only at a session's first run, or at a run that isn't there.
+  claim if fails {
+    identical(self, was)
+      and ((any session in was.sessions { session.runs.first()?.id == at })
+        or every session in was.sessions {
+          every run in session.runs { run.id != at }
+        })
+  }
+
   (index, place) = @locate(at)
   if place == 0 { fail Refusal.first_run }
   whole = @sessions[index]
@@ -161,6 +186,7 @@ pub fn Season.split_session(edit self, at: RunId) -> SessionId {
 
   @sessions[index].runs.truncate(place)
   @sessions.insert(index + 1, later)
+  proof keeps_every_run(was.sessions, @sessions, index, place)
   @take_id()
 }
 

@@ -9,6 +9,7 @@ import ./runs { Session, SessionId }
 import ./season { Season }
 import ./sheet_import { import_sheet }
 import ./sheet_rows { Sheet }
+import ./sheet_spec { is_logged_in_halves }
 import ./sheet_splits { follow_splits }
 
 // `logged_runs` counts the sheet's rows that are logged already. `provisional_runs` is of the whole
@@ -36,6 +37,11 @@ pub data Preview {
 }
 
 pub fn preview_of(before: Season, sheet: Sheet) -> Preview {
+  // A sheet that's logged already adds nothing, however its sessions have been split since.
+  claim if succeeds and is_logged_in_halves(sheet, before.sessions) {
+    result.after.sessions == before.sessions
+  }
+
   followed = follow_splits(sheet, before.sessions)
   after = import_sheet(before, followed)
   sessions = followed.sessions.map(listed => {

@@ -3,7 +3,8 @@ import unicode
 import ./family { ConfigId, Family }
 import ./runs { Session }
 import ./season { Season }
-import ./sheet_rows { Row, SheetSession }
+import ./sheet_rows { Row, Sheet, SheetSession }
+import ./split_spec { is_later_half }
 
 pub spec fn keeps_cars(before: Family, after: Family) -> Bool {
   every id, config in before.configs { identical(after.configs.get(id), some(config)) }
@@ -65,4 +66,33 @@ pub spec fn holds_rows(session: Session, listed: SheetSession, family: Family) -
 // Whether the session has one run for each row, and no other.
 pub spec fn is_just_rows(session: Session, listed: SheetSession, family: Family) -> Bool {
   holds_rows(session, listed, family) and session.runs.size == listed.rows.size
+}
+
+pub spec fn rows_in_order(listed: [SheetSession]) -> [Row] { listed.flat_map(it => it.rows) }
+
+// Whether the session at `index` is a later half of the one before it, and isn't in the sheet.
+pub spec fn is_unlisted_half(sessions: [Session], index: Int, sheet: Sheet) -> Bool {
+  0 < index < sessions.size
+    and is_later_half(sessions[index], sessions[index - 1])
+    and every listed in sheet.sessions { not has_same_heading(listed, sessions[index]) }
+}
+
+// Whether the session at `first` and the halves that follow it have a run for each of `count` rows.
+pub spec fn halves_cover(sessions: [Session], first: Int, count: Int, sheet: Sheet) -> Bool {
+  if not (0 <= first < sessions.size) { return false }
+  left = count - sessions[first].runs.size
+  left <= 0
+    or (is_unlisted_half(sessions, first + 1, sheet)
+      and halves_cover(sessions, first + 1, left, sheet))
+}
+
+// Whether each row has a run at its place, counting on from its session through any later halves.
+pub spec fn is_logged_in_halves(sheet: Sheet, sessions: [Session]) -> Bool {
+  every listed in sheet.sessions {
+    any first, session in sessions {
+      has_same_heading(listed, session)
+        and (every earlier in 0..first { not has_same_heading(listed, sessions[earlier]) })
+        and halves_cover(sessions, first, listed.rows.size, sheet)
+    }
+  }
 }

@@ -3,8 +3,17 @@
 import ./pasted { BadRow }
 import ./runs { Session }
 import ./sheet_rows { Sheet, SheetSession }
+import ./sheet_spec { covers, halves_cover, has_same_heading, is_logged_in_halves, rows_in_order }
 
 pub fn follow_splits(sheet: Sheet, sessions: [Session]) -> Sheet {
+  claim identical(rows_in_order(result.sessions), rows_in_order(sheet.sessions))
+  claim if every session in sessions { session.split_from.is_empty() } { result == sheet }
+  claim if is_logged_in_halves(sheet, sessions) {
+    every share in result.sessions {
+      any session in sessions { covers(session, share) }
+    }
+  }
+
   var followed = Sheet { sessions: [], bad_rows: sheet.bad_rows }
   for listed in sheet.sessions {
     if listed.index_in(sessions) is some(index) {
@@ -30,11 +39,30 @@ fn share_out(
   sessions: [Session],
   first: Size,
 ) -> List<SheetSession> {
+  require first < sessions.size
+  claim identical(rows_in_order(result), listed.rows[..])
+  claim if every session in sessions { session.split_from.is_empty() } { result == [listed] }
+  claim if has_same_heading(listed, sessions[first])
+      and halves_cover(sessions, first, listed.rows.size, sheet) {
+    every share in result {
+      any session in sessions { covers(session, share) }
+    }
+  }
+
   var shares = List<SheetSession>()
   var title = listed.title
   var date = listed.date
   var rest = listed.rows[..]
   for index in first..sessions.size - 1 {
+    invariant if has_same_heading(listed, sessions[first])
+        and halves_cover(sessions, first, listed.rows.size, sheet) {
+      halves_cover(sessions, index, rest.size, sheet)
+        and has_same_heading(SheetSession { title, date, rows: [] }, sessions[index])
+        and every share in shares {
+          any session in sessions { covers(session, share) }
+        }
+    }
+
     (half, next) = (sessions[index], sessions[index + 1])
     size = half.runs.size
     if rest.size <= size or not next.continues(half) or lists(sheet, next) { break }

@@ -4,6 +4,10 @@ import ./runs { Session }
 
 // The session's title with the lowest number, from 2 up, that none of `sessions` has on its date.
 pub fn title_after_split(session: Session, sessions: [Session]) -> Text {
+  claim every other in sessions {
+    other.date != session.date or name_key(other.title) != name_key(result)
+  }
+
   stem = before_number(session.title) else "{session.title} "
   taken = Set.of(sessions.filter(it => it.date == session.date).map(it => name_key(it.title)))
   var number = 2
