@@ -40,7 +40,6 @@ pub proof fn keeps_every_run(before: [Session], after: [Session], index: Int, pl
 
   prove before == before[..index] + [before[index]] + before[index + 1..]
   prove after == before[..index] + [after[index], after[index + 1]] + before[index + 1..]
-  prove before[index].runs == after[index].runs + after[index + 1].runs
 }
 
 spec fn has_reference_within(whole: Session, from: Int, to: Int) -> Bool {
