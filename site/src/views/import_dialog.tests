@@ -1,7 +1,10 @@
 import json
 import test_tabs { BrowserTab, css, open_tab, role }
+import ../rules/fixtures { split_at }
 import ../rules/season { Season }
-import ../rules/sheet_fixtures { after_day_1, bare_season, day_1, day_1_rows, day_2, sheet_text }
+import ../rules/sheet_fixtures {
+  after_day_1, bare_season, day_1, day_1_rows, day_2, imported, sheet_text,
+}
 import ./helpers { open_with }
 
 with test_tabs
@@ -208,4 +211,17 @@ test "a thousand runs are previewed on a phone, and imported" {
   tab.click("Import")
   expect tab.has_text(css(".season-bar p"), "· 1,000 runs ·")
   expect tab.count(css(".sessions a")) == 50
+}
+
+test "a thousand runs are all found again once every session has been split" {
+  set_time_limit(120s)
+  var season = imported(bare_season(), long_sheet())
+  for number in reverse 2..=50 { split_at(edit season, number, 11) }
+  tab = open_with(season, screen: "log")
+  tab.click(css("strong", text: "1. Week 1"))
+  tab.click("Change run 1.11")
+  tab.click("Split session here")
+  expect tab.count(css(".sessions a")) == 100
+  drop(tab, long_sheet())
+  expect tab.texts(css(".summary")) == ["There's nothing new: 1,000 runs are already logged."]
 }
