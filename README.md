@@ -36,8 +36,8 @@ the first run after the jump. That run and those after it move, unchanged and in
 session directly after the old one, with the same date and reference car. A session can't be split
 at its first run. No run is corrected across a split, and one Undo takes it back.
 
-The old session keeps its title. The new one's ends in " (2)", or in the lowest higher number that no
-session on that date has, in any case. That replaces a number in brackets at the old title's end.
+The old session keeps its title. The new one's ends in " (2)", or in the lowest higher number that
+no session on that date has, in any case. That replaces a number in brackets at the old title's end.
 
 ## Importing a sheet
 
@@ -55,7 +55,7 @@ A sheet may still list a split session as one. So rows past the end of a half go
 half, whatever that's now called, and further rows are added to the last. To add to an earlier half,
 the sheet has to list the next one too, as the export does. If the session that a sheet names was
 split, and has since been renamed or deleted, its rows are bad while a half that the sheet doesn't
-list is still logged.
+list is still logged. Give them the first half's new title, or another one if they're new runs.
 
 Taking the rows in order, a row's car is:
 
@@ -110,15 +110,27 @@ This is proved of every family tree that the page can hold, including one that's
 opened from a file. So is that no change takes off a part that isn't there, or fits one that is, and
 that replaying a log keeps each change as it was logged.
 
+**A split never loses a run, changes its readings, or changes the order of the season's runs.**
+This is proved. So is that it divides the session at the chosen run, that both halves have its date
+and reference, that no other session changes, and that it's refused only at a session's first run or
+at a run that has gone.
+
+**No run is corrected by a reference run on the other side of a split.**
+It's proved that a run in either half is corrected only if its own half has a reference run before
+it and after it. The drift line is drawn between the nearest two in that half, as in any session.
+
 **An imported run's configuration has exactly the parts that its row lists.**
 It's proved that once a sheet is accepted, each row has a run at its place in its session, and that
-if the row lists parts, the run's configuration has just those. No other run is logged.
+if the row lists parts, the run's configuration has just those. No other run is logged. A split
+session's rows are first shared among its halves, and it's proved that this loses and reorders none,
+and changes nothing in a season with no split.
 
 **Importing the same sheet again never logs a run twice.**
 It's proved that an import never starts a session with the title and date of another, that a session
 which it adds to ends with one run for each row, and that nothing is logged if each row has a run at
-its place already. A session is known only by its title and date. If either has changed, the rows
-are a new session, and the preview warns that they repeat a logged one's runs.
+its place already, counting on through a split session's later halves. A session is known only by
+its title and date. If either has changed, the rows are a new session, and the preview warns that
+they repeat a logged one's runs, unless they're refused as those of a split session.
 
 **An import never changes a run that's already logged, or its configuration's parts.**
 This is proved. So is that logged sessions keep their places and references, and that nothing is
@@ -150,6 +162,10 @@ The proofs are about calls that return, and they stop at site/src/rules. The res
   again" is of a car on the adopted branch.
 - The heights in the family tree, and the total for each area of the car.
 - That an edit, a paste or a save changes the log as it should.
+- The number in a split-off session's title. It's proved only that no other on its date has that
+  title.
+- That a grown sheet's further rows go to a split session's last half, and that the sheet is refused
+  once the first half has been renamed or deleted.
 - The rest of an import: reading the text into rows, sessions and parts; the readings; which twin,
   name, parent and reference are chosen; that a sound sheet is accepted, the second time too; and
   the preview.
@@ -167,6 +183,13 @@ The brief and the tickets leave these open.
 - **Drift** is a straight line from one reference run to the next, by run order and not by the
   clock. It never crosses sessions. A run that's struck out keeps its place, and one that's deleted
   doesn't. Sessions stay in the order that they were started, whatever their dates.
+- **A split's number** is the lowest that's free from 2 up, so "Day 1 (7)" can give "Day 1 (2)".
+  Only digits in round brackets count as a number. If a split is undone, or its later half deleted,
+  while the Run log is showing it, the log shows the session that it came from.
+- **A split session's sheet** is compared with the halves' runs end to end. A row past the first
+  half's end that differs from the moved run there is bad, and isn't added to the first half, since
+  it may be that run before a correction. If the first half is given a run by hand, the sheet needs
+  that row too, as it would for any session.
 - **Scatter** is the root mean square of the gaps between successive corrected repeats, along with
   how far each reference run is off the line between its neighbors.
 - **"Real"** means beating one scatter, and a tie doesn't. That's a typical gap and not a confidence
@@ -223,8 +246,9 @@ The brief and the tickets leave these open.
 
 - site/src/rules/ has the rules and their claims, and knows nothing of the page. analysis.stet shows
   the order that they run in, and what's proved of the whole. The `_spec` files say what the
-  evidence, the ledger and an import have to hold. Keep them apart from the code that they check. A
-  sheet goes through sheet_cells, sheet_rows, sheet_import and sheet_preview, in that order.
+  evidence, the ledger, a split and an import have to hold. Keep them apart from the code that they
+  check. A sheet goes through sheet_cells, sheet_rows, sheet_splits, sheet_import and sheet_preview,
+  in that order.
 - site/src/state.stet saves the season, and place.stet reads the address.
 - site/src/views/ has the screens, each beside its styles and its page tests.
 
