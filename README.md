@@ -75,6 +75,9 @@ adopts nothing, and one Undo takes it all back.
 
 ## The rules that it keeps
 
+The proofs cover the calculations in site/src/rules, whenever those return an answer. What the
+screens show is only tested, as is all that's listed at the end of this section.
+
 **A run without a reference run on both sides stays provisional.**
 It's proved that a test run is corrected exactly when its own session has a reference run before it
 and after it, and is otherwise provisional. A gain between two configurations is either marked
@@ -86,89 +89,102 @@ It's proved that a gain or a loss between two cars is called real exactly when i
 and is larger than each of these:
 
 - The season's scatter. With no scatter to go by, nothing is real.
-- The own scatter of each of the two cars, and of each reference car that the comparison rests on.
-  A car's own scatter is at least its largest difference from a twin.
-- The scatter of the comparison's own repeats, of either car.
-- The scatter of the reference runs in each session that the comparison rests on.
+- The own scatter of each of the two cars, and of each reference car that they're compared through.
+  A car's own scatter is at least its largest difference from a twin (see the next rule).
+- The scatter between the runs that the gain is the mean of, and between the other car's.
+- The scatter of the reference runs in each session that those runs come from.
 
-The season's scatter is made of every reference run's miss and every gap between successive
-corrected repeats, each booked to the car that ran. It's their root mean square, rounded up by less
-than a hundredth, and a sum's scatter adds its parts' as squares.
+It's proved too that the season's scatter is the root mean square of these gaps, rounded up to a
+hundredth, and that a car's own scatter counts the gaps that are that car's:
+
+- How far each reference run is off the line between the reference runs on either side of it.
+- How far each corrected run is from the same configuration's last one against the same reference
+  car. Runs against different reference cars don't count as repeats here.
 
 **A gain is never called real unless it beats the measured difference between either of its cars and
-any twin of that car.** Twins are configurations with exactly the same parts. This is proved of each
-configuration's gain over its parent, and of the whole car's. So is that a whole car with just the
-starting car's parts never shows a real gain or loss over it.
+any twin of that car.** Twins are configurations with exactly the same parts, and only corrected
+runs measure their difference. This is proved of each configuration's gain over its parent, and of
+the whole car's. It's also proved that the whole car never shows a real gain or loss if it's a twin
+of the starting car.
 
 **Logging a provisional run never turns a settled answer on the Ledger into "too early to say".**
-It's proved that the Ledger gives an answer whenever there's a scatter and any adopted car's check is
-settled, and that both depend on corrected runs alone. That logging a provisional run leaves the
-corrected runs, the check and the answer as they were is only tested.
+Part of this is proved: the Ledger gives an answer whenever there's a scatter and a settled
+whole-car check, and both depend on corrected runs alone. It's only tested that logging a
+provisional run leaves the corrected runs, the check and the answer as they were.
 
 **Each configuration's parts list is exactly its parent's with the logged changes applied.**
 This is proved of every family tree that the page can hold, including one that's been corrected or
-opened from a file. So is that no change takes off a part that isn't there, or fits one that is, and
-that replaying a log keeps each change as it was logged.
+opened from a file. It's also proved that no change takes off a part that isn't there, or fits one
+that is, and that rebuilding the tree from its log keeps each change as it was logged.
 
 **A split never loses a run, changes its readings, or changes the order of the season's runs.**
-This is proved. So is that it divides the session at the chosen run, that both halves have its date
-and reference, that no other session changes, and that it's refused only at a session's first run or
-at a run that has gone.
+This is proved. It's also proved that the session is divided at the chosen run, that both halves
+have its date and reference, and that no other session changes. A split is refused only at a
+session's first run, or at a run that has been deleted.
 
 **No run is corrected by a reference run on the other side of a split.**
 It's proved that a run in either half is corrected only if its own half has a reference run before
 it and after it. The drift line is drawn between the nearest two in that half, as in any session.
+But if the later half is deleted, importing the day's sheet puts its runs back in the first half.
 
 **An imported run's configuration has exactly the parts that its row lists.**
-It's proved that once a sheet is accepted, each row has a run at its place in its session, and that
-if the row lists parts, the run's configuration has just those. No other run is logged. A split
-session's rows are first shared among its halves, and it's proved that this loses and reorders none,
-and changes nothing in a season with no split.
+It's proved that once a sheet is accepted, each row that was read has a run at its place in its
+session, and no other run is logged. If the row lists parts, the run's configuration has just those.
+Sharing a split session's rows among its halves is proved to lose and reorder none.
 
 **Importing the same sheet again never logs a run twice.**
-It's proved that an import never starts a session with the title and date of another, that a session
-which it adds to ends with one run for each row, and that nothing is logged if each row has a run at
-its place already, counting on through a split session's later halves. A session is known only by
-its title and date. If either has changed, the rows are a new session, and the preview warns that
-they repeat a logged one's runs, unless they're refused as those of a split session.
+This is proved only where the sheet and the log call a session by the same title and date:
+
+- An import never starts a second session with that title and date.
+- A session that it adds to ends with one run for each row.
+- If each row has a run at its place already, nothing is logged. The places run on through a split
+  session's later halves, as long as the sheet doesn't list those too.
+
+Runs that are logged under one title or date and listed under another can be logged twice, and the
+false repeats can make a gain look real. That can happen after a session is renamed, a split is
+undone, or a split session is exported to a new season. The preview warns only if a new session has
+a logged one's cars and readings from the first run on, so check its count of new runs. REVIEWS.md
+has the cases.
 
 **An import never changes a run that's already logged, or its configuration's parts.**
-This is proved. So is that logged sessions keep their places and references, and that nothing is
-adopted.
+This is proved. It's also proved that logged sessions keep their places and references, and that
+nothing is adopted.
 
-These are proved too, of the analysis that the page calls:
+These are proved too:
 
 - **Drift.** A corrected gain is the run's height above the straight line between the nearest
   reference run on each side, to the nearest hundredth. That holds for downforce, drag and net.
 - **Gains.** Every corrected run is counted once, with its own car and gain. A configuration's gain
-  is the mean of what the runs show of it against its parent.
-- **The ledger.** Its steps are the lineage of today's car, each with its own gain. The whole-car
-  check is the latest settled one, or the latest of all if none is settled, and a later one that it
-  passes over is the latest of all. Its surplus is the whole car's gain less what the steps up to
-  that car promised.
-- **The answer.** The season is judged only if one session measured both of those cars between
-  reference runs, every step up to there is settled, and there's a scatter. The gains "don't add up"
-  exactly when the shortfall beats its scatter. They "add up" exactly when the surplus is within it,
-  and the whole car shows a real gain.
-- **Combinations.** One that's listed has its own trial's gain and its members' settled ones. It's
-  judged only if they're all settled and have a scatter.
+  is the mean of what the runs show of it against its parent. In a sum, scatters add as squares.
+- **The ledger.** Its steps lead from the starting car to today's car, each with its own gain.
+- **The whole-car check.** The Ledger goes by the latest adopted car whose check is settled. If none
+  is, it shows the latest that has a check at all. "Latest" means furthest along the branch, and not
+  most recently run. Its gain is the mean of the runs in every session that measured both cars.
+- **The answer.** The season is judged only if one session measured that car and the starting car
+  between reference runs, every step up to it is settled, and there's a scatter. The gains "don't
+  add up" exactly when the whole car falls short of those steps' promises by more than scatter. They
+  "add up" exactly when it's within scatter of them, and shows a real gain.
+- **Combinations.** A listed combination shows its own measured gain, and its members' settled ones.
+  It's judged only if they're all settled and have a scatter.
 
-The proofs are about calls that return, and they stop at site/src/rules. The rest is only tested:
+The rest is only tested:
 
-- Which combinations are found, and that their members make up the change. A step's promise rests on
-  that.
+- Which combinations are found, and that their members make up the change. The steps' promises rest
+  on that, and so does the Ledger's answer. If one is missed, the gains may seem to add up.
 - The exact margin by which a combination is judged.
 - The retests' stakes, ages and reasons. It's proved only that they're in order, and that "Run it
   again" is of a car on the adopted branch.
 - The heights in the family tree, and the total for each area of the car.
 - That an edit, a paste or a save changes the log as it should.
-- The number in a split-off session's title. It's proved only that no other on its date has that
-  title.
+- The number in a split-off session's title. It's proved only that no other session on its date has
+  that title.
+- Reading a sheet's text into rows, sessions and parts. Quotation marks at the start of a note can
+  swallow a row, as REVIEWS.md shows.
+- An imported run's readings, note and striking out, and its car if the row lists no parts.
+- Which twin, name, parent and reference an import chooses, that a sound sheet is accepted (the
+  second time too), and the preview.
 - That a grown sheet's further rows go to a split session's last half, and that the sheet is refused
   once the first half has been renamed or deleted.
-- The rest of an import: reading the text into rows, sessions and parts; the readings; which twin,
-  name, parent and reference are chosen; that a sound sheet is accepted, the second time too; and
-  the preview.
 - All that the screens show, and that they use the season's own cost of drag. Page tests read which
   verdict each gain is drawn in. test/verdict_colors.py reads the pixels of the Ledger's steps and
   the family tree's dots, in both themes. A real gain is green, a real loss red, a result within
