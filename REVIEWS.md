@@ -95,3 +95,117 @@ Each of these was seen. They follow README.md or a ticket, or are left open, but
 9. **When the search for combinations gives up, the Ledger doesn't say so.** A package of 21 parts,
    tried in every pair and one triple, lost nearly all their gain, and showed "The gains add up".
    With 11 parts, it rightly showed "don't add up". That took 211 trials, so it's unlikely.
+
+## 2027-01-09, a second review, of commit ca7ccc2
+
+I looked where the review above didn't, in the built site in Chromium. The numbers go on from its.
+
+- **Combinations, promises and retests,** on small seasons with known answers: swaps, packages that
+  are taken apart, and parts that come off and go back on. All five bugs are here.
+- **Forms.** Typed readings in English and German, double clicks, Ctrl+Z in a field and behind a
+  dialog, long names in other scripts, and dates in far time zones were all sound.
+- **6,000 random clicks and entries** gave no panic, and the season reopened each time.
+- **Size.** With 150 adopted steps, 1,200 configurations and 3,750 runs, no step took half a second.
+
+Each case starts from a new season, unless it says otherwise, and is judged by downforce. Base is the
+starting car. "X tried on R at g" is a session with reference R and four runs: R 400.00,
+X 399.95 + g, X 400.05 + g and R 400.00, each with a drag of 100.00.
+
+### Bugs
+
+**3. A package with a part's third version loses most of its gain, and "The gains add up".**
+
+Base has the parts Nose and W1.
+
+| Configuration | Built on | Change | Tried on its parent at |
+|-|-|-|-|
+| W2 | Base | takes off W1, fits W2 | +1.00 |
+| W3 | W2 | takes off W2, fits W3 | +1.00 |
+| Fin | Base | fits Fin | +1.00 |
+| Pack | Base | borrows W2, W3 and Fin, so takes off W1 and fits W3 and Fin | +1.20 |
+
+Adopt Pack. The right answer is "The gains don't add up", with +3.00 promised, and Pack lost in
+combination by 1.80. SPEC.md says that the page exposes such gains, and README.md that a combination
+is a change that settled trials of smaller changes make up exactly. These three do, and the page's
+own Borrow made Pack from them. It gives that answer if W2 and W3 are plain fits and not swaps.
+
+The Ledger said **"The gains add up"**, with +1.20 promised. Combinations said "Nothing has been
+combined yet", and Retests "No decision is in doubt". Importing the same cars gave the same.
+
+**4. A part that comes off and goes back on is promised twice, and "The gains don't add up".**
+
+| Configuration | Built on | Change | Tried on its parent at |
+|-|-|-|-|
+| Fin | Base | fits Fin | +1.00 |
+| Vane | Fin | fits Vane | +1.00 |
+| No fin | Vane | takes off Fin | −0.20 |
+| Fin again | No fin | fits Fin | +0.20 |
+
+Also try Vane on Base at +2.00, and Fin again on Base at +2.00. Add Fin again by hand, since it's
+Vane's twin. With Vane adopted, the Ledger says "The gains add up", with +2.00 promised and +2.00
+measured. Now adopt Fin again, which is the same car.
+
+The right answer is the same. How it works says that "Promised is what the adopted parts gained when
+they were first tried". That's one fin and one vane at +1.00 each, and the car has all of it.
+
+The Ledger said **"The gains don't add up"**, with **+2.80 promised** and +2.00 ± 0.10 measured, and
+that 0.80 "is missing from the whole car".
+
+**5. A package that's a real gain is shown as a loss once each of its parts has been taken off.**
+
+Pack is built on Base, fits Fin and Vane, and is tried on Base at +1.00. No fin and No vane are built
+on Pack, each takes off one part, and each is tried on Pack at −0.10. Adopt Pack.
+
+Wherever the page says what Pack gave or is worth on Base, the right figure is +1.00, as measured.
+
+Under Gains that vanished, the Ledger said "Pack: **Promised −0.20, gave −1.00**", on the same screen
+as its booked +1.00. Its card in Combinations said "**Still worth, on Base −1.00**", with a red bar.
+With Pack at +2.00 and each removal at −1.00, the card said "Adds up" and "Still worth, on Base
+−2.00". Someone who went by the card would take a good package off the car.
+
+**6. Retests drops an old decision when a package loses one of its parts.**
+
+| Configuration | Built on | Change | Tried on its parent at |
+|-|-|-|-|
+| Flap | Base | fits Flap | +1.00 |
+| Pack | Base | fits Fin and Vane | +2.00 |
+| No fin | Pack | takes off Fin | +0.50 |
+
+Adopt Pack, and Retests lists Flap as "Left off despite a real gain". Now adopt No fin.
+
+Flap should still be listed, with 1.20 at stake. It was tried only on Base, and today's car has a
+vane that Base hasn't. The screen says that it's a retest on today's car that takes one off the list.
+
+Retests said **"No decision is in doubt"**, and the Ledger "No old decision is in doubt".
+
+**7. Retests says that a configuration was adopted when it never was, and counts it as a change.**
+
+In the example season, add a configuration on Launch car that borrows Undercut sidepod and Mirror
+vane. Don't run it or adopt it. Retests should stay as it was: the car hasn't changed, and both
+parts were measured before they were adopted.
+
+It listed the new configuration fifth, as **"Adopted without being measured"**. Edge wing went from
+"7 changes to the car since" to 8, and from 1.68 to 1.82. Nose cape and Floor fences rose too.
+
+It happens with measured cars as well. In bug 6's family, try Pack at −1.00 and No fin at −0.50, and
+adopt only Flap. Retests and the Ledger named No fin as "Adopted at a real loss".
+
+### For the owner to decide
+
+Each of these was seen too.
+
+10. **One untried part hides a whole package's loss.** Fin and Vane are each tried on Base at +1.00.
+    A package of both and a new bracket is tried at +0.30, and adopted. The Ledger says "The gains
+    add up", and Combinations is empty. Should it say that the package couldn't be checked?
+11. **The losing version of a part is never named for a retest.** W2 and W3 each replace W1, at
+    +1.50 and +1.00. Adopt W3, and then a fin on it. Retests says "No decision is in doubt", though
+    the better wing was left off. Should rivals for one place be set against each other?
+12. **A part that has been taken off still counts as promised.** Fin gives +1.00 on Base, and 0.00
+    on Vane. Adopt it on Vane, then adopt taking it off, and check that car. The Ledger still says
+    that 1.00 is missing, and Gains that vanished lists that 1.00 twice.
+13. **Changing Built on rewrites cars that have been run, with no warning.** In the example, move
+    Mirror vane to Floor package. Today's car, which has been run, loses its undercut sidepod. The
+    dialog shows only Mirror vane's own list. Should it name the other cars that change?
+14. **The Fit box can take a different part from the one typed.** With Big fin and Fin both known,
+    typing Fin and Enter fits Big fin. "Wing 1" and Enter fits Wing 12, though Tab keeps Wing 1.
+    "Flap 2,5 mm" becomes two parts. The dialog does show the result before it's saved.
