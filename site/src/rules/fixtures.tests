@@ -77,3 +77,39 @@ pub fn try_out(
 }
 
 pub fn trials_of(season: Season) -> Trials { run_trials(season.family, gather(season, Lens {})) }
+
+// A season whose starting car is Base, with a nose and the first of several wings.
+pub fn wing_season() -> Season {
+  Season(Settings { title: "Test season" }, "Base", Parts.of(["Nose", "W1"]))
+}
+
+pub fn car(season: Season, name: Str) -> ConfigId {
+  season.config_named(name) else panic("no configuration has this name")
+}
+
+// Adds a configuration whose change is written as in "-W1 +W2". If it's given a gain, it's tried on
+// its parent.
+pub fn build(edit season: Season, name: Str, parent: Str, change: Str, gain: Amount? = none) {
+  words = change.words().list()
+  removed = Parts.of(words.filter_map(word => Text(try word.strip_prefix("-"))))
+  fitted = Parts.of(words.filter_map(word => Text(try word.strip_prefix("+"))))
+  base = car(season, parent)
+  config = season.add_config(name, base, Change { removed, fitted }, :several)
+  if gain is some(amount) { measure(edit season, base, config, amount) }
+}
+
+// Adopts a car, and tries it on Base if it's given a gain.
+pub fn adopt_named(edit season: Season, name: Str, whole_gain: Amount? = none) {
+  config = car(season, name)
+  season.adopt(config)
+  if whole_gain is some(gain) { measure(edit season, car(season, "Base"), config, gain) }
+}
+
+// W2 beats W1 by 1.00, W3 beats W2 by 1.00, and a fin gives 1.00.
+pub fn three_wings() -> Season {
+  var season = wing_season()
+  build(edit season, "W2", "Base", "-W1 +W2", gain: 1)
+  build(edit season, "W3", "W2", "-W2 +W3", gain: 1)
+  build(edit season, "Fin", "Base", "+Fin", gain: 1)
+  season
+}

@@ -1,6 +1,8 @@
 import test_tabs { css }
 import ../rules/family { baseline }
-import ../rules/fixtures { fit, log_session, measure, new_season, take_off }
+import ../rules/fixtures {
+  adopt_named, build, fit, log_session, measure, new_season, take_off, three_wings,
+}
 import ../rules/season { Season }
 import ./helpers { open_with, worked_season }
 
@@ -66,4 +68,64 @@ fn summary_with_nothing_vanished(season: Season) -> Text {
   tab.click("Combinations")
   expect tab.count(css(".lost")) == 0
   tab.texts(css(".summary")).join(" ")
+}
+
+// The Ledger's answer, and its promised and booked totals.
+fn answer_of(season: Season) -> List<Text> {
+  open_with(season).texts(css("h1, .totals .figure"))[..3]
+}
+
+// Each card's name and outcome, and then its bars.
+fn cards_of(season: Season) -> List<Text> {
+  open_with(season, screen: "combinations")
+    .texts(css(".combination h2, .outcome, .bars dt, .bars .figure"))
+}
+
+test "a package with a part's third version is promised the gain of both swaps" {
+  var season = three_wings()
+  build(edit season, "Pack", "Base", "-W1 +W3 +Fin", gain: 1.2)
+  adopt_named(edit season, "Pack")
+  expect answer_of(season) == ["The gains don't add up.", "+3.00", "+1.20"]
+  expect cards_of(season) == [
+    "Pack", "Lost in combination",
+    "W2 alone", "+1.00", "W3 alone", "+1.00", "Fin alone", "+1.00", "Together", "+1.20",
+  ]
+  tab = open_with(season)
+  expect tab.has_text(css(".explanation"), "1.80 pts of what the parts promised is missing")
+  tab.click("Retests")
+  expect tab.texts(css(".retests h2, .reason, .stake small")) == [
+    "W3",
+    "Part of a combination that lost gain: Pack",
+    "1.00 pts at stake × 1.25 weight",
+    "Fin",
+    "Part of a combination that lost gain: Pack",
+    "1.00 pts at stake × 1.25 weight",
+  ]
+}
+
+test "a package with a part's fourth version is promised all three swaps" {
+  var season = three_wings()
+  build(edit season, "W4", "W3", "-W3 +W4", gain: 0.5)
+  build(edit season, "Pack", "Base", "-W1 +W4 +Fin", gain: 1.2)
+  adopt_named(edit season, "Pack")
+  expect answer_of(season) == ["The gains don't add up.", "+3.50", "+1.20"]
+}
+
+test "a swap straight to the third version, on a later car, is promised both swaps" {
+  var season = three_wings()
+  build(edit season, "Late", "Fin", "-W1 +W3", gain: 0.2)
+  adopt_named(edit season, "Late", whole_gain: 1.2)
+  expect answer_of(season) == ["The gains don't add up.", "+3.00", "+1.20"]
+}
+
+test "a trial of the very swap that a package makes comes before swaps in a row" {
+  var season = three_wings()
+  build(edit season, "Pack", "Base", "-W1 +W3 +Fin", gain: 1.2)
+  build(edit season, "Direct", "Base", "-W1 +W3", gain: 1.8)
+  adopt_named(edit season, "Pack")
+  expect answer_of(season) == ["The gains don't add up.", "+2.80", "+1.20"]
+  expect cards_of(season) == [
+    "Pack", "Lost in combination",
+    "Fin alone", "+1.00", "Direct alone", "+1.80", "Together", "+1.20",
+  ]
 }
