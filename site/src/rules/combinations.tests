@@ -1,5 +1,8 @@
 import ./family { baseline }
-import ./fixtures { fit, log_session, measure, new_season, take_off, trials_of, try_out }
+import ./fixtures {
+  build, fit, log_session, measure, new_season, take_off, trials_of, try_out, wing_season,
+}
+import ./parts { Parts, change_between }
 import ./runs { Amount }
 import ./season { Season }
 
@@ -164,4 +167,113 @@ test "the search ends even when every part has been paired with every other" {
 
   whole = try_parts(edit season, all)
   expect promise_of(season, whole) == if count == 40 { some(Amount.units(4000)) } else { none }
+}
+
+// A car has one version of the wing and one of the flap, and 0 stands for none. Base has W1 alone.
+type Wing = Int where 0 <= it <= 4
+type Flap = Int where 0 <= it <= 2
+data Build { wing: Wing, flap: Flap }
+
+fn Build.parts(self) -> Parts {
+  versions: List<Text> = ["Nose", "W{@wing}", "F{@flap}"]
+  Parts.of(versions.filter(part => not part.ends_with("0")))
+}
+
+// Each is a trial on the car before, except that a jump is built on Base and is never measured.
+type Swap = wing(Wing) | flap(Flap) | both(Build) | jump(Build)
+type Swaps = List<Swap> where it.size <= 8
+
+fn add_car(edit season: Season, parent: ConfigId, parts: Parts) -> ConfigId {
+  change = change_between(season.family.config(parent).parts, parts)
+  if change.size() == 0 { return parent }
+  season.add_config("Car {season.family.configs.size}", parent, change, :several)
+}
+
+// Returns the season, and each car that it passed through.
+fn season_of_swaps(swaps: [Swap]) -> (Season, List<Build>) {
+  var season = wing_season(), last = Build { wing: 1, flap: 0 }, config = baseline
+  var builds = List<Build>()
+  for swap in swaps {
+    last = match swap {
+      :wing(wing) => Build { ..last, wing }
+      :flap(flap) => Build { ..last, flap }
+      :both(next) | :jump(next) => next
+    }
+
+    is_jump = swap is :jump(_)
+    parent = if is_jump { baseline } else { config }
+    config = add_car(edit season, parent, last.parts())
+    if config != parent and not is_jump { measure(edit season, parent, config, 1) }
+    builds.push(last)
+  }
+
+  (season, builds)
+}
+
+// Tries every order. No part goes on a second time, and one that's been fitted comes off only in a
+// swap.
+fn can_reach(goal: Parts, parts: Parts, start: Parts, seen: Parts, changes: [Change]) -> Bool {
+  parts.same_as(goal) or changes.any(change => {
+    parts.has_all(change.removed)
+      and not seen.has_any(change.fitted)
+      and (start.has_all(change.removed) or not change.fitted.is_empty())
+      and can_reach(
+        goal,
+        parts.difference(change.removed).union(change.fitted),
+        start,
+        seen.union(change.fitted),
+        changes,
+      )
+  })
+}
+
+test "a package is a combination exactly when trials in some order lead to it" (swaps: Swaps) {
+  (drawn, builds) = season_of_swaps(swaps)
+  start = drawn.family.config(baseline).parts
+  trials = trials_of(drawn)
+  changes = drawn.family.entries()
+    .filter(entry => trials.settled(entry.id) is not none)
+    .map(entry => entry.change)
+
+  for (wing, flap) in Set.of(builds.flat_map(one => builds.map(other => (one.wing, other.flap)))) {
+    goal = Build { wing, flap }.parts()
+    if goal.same_as(start) { continue }
+    var season = copy drawn
+    build(edit season, "Fin", "Base", "+Fin", gain: 1)
+    pack = add_car(edit season, baseline, goal.union(Parts.of(["Fin"])))
+    measure(edit season, baseline, pack, 1)
+    expect (promise_of(season, pack) is not none) == can_reach(goal, start, start, start, changes)
+  }
+}
+
+// Tries every order, and uses each change once.
+fn lead_to(goal: Parts, parts: Parts, changes: [Change]) -> Bool {
+  if changes.is_empty() { return parts.same_as(goal) }
+  for at, change in changes {
+    if not parts.has_all(change.removed) or parts.has_any(change.fitted) { continue }
+    next = parts.difference(change.removed).union(change.fitted)
+    if lead_to(goal, next, changes[..at] + changes[at + 1..]) { return true }
+  }
+
+  false
+}
+
+test "a combination's members, in some order, make exactly its change or the one that it undoes" (
+  swaps: Swaps,
+) {
+  season = season_of_swaps(swaps).0
+  family = season.family
+  for found in find_combinations(family, trials_of(season)) {
+    own = family.config(found.config).parts
+    parents = family.config(family.entry(found.config).parent else baseline).parts
+    changes = found.members.map(member => family.entry(member.config).change)
+    expect if found.is_undoing {
+      lead_to(parents, own, changes)
+    } else {
+      lead_to(own, parents, changes)
+    }
+
+    configs = found.members.map(member => member.config)
+    expect Set.of(configs + [found.config]).size == configs.size + 1
+  }
 }
