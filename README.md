@@ -150,6 +150,11 @@ has the cases.
 This is proved. It's also proved that logged sessions keep their places and references, and that
 nothing is adopted.
 
+**A combination's members, applied in some order, make exactly its change, or exactly the change
+that it undoes.** The members that the search finds are checked on every call, and it's proved that
+a listed combination has passed: in the order shown, each member's change fits, and they lead from
+one of its two cars to the other. That the search finds them is only tested.
+
 These are proved too:
 
 - **Drift.** A corrected gain is the run's height above the straight line between the nearest
@@ -169,8 +174,8 @@ These are proved too:
 
 The rest is only tested:
 
-- Which combinations are found, and that their members make up the change. The steps' promises rest
-  on that, and so does the Ledger's answer. If one is missed, the gains may seem to add up.
+- Which combinations are found. The steps' promises rest on that, and so does the Ledger's answer.
+  If one is missed, the gains may seem to add up.
 - The exact margin by which a combination is judged.
 - The retests' stakes, ages and reasons. It's proved only that they're in order, and that "Run it
   again" is of a car on the adopted branch.
@@ -228,14 +233,19 @@ The brief and the tickets leave these open.
   simpler car, make up exactly. Its shortfall has to beat their scatters, added as squares. The
   search for those trials gives up after 2,000 tries, which takes a dense web of overlapping
   packages. The change is then treated as one that was never tried in pieces.
+- **Swaps in a row** may make up a change where single trials can't, and each is then a member. A
+  part that one trial fits and the next swaps for another drops out, so long as neither of the
+  combination's cars has it. The row counts as one trial, on the car that it begins on. So if it's
+  the whole change, it has to begin on a simpler car, or on one as simple and be added earlier. A
+  row between the very same two cars is only a repeat.
 - **A retest's stake** is what reversing the decision was measured to win, plus twice the scatter,
   plus any gain that its adopted combination lost. Each later change adds a quarter to its weight,
   or a half in the same area of the car. A member is cleared of a lost gain once the trial that's
   most like today's car is on the combined car, or on one that descends from it.
-- **A combination is retested** through its members. It's also a decision by itself if it's left
-  off, can still go on today's car, and has a trial of its own that's a real gain. It then has the
-  figures that it would if its parts had never been tried alone, so every trial of the same change
-  counts, and it's listed once, under the first. It adds to no other decision's weight.
+- **A combination is retested** through its members, and theirs. It's also a decision by itself if
+  it's left off, can still go on today's car, and has a trial of its own that's a real gain. It then
+  has the figures that it would if its parts had never been tried alone, so every trial of the same
+  change counts, and it's listed once, under the first. It adds to no other decision's weight.
 - **Readings** have two decimals, and are from −100,000 to 100,000. A paste is refused if a reading
   has a mark that may be for thousands, or may have been split at a comma into the note's column.
 - **A sheet's cells** are split by commas, tabs or semicolons, whichever its header uses. It's

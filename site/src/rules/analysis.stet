@@ -1,5 +1,6 @@
 // Everything that the page concludes from a season, worked out afresh from its log.
 import ./combinations { Combination, find_combinations, is_from_trials }
+import ./combinations_spec { is_made_by_members }
 import ./comparison { compare }
 import ./evidence { Evidence, gather }
 import ./evidence_spec {
@@ -45,6 +46,7 @@ pub fn analyze(season: Season, lens: Lens) -> Analysis {
   }
 
   claim every combination in result.combinations { is_from_trials(combination, result.trials) }
+  claim every combination in result.combinations { is_made_by_members(combination, season.family) }
   claim steps.map(step => step.config) == season.family.lineage(season.current)[1..]
   claim every step in steps {
     step.finding == result.trials.by_config.get(step.config)?.finding

@@ -275,9 +275,16 @@ test "a combination's members make its change exactly, with no part counted twic
     logged = season.family.entry(combination.config).change
     whole = if combination.is_undoing { logged.reversed() } else { logged }
     changes = combination.members.map(member => season.family.entry(member.config).change)
-    expect changes.flat_map(change => change.fitted.keys()).sorted() == whole.fitted.keys().sorted()
+    swapped_out = Set.of(
+      changes
+        .filter(change => not change.fitted.is_empty())
+        .flat_map(change => change.removed.keys())
+    )
+    passing = swapped_out.difference(whole.removed).keys()
+    expect changes.flat_map(change => change.fitted.keys()).sorted()
+      == (whole.fitted.keys() + passing).sorted()
     expect changes.flat_map(change => change.removed.keys()).sorted()
-      == whole.removed.keys().sorted()
+      == (whole.removed.keys() + passing).sorted()
     expect combination.members.all(member => member.config != combination.config)
   }
 }

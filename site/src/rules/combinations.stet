@@ -1,8 +1,10 @@
 // Finds the configurations whose changes were also tried separately, and asks whether the separate
 // gains survived being put together.
+import ./chains { Chain, chains_between }
+import ./combinations_spec { is_made_by_members, lead_to }
 import ./cover { Piece, cover }
 import ./family { ConfigId, Entry, Family }
-import ./parts { Change }
+import ./parts { Change, Parts, change_between }
 import ./scatter { is_root_mean, squared_scatter, total_of }
 import ./trials { Trials }
 import ./verdict { Finding }
@@ -18,7 +20,8 @@ pub table Outcome | label: Str {
 pub data Member { key config: ConfigId, finding: Finding }
 
 // With one member, this is a change that was tried again on a car with other parts. If it
-// `is_undoing`, it took the members off, and `delivered` is what they turned out to be worth.
+// `is_undoing`, it took the members off, and `delivered` is what they turned out to be worth. The
+// members are in an order that they can be applied in.
 pub data Combination {
   key config: ConfigId,
   is_undoing: Bool,
@@ -70,9 +73,9 @@ pub spec fn can_be_judged(finding: Finding) -> Bool {
 
 // A settled trial that could be a member. Those that rank lower are smaller changes to simpler
 // cars.
-data Candidate { entry: Entry, finding: Finding, rank: Rank }
+pub data Candidate { entry: Entry, finding: Finding, rank: Rank }
 
-type Rank = (Int, Int, ConfigId)
+pub type Rank = (Int, Int, ConfigId)
 
 fn rank_of(family: Family, entry: Entry) -> Rank {
   (entry.change.size(), family.lineage(entry.id).size, entry.id)
@@ -98,6 +101,7 @@ pub spec fn is_finding_of(seen: Finding, measured: Finding, is_reversed: Bool) -
 // Returns them with the greatest shortfall first.
 pub fn find_combinations(family: Family, trials: Trials) -> List<Combination> {
   claim every combination in result { is_from_trials(combination, trials) }
+  claim every combination in result { is_made_by_members(combination, family) }
 
   entries = family.entries()
   candidates = entries
@@ -124,47 +128,97 @@ fn explain(
   finding: Finding,
   candidates: [Candidate],
 ) -> Combination? {
+  proved require family.configs.get(entry.id)?.entry.parent == entry.parent
   claim if result is some(found) {
     found.config == entry.id
       and is_finding_of(found.delivered, finding, found.is_undoing)
       and are_among(found.members, candidates)
+      and is_made_by_members(found, family)
   }
 
-  rank = rank_of(family, entry)
-  simpler = candidates[..candidates.partition_point(candidate => candidate.rank < rank)]
-  if members_of(family, entry.change, entry.id, simpler) is some(members) {
+  parents = family.config(try entry.parent).parts
+  own = family.config(entry.id).parts
+  if members_of(family, entry, parents, own, candidates) is some(members) {
     return Combination { config: entry.id, is_undoing: false, members, delivered: finding }
   }
 
-  members = try members_of(family, entry.change.reversed(), try entry.parent, simpler)
+  members = try members_of(family, entry, own, parents, candidates)
   Combination { config: entry.id, is_undoing: true, members, delivered: finding.reversed() }
 }
 
-// Finds trials that between them make `change` exactly. `car` is the one that has it made.
+// Finds other trials that between them lead from one of the entry's two cars to the other. Swaps in
+// a row are used only if single trials can't do it.
 fn members_of(
   family: Family,
-  change: Change,
-  car: ConfigId,
+  entry: Entry,
+  before: Parts,
+  after: Parts,
   candidates: [Candidate],
 ) -> List<Member>? {
-  claim if result is some(members) { are_among(members, candidates) }
+  claim if result is some(members) {
+    are_among(members, candidates) and lead_to(family, members, before, after)
+  }
 
-  // The same change to the same parts is only a repeat.
-  usable = candidates.filter(candidate => {
-    candidate.entry.change.is_within(change)
-      and not (candidate.entry.change.same_as(change)
-        and family.config(candidate.entry.id).parts.same_as(family.config(car).parts))
-  })
+  (change, rank) = (change_between(before, after), rank_of(family, entry))
+  singles = candidates[..candidates.partition_point(candidate => candidate.rank < rank)]
+    .filter(candidate => candidate.entry.change.is_within(change))
+    .map(candidate => Chain(candidate))
+    .filter(single => not is_repeat(family, single, before, after))
+  chosen = making_up(change, singles) else {
+    chains = chains_between(before, after, candidates, candidate => candidate.entry.id != entry.id)
+      .filter(chain => chain_rank(chain) < rank and not is_repeat(family, chain, before, after))
+    if chains.is_empty() { return none }
+    try making_up(change, singles + chains)
+  }
 
-  pieces = usable.map(candidate => {
-    Piece { config: candidate.entry.id, parts: candidate.entry.change.parts() }
-  })
-
-  chosen = try cover(change.removed.keys().sorted() + change.fitted.keys().sorted(), pieces)
-  usable
+  members = candidates
     .filter(candidate => chosen.has(candidate.entry.id))
     .map(candidate => Member { config: candidate.entry.id, finding: candidate.finding })
     .sorted_by(member => member.config)
+  in_order(family, members, before, after)
+}
+
+// A chain ranks as one trial on the car that it begins on, and is as new as its newest.
+fn chain_rank(chain: Chain) -> Rank {
+  newest = chain.trials.map(trial => trial.entry.id).max() else panic("no chain is empty")
+  (chain.change.size(), chain.trials[0].rank.1, newest)
+}
+
+// Going between the same two cars is only a repeat.
+fn is_repeat(family: Family, chain: Chain, before: Parts, after: Parts) -> Bool {
+  (first, last) = (chain.trials[0].entry, chain.trials[chain.trials.size - 1].entry)
+  family.config(last.id).parts.same_as(after)
+    and family.config(first.parent else panic("the baseline is no trial")).parts.same_as(before)
+}
+
+// The trials of some chains that have each part of the change once.
+fn making_up(change: Change, chains: [Chain]) -> List<ConfigId>? {
+  pieces = List.filled_by(chains.size, id => Piece { id, parts: chains[id].change.parts() })
+  chosen = try cover(change.removed.keys().sorted() + change.fitted.keys().sorted(), pieces)
+  chosen.flat_map(id => chains[id].trials.map(trial => trial.entry.id))
+}
+
+// Applies each member once, taking the first that fits each time. Returns them in that order if it
+// leads from one car to the other.
+fn in_order(family: Family, members: [Member], before: Parts, after: Parts) -> List<Member>? {
+  claim if result is some(ordered) {
+    lead_to(family, ordered, before, after) and every member in ordered { members.has(member) }
+  }
+
+  var waiting: List<Member> = members, applied = List<Member>(), parts = copy before
+  while not waiting.is_empty() {
+    invariant lead_to(family, applied, before, parts)
+    invariant every member in applied { members.has(member) }
+    invariant every member in waiting { members.has(member) }
+
+    next = waiting.remove(
+      try waiting.find_where(member => family.entry(member.config).change.fits(parts))
+    )
+    parts = family.entry(next.config).change.applied_to(parts)
+    applied.push(next)
+  }
+
+  if parts.same_as(after) { applied } else { none }
 }
 
 spec fn are_among(members: [Member], candidates: [Candidate]) -> Bool {

@@ -1,6 +1,7 @@
 import ./family { baseline }
 import ./fixtures {
-  build, fit, log_session, measure, new_season, take_off, trials_of, try_out, wing_season,
+  build, fit, log_session, measure, new_season, take_off, three_wings, trials_of, try_out,
+  wing_season,
 }
 import ./parts { Parts, change_between }
 import ./runs { Amount }
@@ -169,6 +170,75 @@ test "the search ends even when every part has been paired with every other" {
   expect promise_of(season, whole) == if count == 40 { some(Amount.units(4000)) } else { none }
 }
 
+// The names of a configuration's members, in order.
+fn members_named(season: Season, name: Str) -> List<Text> {
+  find_combinations(season.family, trials_of(season))
+    .filter(found => season.family.name(found.config) == name)
+    .flat_map(found => found.members.map(member => Text(season.family.name(member.config))))
+}
+
+test "any number of swaps in a row make up one swap on a later car, whenever that was added" {
+  var season = wing_season()
+  build(edit season, "Fin", "Base", "+Fin", gain: 1)
+  build(edit season, "Late", "Fin", "-W1 +W40", gain: 1)
+  build(edit season, "W2", "Base", "-W1 +W2", gain: 1)
+  for mark in 3..=40 {
+    build(edit season, "W{mark}", "W{mark - 1}", "-W{mark - 1} +W{mark}", gain: 1)
+  }
+
+  expect members_named(season, "Late") == List.filled_by(39, i => "W{i + 2}")
+}
+
+test "two swaps that were tried in the other order are listed as they'd be applied" {
+  var season = wing_season()
+  build(edit season, "Rig", "Base", "-W1 +W2 +Rig")
+  build(edit season, "W3", "Rig", "-W2 +W3", gain: 1)
+  build(edit season, "W2", "Base", "-W1 +W2", gain: 1)
+  build(edit season, "Fin", "Base", "+Fin", gain: 1)
+  build(edit season, "Pack", "Base", "-W1 +W3 +Fin", gain: 1)
+  expect members_named(season, "Pack") == ["W2", "W3", "Fin"]
+}
+
+test "swapping straight back from the third version shows what both swaps are still worth" {
+  var season = three_wings()
+  build(edit season, "Vane", "W3", "+Vane", gain: 1)
+  build(edit season, "Repeat", "W3", "-W3 +W1", gain: -2)
+  build(edit season, "Back", "Vane", "-W3 +W1", gain: -0.5)
+  expect members_named(season, "Repeat").is_empty()
+  season.remove_session(season.sessions[4].id)
+  expect described(season).map(line => Text(line.cut(':').1 else ""))
+    == [" 2.00 then 0.50, vanished"]
+}
+
+test "a part's first trial isn't explained by a rival and a later swap between the two" {
+  var season = wing_season()
+  build(edit season, "W2", "Base", "-W1 +W2", gain: 1)
+  build(edit season, "W3", "Base", "-W1 +W3", gain: 1)
+  build(edit season, "Fin", "W2", "+Fin", gain: 1)
+  build(edit season, "Head to head", "Fin", "-W2 +W3", gain: 1)
+  expect described(season).is_empty()
+}
+
+test "a part doesn't drop out by just coming off, or if the car has it all along" {
+  var season = three_wings()
+  build(edit season, "No wing", "W2", "-W2", gain: 1)
+  build(edit season, "Wingless", "Base", "-W1 +Fin", gain: 1)
+  build(edit season, "Biplane", "Base", "+W2")
+  build(edit season, "Pack", "Biplane", "-W1 +W3 +Fin", gain: 1)
+  expect described(season).is_empty()
+}
+
+test "one swap can't serve two rows of swaps" {
+  var season = wing_season()
+  build(edit season, "Wing M", "Base", "-W1 +M", gain: 1)
+  build(edit season, "Nose M", "Base", "-Nose +M", gain: 1)
+  build(edit season, "N", "Wing M", "-M +N", gain: 1)
+  build(edit season, "A", "N", "-N +A", gain: 1)
+  build(edit season, "B", "N", "-N +B", gain: 1)
+  build(edit season, "Pack", "Base", "-W1 -Nose +A +B", gain: 1)
+  expect described(season).is_empty()
+}
+
 // A car has one version of the wing and one of the flap, and 0 stands for none. Base has W1 alone.
 type Wing = Int where 0 <= it <= 4
 type Flap = Int where 0 <= it <= 2
@@ -247,12 +317,12 @@ test "a package is a combination exactly when trials in some order lead to it" (
 }
 
 // Tries every order, and uses each change once.
-fn lead_to(goal: Parts, parts: Parts, changes: [Change]) -> Bool {
+fn can_all_lead_to(goal: Parts, parts: Parts, changes: [Change]) -> Bool {
   if changes.is_empty() { return parts.same_as(goal) }
   for at, change in changes {
     if not parts.has_all(change.removed) or parts.has_any(change.fitted) { continue }
     next = parts.difference(change.removed).union(change.fitted)
-    if lead_to(goal, next, changes[..at] + changes[at + 1..]) { return true }
+    if can_all_lead_to(goal, next, changes[..at] + changes[at + 1..]) { return true }
   }
 
   false
@@ -268,9 +338,9 @@ test "a combination's members, in some order, make exactly its change or the one
     parents = family.config(family.entry(found.config).parent else baseline).parts
     changes = found.members.map(member => family.entry(member.config).change)
     expect if found.is_undoing {
-      lead_to(parents, own, changes)
+      can_all_lead_to(parents, own, changes)
     } else {
-      lead_to(own, parents, changes)
+      can_all_lead_to(own, parents, changes)
     }
 
     configs = found.members.map(member => member.config)

@@ -40,14 +40,12 @@ pub fn ConfigDraft.final_name(self) -> Text {
   if @removed.is_empty() { "" } else { "Without {@removed.join(" or ")}" }
 }
 
-// Adds another configuration's change to this one, which is how parts are combined. A part that one
-// of them fits and the other takes off drops out.
+// Adds another configuration's change to this one, which is how parts are combined.
 pub fn ConfigDraft.borrow(edit self, other: Entry) {
   @area = if @change().size() == 0 or @area == other.area { other.area } else { :several }
-  removed = Parts.of(@removed).union(other.change.removed)
-  fitted = Parts.of(@fitted).union(other.change.fitted)
-  @removed = removed.difference(fitted).keys()
-  @fitted = fitted.difference(removed).keys()
+  both = @change().plus(other.change)
+  @removed = both.removed.keys()
+  @fitted = both.fitted.keys()
 }
 
 // Says why the change couldn't be made to its parent, if it couldn't.

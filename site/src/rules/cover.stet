@@ -1,23 +1,23 @@
 // Finds pieces that between them have each of some parts exactly once.
-import ./family { ConfigId }
 import ./parts { Parts }
 
-pub data Piece { config: ConfigId, parts: Parts }
+pub data Piece { id: Int, parts: Parts }
 
 // No search is quick for every set of pieces. This one runs whenever the page opens, so it gives up
 // at last, since a hang would lock someone out of their season.
-const most_tries = 2_000
+pub const most_tries = 2_000
 
 // What was found for each list of parts that has been tried.
-type Tried = Map<List<Text>, List<ConfigId>?>
+type Tried = Map<List<Text>, List<Int>?>
 
-// If there are several ways, the first part gets the earliest piece that it can, and so on.
-pub fn cover(parts: [Text], pieces: [Piece]) -> List<ConfigId>? {
+// Returns the pieces' ids. If there are several ways, the first part gets the earliest piece that
+// it can, and so on.
+pub fn cover(parts: [Text], pieces: [Piece]) -> List<Int>? {
   var tried = Tried()
   recall_or_search(copy parts, pieces, edit tried)
 }
 
-fn recall_or_search(left: List<Text>, pieces: [Piece], edit tried: Tried) -> List<ConfigId>? {
+fn recall_or_search(left: List<Text>, pieces: [Piece], edit tried: Tried) -> List<Int>? {
   if left.is_empty() { return some([]) }
   if tried.get(left) is some(known) { return copy known }
   if tried.size >= most_tries { return none }
@@ -28,7 +28,7 @@ fn recall_or_search(left: List<Text>, pieces: [Piece], edit tried: Tried) -> Lis
   found
 }
 
-fn search(left: [Text], pieces: [Piece], edit tried: Tried) -> List<ConfigId>? {
+fn search(left: [Text], pieces: [Piece], edit tried: Tried) -> List<Int>? {
   // Parts that no pieces link are covered apart, or a dead end among some would be met again for
   // every way of covering the others.
   linked = linked_to(left[0], pieces)
@@ -42,7 +42,7 @@ fn search(left: [Text], pieces: [Piece], edit tried: Tried) -> List<ConfigId>? {
     if not piece.parts.has(left[0]) { continue }
     rest = left.filter(part => not piece.parts.has(part))
     others = recall_or_search(rest, pieces, edit tried) else continue
-    return others + [piece.config]
+    return others + [piece.id]
   }
 
   none

@@ -13,6 +13,19 @@ pub fn Change.parts(self) -> Parts { @removed.union(@fitted) }
 
 pub fn Change.reversed(self) -> Change { Change { removed: @fitted, fitted: @removed } }
 
+pub fn Change.is_swap(self) -> Bool { not @removed.is_empty() and not @fitted.is_empty() }
+
+// Both changes together. A part that one of them fits and the other takes off drops out.
+pub fn Change.plus(self, other: Change) -> Change {
+  (removed, fitted) = (@removed.union(other.removed), @fitted.union(other.fitted))
+  Change { removed: removed.difference(fitted), fitted: fitted.difference(removed) }
+}
+
+// Whether the two fit the same part, or take the same part off.
+pub fn Change.overlaps(self, other: Change) -> Bool {
+  @removed.has_any(other.removed) or @fitted.has_any(other.fitted)
+}
+
 // A change fits a car if all that it removes is on the car, and nothing that it fits is there yet.
 pub fn Change.fits(self, parts: Parts) -> Bool {
   claim result == every part: Text {

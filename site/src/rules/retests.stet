@@ -62,9 +62,11 @@ pub fn rank_retests(
   family = season.family
   branch = family.lineage(season.current)
   decisions = list_decisions(family, season.current, combinations)
-  losses = combinations.filter(
-    found => found.outcome() == :vanished and not found.is_undoing and branch.has(found.config)
-  )
+  losses = combinations
+    .filter(
+      found => found.outcome() == :vanished and not found.is_undoing and branch.has(found.config)
+    )
+    .map(found => loss_of(found, combinations))
 
   // Ages are counted in `decisions`, since a package's members already count for it.
   var retests = List<Retest>()
@@ -144,20 +146,25 @@ fn stake_of(is_adopted: Bool, finding: Finding?, season_scatter: Amount?) -> Amo
   if is_adopted { margin - found.gain } else { margin + found.gain }
 }
 
-data Loss { config: ConfigId, shortfall: Amount }
+data Loss { config: ConfigId, shortfall: Amount, suspects: List<ConfigId> }
+
+// A member may be made of swaps in a row. It's then no decision, so its own members stand for it.
+fn loss_of(lost: Combination, combinations: [Combination]) -> Loss {
+  members = lost.members.map(member => member.config)
+  inner = combinations
+    .filter(found => members.has(found.config) and not found.is_undoing)
+    .flat_map(found => found.members.map(member => member.config))
+  Loss { config: lost.config, shortfall: -lost.surplus().gain, suspects: members + inner }
+}
 
 // Nothing says which member lost its gain, so each is suspected of the whole shortfall. That ends
 // once its best trial is of a car that descends from the combination.
-fn loss_involving(decision: Decision, trial_lineage: [ConfigId], losses: [Combination]) -> Loss? {
+fn loss_involving(decision: Decision, trial_lineage: [ConfigId], losses: [Loss]) -> Loss? {
   configs = decision.trials.filter(trial => not trial.is_undoing).map(trial => trial.config)
-  for loss in losses {
-    if loss.members.any(member => configs.has(member.config))
-        and not trial_lineage.has(loss.config) {
-      return Loss { config: loss.config, shortfall: -loss.surplus().gain }
-    }
-  }
-
-  none
+  losses.first_where(
+    loss => loss.suspects.any(suspect => configs.has(suspect))
+      and not trial_lineage.has(loss.config)
+  )
 }
 
 pub fn Retest.reason(self) -> Text {

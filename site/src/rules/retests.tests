@@ -1,6 +1,8 @@
 import ./analysis { analyze }
 import ./family { baseline }
-import ./fixtures { fit, log_session, measure, new_season, take_off, try_out }
+import ./fixtures {
+  adopt_named, build, fit, log_session, measure, new_season, take_off, three_wings, try_out,
+}
 import ./lens { Lens }
 
 fn listed(season: Season) -> List<Text> {
@@ -226,6 +228,16 @@ fn suspects(season: Season) -> List<Text> {
   analyze(season, Lens {}).retests
     .map(retest => "{retest.reversal.removed.keys().join("+")}: {retest.stake}")
     .sorted()
+}
+
+// The package adds up from its swaps, and then loses 1.80 when a vane joins it.
+test "a member that's a combination itself is suspected through its own members" {
+  var season = three_wings()
+  build(edit season, "Vane", "Base", "+Vane", gain: 1)
+  build(edit season, "Pack", "Base", "-W1 +W3 +Fin", gain: 3)
+  build(edit season, "All", "Base", "-W1 +W3 +Fin +Vane", gain: 2.2)
+  adopt_named(edit season, "All")
+  expect suspects(season) == ["Fin: 1.00", "Vane: 1.00", "W3: 1.00"]
 }
 
 // How the package fared on one of the adopted cars. An untried one is logged, and never run.
