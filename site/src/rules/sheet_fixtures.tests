@@ -48,3 +48,15 @@ pub fn imported(season: Season, text: Str, day: Int = 1) -> Season {
 }
 
 pub fn after_day_1() -> Season { imported(bare_season(), day_1) }
+
+// Seven runs on 2027-01-04, in which the vane is run once. The rows from `first_retitled` on are
+// listed as "Day 1 (2)", where the first is row 2.
+pub fn vane_day(count: Int = 7, first_retitled: Int = 9) -> Text {
+  rows: List<Text> = [
+    "Nose,400.00", "Nose; Fin,400.40", "Nose; Fin,400.80", "Nose,400.00", "Nose,400.00",
+    "Nose; Vane,400.23", "Nose,400.00",
+  ]
+  sheet_text("Session,Date,Parts,Downforce", List.filled_by(count, i => {
+    "Day 1{if i + 2 >= first_retitled { " (2)" } else { "" }},2027-01-04,{rows[i]}"
+  }))
+}

@@ -1,9 +1,10 @@
 import json
 import test_tabs { BrowserTab, css, open_tab, role }
+import ../rules/family { baseline }
 import ../rules/fixtures { split_at }
 import ../rules/season { Season }
 import ../rules/sheet_fixtures {
-  after_day_1, bare_season, day_1, day_1_rows, day_2, imported, sheet_text,
+  after_day_1, bare_season, day_1, day_1_rows, day_2, imported, sheet_text, vane_day,
 }
 import ./helpers { open_with }
 
@@ -93,6 +94,71 @@ test "the preview warns of a new session that repeats a logged one's runs" {
   tab.click("Cancel")
   preview(tab, day_1)
   expect tab.count(css(".preview .warning")) == 0
+}
+
+// Previews a sheet that has its own Session and Date.
+fn previewing(season: Season, text: Str) -> BrowserTab {
+  tab = open_with(season, screen: "log")
+  tab.click("Import a sheet")
+  tab.type(css("textarea"), text)
+  tab
+}
+
+fn run_count(tab: BrowserTab) -> Int? { saved(tab)?.sessions.sum(session => session.runs.size) }
+
+fn rename_first(edit season: Season, title: Str) {
+  was = copy season.sessions[0]
+  season.amend_session(was, title, was.date, was.reference)
+}
+
+test "retitled rows look logged, and are imported only once they're said to be new" {
+  season = imported(bare_season(), vane_day())
+  tab = previewing(season, vane_day(first_retitled: 6))
+  expect tab.is_disabled("Import")
+  expect tab.texts(css(".looks-logged li")) == ["Rows 6, 7 and 8 look logged in Day 1."]
+  tab.click("Cancel")
+  expect run_count(tab) == 7
+
+  tab.click("Import a sheet")
+  tab.type(css("textarea"), vane_day(first_retitled: 6))
+  tab.click("These are new runs")
+  tab.click("Import")
+  expect run_count(tab) == 10
+}
+
+test "rows that would go on the end of a logged session look logged too" {
+  tab = previewing(imported(bare_season(), vane_day(first_retitled: 6)), vane_day())
+  expect tab.is_disabled("Import")
+  expect tab.texts(css(".looks-logged li")) == ["Rows 6, 7 and 8 look logged in Day 1 (2)."]
+}
+
+test "a renamed session's rows look logged, except for one whose run was deleted" {
+  var season = imported(bare_season(), vane_day())
+  season.remove_run(season.sessions[0].runs[2].id)
+  rename_first(edit season, "Monday")
+  tab = previewing(season, vane_day())
+  expect tab.is_disabled("Import")
+  expect tab.texts(css(".looks-logged li")) == ["Rows 2, 3, 5, 6, 7 and 8 look logged in Monday."]
+}
+
+test "a later half's rows look logged once its first half has been replaced by an empty session" {
+  var season = imported(bare_season(), vane_day())
+  split_at(edit season, 1, 5)
+  first = copy season.sessions[0]
+  season.remove_session(first.id)
+  _ = season.add_session(first.title, first.date, baseline)
+  tab = previewing(season, vane_day())
+  expect tab.is_disabled("Import")
+  expect tab.texts(css(".looks-logged li")) == ["Rows 2, 5, 6, 7 and 8 look logged in Day 1 (2)."]
+}
+
+test "a new row doesn't look logged in a run that an earlier row accounts for" {
+  tab = previewing(imported(bare_season(), vane_day(count: 4)), vane_day())
+  expect tab.texts(css(".summary"))
+    == ["3 new runs, 4 already logged, 0 provisional, and 1 new configuration."]
+  expect not tab.is_visible("These are new runs")
+  tab.click("Import")
+  expect run_count(tab) == 7
 }
 
 test "bad rows are all listed, and refuse the sheet" {
