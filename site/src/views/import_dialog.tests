@@ -161,6 +161,48 @@ test "a new row doesn't look logged in a run that an earlier row accounts for" {
   expect run_count(tab) == 7
 }
 
+type Place = Int where 0 <= it <= 5
+
+// What can come between a sheet and its log. Each names a run, or that run's session.
+type Mishap = rename(Place) | split(Place) | delete_run(Place) | empty_session(Place)
+type Mishaps = List<Mishap> where it.size <= 4
+
+fn suffer(edit season: Season, mishap: Mishap) {
+  :rename(place) | :split(place) | :delete_run(place) | :empty_session(place) = mishap
+  run = copy (season.sessions.flat_map(session => session.runs).get(place) else return)
+  was = copy (season.sessions.first_where(session => session.runs.has(run)) else return)
+  match mishap {
+    :rename(_) => season.amend_session(was, "Renamed {place}", was.date, was.reference)
+    :split(_) => if was.runs[0] != run { _ = season.split_session(run.id) }
+    :delete_run(_) => season.remove_run(run.id)
+    :empty_session(_) => {
+      season.remove_session(was.id)
+      _ = season.add_session(was.title, was.date, was.reference)
+    }
+  }
+}
+
+// Six runs that all differ in downforce. The rows from `cut` on have a second title.
+fn six_runs(cut: Int) -> Text {
+  sheet_text("Session,Date,Parts,Downforce", List.filled_by(6, i => {
+    "Day 1{if i >= cut { " (2)" } else { "" }},2027-01-04,Nose,40{i}"
+  }))
+}
+
+test "whatever has become of a sheet or its sessions, importing it again logs no run twice unasked" (
+  mishaps: Mishaps,
+  first_cut: Place,
+  second_cut: Place,
+) {
+  set_time_limit(120s)
+  var season = imported(bare_season(), six_runs(first_cut + 1))
+  for mishap in mishaps { suffer(edit season, mishap) }
+  tab = previewing(season, six_runs(second_cut + 1))
+  if not tab.is_disabled("Import") { tab.click("Import") }
+  readings = saved(tab)?.sessions.flat_map(session => session.runs.map(run => run.downforce.units))
+  expect readings is some(all) and Set.of(all).size == all.size
+}
+
 test "bad rows are all listed, and refuse the sheet" {
   tab = open_with(after_day_1(), screen: "log")
   preview(tab, day_1.replace("401.05", "401.06") + ",400,100")
