@@ -70,6 +70,12 @@ Taking the rows in order, a row's car is:
 Parent may use an earlier row's name, and Reference car the name of any row in its session. In a
 season with no runs and only the starting car, the first reference becomes the starting car.
 
+A row that would be a new run *looks logged* if a run on its date has the same parts, downforce and
+drag, and that run isn't one that the sheet counts as already logged. The preview names those rows
+under each session that has such a run, even a struck-out one. Import is then disabled until **These
+are new runs** is ticked. The tick is cleared by a change to the sheet or to the dialog's Session or
+Date, or if another tab makes more rows look logged.
+
 Nothing changes until the preview is accepted, and one bad row refuses the whole sheet. An import
 adopts nothing, and one Undo takes it all back.
 
@@ -140,11 +146,13 @@ This is proved only where the sheet and the log call a session by the same title
 - If each row has a run at its place already, nothing is logged. The places run on through a split
   session's later halves, as long as the sheet doesn't list those too.
 
-Runs that are logged under one title or date and listed under another can be logged twice, and the
-false repeats can make a gain look real. That can happen after a session is renamed, a split is
-undone, or a split session is exported to a new season. The preview warns only if a new session has
-a logged one's cars and readings from the first run on, so check its count of new runs. REVIEWS.md
-has the cases.
+**A row that looks logged never becomes a run unless you've said that it's new.**
+This is only tested, on drawn renames, splits, deletions and retitled rows. The rule can't catch a
+run whose date, parts or readings differ between the sheet and the log, as they do once either has
+been corrected. Nor does it catch a row that's in the sheet twice, whether both are new or one is
+counted as logged. Such a run is logged again, and the false repeat can make a gain look real. The
+preview also warns if a new session has a logged one's cars and readings from the first run on,
+whatever its date. Paste runs has neither check.
 
 **An import never changes a run that's already logged, or its configuration's parts.**
 This is proved. It's also proved that logged sessions keep their places and references, and that
@@ -273,8 +281,8 @@ The brief and the tickets leave these open.
 - site/src/rules/ has the rules and their claims, and knows nothing of the page. analysis.stet shows
   the order that they run in, and what's proved of the whole. The `_spec` files say what the
   evidence, the ledger, a split and an import have to hold. Keep them apart from the code that they
-  check. A sheet goes through sheet_cells, sheet_rows, sheet_splits, sheet_import and sheet_preview,
-  in that order.
+  check. A sheet goes through sheet_cells, sheet_rows, sheet_splits, sheet_import, sheet_lookalikes
+  and sheet_preview, in that order.
 - site/src/state.stet saves the season, and place.stet reads the address.
 - site/src/views/ has the screens, each beside its styles and its page tests.
 

@@ -8,6 +8,7 @@ import ./parts { Parts }
 import ./runs { Session, SessionId }
 import ./season { Season }
 import ./sheet_import { import_sheet }
+import ./sheet_lookalikes { Lookalikes, find_lookalikes }
 import ./sheet_rows { Sheet }
 import ./sheet_spec { is_logged_in_halves }
 import ./sheet_splits { follow_splits }
@@ -30,6 +31,7 @@ pub data Preview {
   before: Season,
   after: Season,
   sessions: List<SessionPreview>,
+  lookalikes: List<Lookalikes>,
   // This is none unless the sheet changes it.
   starting_car: Entry?,
   new_configs: List<Entry>,
@@ -67,6 +69,7 @@ pub fn preview_of(before: Season, sheet: Sheet) -> Preview {
     before,
     after,
     sessions,
+    lookalikes: find_lookalikes(sheet, followed, before, after),
     starting_car: if start != before.family.entry(baseline) { start } else { none },
     new_configs: after.family.entries().filter(entry => not before.family.has(entry.id)),
     new_parts: known_parts(after.family).difference(known_parts(before.family)),
@@ -82,3 +85,8 @@ fn begin_alike(one: Session, other: Session) -> Bool {
 }
 
 pub fn Preview.new_runs(self) -> Int { @sessions.sum(session => session.new_runs) }
+
+// `said_new` is the lookalikes that the person was shown, and has said are new runs.
+pub fn Preview.can_import(self, said_new: [Lookalikes]) -> Bool {
+  @new_runs() > 0 and @lookalikes.all(found => said_new.has(found))
+}

@@ -9,6 +9,7 @@ import ../rules/config_draft { known_parts }
 import ../rules/pasted { BadRow }
 import ../rules/season { Refusal, Season }
 import ../rules/sheet_cells { BadHeader, Cells, Column, read_cells }
+import ../rules/sheet_lookalikes { Lookalikes }
 import ../rules/sheet_preview { Preview, preview_of }
 import ../rules/sheet_rows { read_sheet }
 import ../state
@@ -90,8 +91,12 @@ view ImportForm() {
   var title = ""
   var date: time.Date? = none
 
+  // The tick covers just the rows that were shown, since another tab can make more look logged.
+  var said_new = List<Lookalikes>()
+
   live source = source_of(@text)
   live outcome = outcome_of(@source, @title, @date, state.season)
+  live can_import = @outcome is :ready(preview) and preview.can_import(@said_new)
 
   action open(files: List<File>) {
     queue if running
@@ -99,6 +104,7 @@ view ImportForm() {
     file = files.first() else return
     contents = await Files.read_text(file)
     @text = contents else ""
+    @said_new = []
     @problem = if contents is none {
       "{Files.name(file)} couldn't be read. Save it as a CSV file in UTF-8."
     } else {
@@ -107,7 +113,7 @@ view ImportForm() {
   }
 
   fn submit() {
-    if @outcome is :ready(preview) { accept(copy preview) }
+    if @can_import and @outcome is :ready(preview) { accept(copy preview) }
   }
 
   <dialog.AlertDialog class="import" aria-label="Import a sheet" on.close={@is_open = false}>
@@ -120,7 +126,10 @@ view ImportForm() {
             spellcheck="false"
             placeholder="Parts, Downforce, Drag\nNose; Wing 1, 340.25, 98.10"
             value={edit @text}
-            on.input={@problem = none}
+            on.input={
+              @problem = none
+              @said_new = []
+            }
           ></textarea>
           <small>
             "Paste it with its header row. It needs Parts (the car's whole list, with semicolons between), Downforce and Drag. "
@@ -140,10 +149,12 @@ view ImportForm() {
       if @source.lacks(:session) or @source.lacks(:date) {
         <div class="pair">
           if @source.lacks(:session) {
-            <label>"Session" <input autocomplete="off" value={edit @title}/></label>
+            <label>
+              "Session" <input autocomplete="off" value={edit @title} on.input={@said_new = []}/>
+            </label>
           }
           if @source.lacks(:date) {
-            <label>"Date" <input type="date" value={edit @date}/></label>
+            <label>"Date" <input type="date" value={edit @date} on.input={@said_new = []}/></label>
           }
         </div>
       }
@@ -155,13 +166,18 @@ view ImportForm() {
         :ready(preview) => <ImportPreview preview={preview}/>
       }
       <footer>
+        if @outcome is :ready(preview) and not preview.lookalikes.is_empty() {
+          <label class="said-new">
+            <input
+              type="checkbox"
+              checked={@can_import}
+              on.change={@said_new = if checked { preview.lookalikes } else { [] }}
+            />
+            "These are new runs"
+          </label>
+        }
         <button type="button" on.click={@is_open = false}>"Cancel"</button>
-        <button
-          class="primary"
-          disabled={not (@outcome is :ready(preview) and preview.new_runs() > 0)}
-        >
-          "Import"
-        </button>
+        <button class="primary" disabled={not @can_import}>"Import"</button>
       </footer>
     </form>
   </dialog.AlertDialog>

@@ -161,6 +161,40 @@ test "a new row doesn't look logged in a run that an earlier row accounts for" {
   expect run_count(tab) == 7
 }
 
+test "the tick is cleared by a change to the sheet, its title or its date, or by another file" {
+  var season = after_day_1()
+  rename_first(edit season, "Monday")
+  tab = open_with(season, screen: "log")
+  preview(tab, day_1)
+  expect tab.count(css(".preview .warning")) == 2
+  tab.press_in("Session", "enter")
+  expect saved(tab) == season
+  tab.click("These are new runs")
+  expect not tab.is_disabled("Import")
+  match each("sheet", "title", "date", "file", "tick") {
+    "sheet" => tab.type(css("textarea"), day_1 + "\n")
+    "title" => tab.type("Session", "Morning")
+    "date" => {
+      tab.type("Date", "2027-01-05")
+      tab.type("Date", "2027-01-04")
+    }
+    "file" => {
+      tab.add_file("runs.csv", "text/csv", day_1)
+      tab.drop_files(css(".drop-zone"), ["runs.csv"])
+    }
+    else => tab.click("These are new runs")
+  }
+
+  expect not tab.is_checked("These are new runs") and tab.is_disabled("Import")
+}
+
+test "the tick doesn't cover a row that comes to look logged when another tab saves" {
+  tab = previewing(imported(bare_season(), vane_day(count: 2)), vane_day(first_retitled: 2))
+  tab.click("These are new runs")
+  tab.store(:local, "season", json.encode(imported(bare_season(), vane_day())), is_heard: true)
+  expect not tab.is_checked("These are new runs") and tab.is_disabled("Import")
+}
+
 type Place = Int where 0 <= it <= 5
 
 // What can come between a sheet and its log. Each names a run, or that run's session.
@@ -319,6 +353,17 @@ test "a thousand runs are previewed on a phone, and imported" {
   tab.click("Import")
   expect tab.has_text(css(".season-bar p"), "· 1,000 runs ·")
   expect tab.count(css(".sessions a")) == 50
+}
+
+test "a thousand retitled rows all look logged, and the tick is in reach on a phone" {
+  set_time_limit(120s)
+  tab = open_with(imported(bare_season(), long_sheet()), screen: "log")
+  tab.resize(360, 740)
+  drop(tab, long_sheet().replace("Week", "Visit"))
+  expect tab.count(css(".looks-logged li")) == 50 and tab.is_disabled("Import")
+  expect not tab.overflows_horizontally(css("dialog"))
+  tick = tab.bounding_box("These are new runs")
+  expect tick.y + tick.height <= 740.0
 }
 
 test "a thousand runs are all found again once every session has been split" {

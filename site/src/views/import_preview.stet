@@ -3,6 +3,7 @@ import fields
 import locale
 import extra/data_table
 import ../rules/parts { Change, Parts }
+import ../rules/sheet_lookalikes { Lookalikes }
 import ../rules/sheet_preview { Preview }
 import ./parts_views { PartsList }
 
@@ -29,6 +30,7 @@ pub view ImportPreview(preview: Preview) {
         "{session.title} would be a new session, but it repeats runs of {other.title} on {other.date}. If they're the same runs, give the two the same title and date."
       </p>
     }
+    if not preview.lookalikes.is_empty() { <LooksLogged lookalikes={preview.lookalikes}/> }
     if preview.starting_car is some(car) {
       parts = car.change.fitted
       <Section
@@ -55,6 +57,23 @@ pub view ImportPreview(preview: Preview) {
       </Section>
     }
   </div>
+}
+
+view LooksLogged(lookalikes: List<Lookalikes>) {
+  <div class="alert warning looks-logged">
+    <ul>
+      for found in lookalikes { <li>"{rows_that_look(found.rows)} logged in {found.title}."</li> }
+    </ul>
+    <p>
+      "A run on that date has the same parts, downforce and drag. A run that's logged twice can make a gain look real."
+    </p>
+  </div>
+}
+
+fn rows_that_look(rows: [Int]) -> Text {
+  last = rows[rows.size - 1]
+  if rows.size == 1 { return "Row {last} looks" }
+  "Rows {rows[..rows.size - 1].map(row => "{row}").join(", ")} and {last} look"
 }
 
 // A long list starts folded, so that it doesn't bury the others on a phone.
