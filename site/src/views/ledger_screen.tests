@@ -1,6 +1,8 @@
 import test_tabs { BrowserTab, css, in_row }
 import ../rules/family { baseline }
-import ../rules/fixtures { fit, log_session, measure, new_season, try_out }
+import ../rules/fixtures {
+  adopt_named, build, fit, log_session, measure, new_season, try_out, wing_season,
+}
 import ../rules/runs { Amount }
 import ../rules/parts { Change }
 import ../rules/season { Season }
@@ -196,4 +198,43 @@ test "of several checks that are passed over, the line names the latest and what
   expect tab.texts(css(".waiting")) == [
     "The check of D needs a reference run on both sides. C still has to be measured against its parent, between two reference runs.",
   ]
+}
+
+fn answer_and_totals(season: Season) -> List<Text> {
+  open_with(season).texts(css("h1, .totals .figure"))
+}
+
+test "a part that comes off and goes back on is promised once" {
+  var season = wing_season()
+  build(edit season, "Fin", "Base", "+Fin", gain: 1)
+  build(edit season, "Vane", "Fin", "+Vane", gain: 1)
+  build(edit season, "No fin", "Vane", "-Fin", gain: -0.2)
+  build(edit season, "Fin again", "No fin", "+Fin", gain: 0.2)
+  adopt_named(edit season, "Vane", whole_gain: 2)
+  adopt_named(edit season, "Fin again", whole_gain: 2)
+  adopt_named(edit season, each("Vane", "Fin again"))
+  expect answer_and_totals(season) == ["The gains add up.", "+2.00", "+2.00", "+2.00 ± 0.10"]
+}
+
+test "dropping a package's useless part clears the Ledger, and the package has still lost" {
+  var season = wing_season()
+  build(edit season, "Fin", "Base", "+Fin", gain: 1)
+  build(edit season, "Vane", "Base", "+Vane", gain: 0.8)
+  build(edit season, "Pack", "Base", "+Fin +Vane", gain: 1)
+  build(edit season, "No vane", "Pack", "-Vane", gain: 0)
+  adopt_named(edit season, "No vane", whole_gain: 1)
+  expect answer_and_totals(season) == ["The gains add up.", "+1.00", "+1.00", "+1.00 ± 0.10"]
+  expect open_with(season).texts(css(".vanished li:first-child > *"))
+    == ["Pack Promised +1.80, gave +1.00", "−0.80"]
+}
+
+test "taking off a part that had no promise of its own promises what it gave, until it's put back" {
+  var season = wing_season()
+  build(edit season, "Pack", "Base", "+Fin +Vane", gain: 2)
+  build(edit season, "No fin", "Pack", "-Fin", gain: 0.5)
+  adopt_named(edit season, "No fin")
+  expect answer_and_totals(season)[1..3] == ["+2.50", "+2.50"]
+  build(edit season, "Fin again", "No fin", "+Fin", gain: -0.4)
+  adopt_named(edit season, "Fin again")
+  expect answer_and_totals(season)[1..3] == ["+2.00", "+2.10"]
 }
