@@ -6,7 +6,7 @@ import ./family { Area, ConfigId, Family, baseline }
 import ./ledger_spec {
   are_members_firm, is_promise_firm, first_depth, goes_by_right_check, has_check, has_its_promise,
   has_settled_check, is_latest_check, is_settled, is_surplus, is_true_check, is_well_founded,
-  promised_units, promises_add_up,
+  promised_units, promises_add_up, returns_cancel,
 }
 import ./runs { Amount }
 import ./scatter { total_of }
@@ -68,6 +68,7 @@ pub fn draw_up(
   claim result.steps.map(step => step.config) == season.family.lineage(season.current)[1..]
   claim every step in result.steps { step.finding == trials.finding(step.config) }
   claim every step in result.steps { has_its_promise(step, combinations) }
+  claim returns_cancel(result.steps, season.family)
   claim if are_members_firm(combinations) {
     every step in result.steps { is_promise_firm(step) }
   }

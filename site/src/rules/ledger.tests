@@ -1,6 +1,9 @@
 import ./combinations { find_combinations }
 import ./evidence { gather }
-import ./fixtures { fit, log_session, measure, new_season, take_off, trials_of, try_out }
+import ./fixtures {
+  adopt_named, build, wing_season, fit, log_session, measure, new_season, take_off, trials_of,
+  try_out,
+}
 import ./lens { Lens }
 import ./runs { Reading, Run }
 
@@ -177,4 +180,72 @@ test "the ledger goes by the latest settled check, whatever provisional runs are
     after = ledger_of(season)
     expect after.check == before.check and after.answer() == before.answer()
   }
+}
+
+type Part = fin | vane | flap | tab
+
+// A step fits those of its parts that are off the car, or else takes off those that are on it.
+data Move { is_fitting: Bool, parts: [Part; 3], gain: i8 }
+type Moves = List<Move> where it.size <= 8
+
+// Tries a change on today's car, and adopts it.
+fn advance(edit season: Season, change: Str, gain: Amount) {
+  name = "Car {season.family.configs.size}"
+  build(edit season, name, Text(season.family.name(season.current)), change, gain: gain)
+  adopt_named(edit season, name)
+}
+
+// The move's change to today's car, which is blank if there's nothing to do.
+fn Move.change_on(self, season: Season) -> Text {
+  today = season.family.config(season.current).parts
+  Set.of(@parts)
+    .filter(part => today.has(part.name) != @is_fitting)
+    .map(part => "{if @is_fitting { "+" } else { "-" }}{part.name}")
+    .join(" ")
+}
+
+fn Move.make(self, edit season: Season) {
+  change = @change_on(season)
+  if not change.is_empty() { advance(edit season, change, Amount.units(@gain)) }
+}
+
+fn promised_total(season: Season) -> Amount { promised_in(ledger_of(season).steps) }
+
+fn first_gain(part: Part) -> Amount { Amount.units(Int(10).pow(Int(part))) }
+
+test "however parts come and go, a car is promised what its parts gained when they were first tried" (
+  moves: Moves,
+) {
+  var season = wing_season()
+  for part in Part.all {
+    build(edit season, part.name, "Base", "+{part.name}", gain: first_gain(part))
+  }
+
+  advance(edit season, "+Floor", 0)
+  for move in moves {
+    move.make(edit season)
+    today = season.family.config(season.current).parts
+    expect promised_total(season) == Part.all.filter(part => today.has(part.name)).sum(first_gain)
+  }
+}
+
+test "trying and adopting a removal and then its return leaves the promised total as it was" (
+  tried_alone: [Part; 2],
+  packages: [Move; 2],
+  removal: Move,
+  has_step_between: Bool,
+) {
+  var season = wing_season()
+  for part in Set.of(tried_alone) {
+    build(edit season, part.name, "Base", "+{part.name}", gain: first_gain(part))
+  }
+
+  for package in packages { Move { ..package, is_fitting: true }.make(edit season) }
+  change = Move { ..removal, is_fitting: false }.change_on(season)
+  if change.is_empty() { return }
+  before = promised_total(season)
+  advance(edit season, change, Amount.units(removal.gain))
+  if has_step_between { advance(edit season, "+Floor", 0) }
+  advance(edit season, change.replace("-", "+"), 7)
+  expect promised_total(season) == before
 }

@@ -3,7 +3,7 @@ import ./combinations { Combination, can_be_judged }
 import ./comparison { can_be_compared, compare }
 import ./evidence { Evidence }
 import ./evidence_spec { beats_gaps, has_both }
-import ./family { ConfigId, baseline }
+import ./family { ConfigId, Family, baseline }
 import ./ledger { Check, Ledger, Step }
 import ./scatter { is_root_mean, squared_scatter }
 import ./verdict { Finding }
@@ -22,6 +22,24 @@ pub spec fn has_its_promise(step: Step, combinations: [Combination]) -> Bool {
     some(index) => step.promise == combinations[index].promised()
     none => step.promise == step.finding
   }
+}
+
+// Whether each settled step that undoes the settled step before it leaves the promised total as it
+// was before both.
+pub spec fn returns_cancel(steps: [Step], family: Family) -> Bool {
+  every i in 1..steps.size {
+    if is_settled(steps[i - 1]) and is_settled(steps[i]) and undoes(steps[i], steps[i - 1], family) {
+      promised_units(steps[i - 1]) + promised_units(steps[i]) == 0
+    }
+  }
+}
+
+spec fn undoes(later: Step, earlier: Step, family: Family) -> Bool {
+  one = family.configs.get(later.config) else return false
+  other = family.configs.get(earlier.config) else return false
+  one.entry.change.size() > 0
+    and one.entry.change.removed.same_as(other.entry.change.fitted)
+    and one.entry.change.fitted.same_as(other.entry.change.removed)
 }
 
 // Whether `surplus` is how far the whole car beat the steps' promises, and is as doubtful as they
