@@ -163,6 +163,13 @@ that it undoes.** The members that the search finds are checked on every call, a
 a listed combination has passed: in the order shown, each member's change fits, and they lead from
 one of its two cars to the other. That the search finds them is only tested.
 
+**Adopting a change's removal and then its return leaves the promised total as it was, once both are
+measured.** It's proved that if a settled step exactly undoes the settled step before it, their two
+promises add up to nothing. It's only tested that the same holds with other steps between them, and
+that the two trials change no earlier step's promise. They can in one case: if the removal is also
+the first trial alone of something that an earlier package did, that package may become a
+combination.
+
 These are proved too:
 
 - **Drift.** A corrected gain is the run's height above the straight line between the nearest
@@ -184,6 +191,8 @@ The rest is only tested:
 
 - Which combinations are found. The steps' promises rest on that, and so does the Ledger's answer.
   If one is missed, the gains may seem to add up.
+- Which other steps take back earlier promises, and how much. It's proved that any step that doesn't
+  promises its members' gains if it's a combination, and otherwise its own.
 - The exact margin by which a combination is judged.
 - The retests' stakes, ages and reasons. It's proved only that they're in order, and that "Run it
   again" is of a car on the adopted branch.
@@ -229,6 +238,11 @@ The brief and the tickets leave these open.
   later-added one's gain over the earlier, from corrected runs alone. They keep their own gains, the
   season's scatter leaves them out, and only a session's reference configuration brackets a run.
 - **The booked total** includes steps that are within scatter, since they're on the car.
+- **A step takes back promises** if all that it does is undo earlier changes that each had their
+  own, as a booked step or as a member of one. For each part, that's the change that last touched
+  it, and swaps in a row may be undone together. A step that takes a promise back has its own, so
+  undoing that restores it. Any other step promises its members' gains, or else its own. The scatter
+  of a promise counts when it's made and again when it's taken back, so the Ledger's margin widens.
 - **A whole-car check** is of an adopted configuration that has shared a session with the starting
   car, not counting runs that are struck out. It's settled once one session has both cars between
   reference runs, or has one there against the other, and every step up to it is settled. The first
@@ -246,6 +260,8 @@ The brief and the tickets leave these open.
   combination's cars has it. The row counts as one trial, on the car that it begins on. So if it's
   the whole change, it has to begin on a simpler car, or on one as simple and be added earlier. A
   row between the very same two cars is only a repeat.
+- **Putting back** just what was taken off a package, or off a car that's built on it, isn't trying
+  that change alone, so such a trial is no member of the package.
 - **A retest's stake** is what reversing the decision was measured to win, plus twice the scatter,
   plus any gain that its adopted combination lost. Each later change adds a quarter to its weight,
   or a half in the same area of the car. A member is cleared of a lost gain once the trial that's

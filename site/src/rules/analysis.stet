@@ -10,7 +10,7 @@ import ./evidence_spec {
 import ./family { ConfigId, baseline }
 import ./ledger { Ledger, draw_up }
 import ./ledger_spec {
-  first_depth, goes_by_right_check, has_its_promise, has_settled_check, is_settled,
+  first_depth, goes_by_right_check, has_its_promise, has_settled_check, is_settled, returns_cancel,
   settled_check_is_firm,
 }
 import ./lens { Lens }
@@ -54,6 +54,9 @@ pub fn analyze(season: Season, lens: Lens) -> Analysis {
   }
 
   claim goes_by_right_check(result.ledger, found)
+
+  // A change's removal and then its return leave the promised total as it was.
+  claim returns_cancel(steps, season.family)
 
   // No change is called real unless it beats the season's scatter, on runs that were made between
   // reference runs.

@@ -52,7 +52,7 @@ pub fn chains_between(
 }
 
 // Only a part that neither car has can drop out, and only by being swapped for another.
-fn is_on_the_way(change: Change, before: Parts, after: Parts) -> Bool {
+pub fn is_on_the_way(change: Change, before: Parts, after: Parts) -> Bool {
   not before.has_any(change.fitted)
     and not after.has_any(change.removed)
     and (change.is_swap() or before.has_all(change.removed))

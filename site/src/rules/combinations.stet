@@ -161,12 +161,18 @@ fn members_of(
 
   (change, rank) = (change_between(before, after), rank_of(family, entry))
   singles = candidates[..candidates.partition_point(candidate => candidate.rank < rank)]
-    .filter(candidate => candidate.entry.change.is_within(change))
+    .filter(candidate => {
+      candidate.entry.change.is_within(change) and is_tried_apart(family, candidate.entry, entry)
+    })
     .map(candidate => Chain(candidate))
     .filter(single => not is_repeat(family, single, before, after))
   chosen = making_up(change, singles) else {
-    chains = chains_between(before, after, candidates, candidate => candidate.entry.id != entry.id)
-      .filter(chain => chain_rank(chain) < rank and not is_repeat(family, chain, before, after))
+    chains = chains_between(
+      before,
+      after,
+      candidates,
+      candidate => is_tried_apart(family, candidate.entry, entry),
+    ).filter(chain => chain_rank(chain) < rank and not is_repeat(family, chain, before, after))
     if chains.is_empty() { return none }
     try making_up(change, singles + chains)
   }
@@ -176,6 +182,18 @@ fn members_of(
     .map(candidate => Member { config: candidate.entry.id, finding: candidate.finding })
     .sorted_by(member => member.config)
   in_order(family, members, before, after)
+}
+
+// Whether a trial is evidence of its own about some of a package's change. Putting back what was
+// taken off the package isn't, or doing so would change what the package had promised.
+fn is_tried_apart(family: Family, trial: Entry, package: Entry) -> Bool {
+  if trial.id == package.id { return false }
+  line = family.lineage(trial.id)
+  start = line.find(package.id) else return true
+  latest = line[start..line.size - 1].last_where(
+    id => family.entry(id).change.touches(trial.change)
+  ) else return true
+  not family.entry(latest).change.same_as(trial.change.reversed())
 }
 
 // A chain ranks as one trial on the car that it begins on, and is as new as its newest.

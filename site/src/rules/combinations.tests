@@ -239,6 +239,18 @@ test "one swap can't serve two rows of swaps" {
   expect described(season).is_empty()
 }
 
+test "putting a part back on a package isn't trying it alone, but fitting it to a bare car is" {
+  var season = wing_season()
+  build(edit season, "Vane", "Base", "+Vane", gain: 1)
+  build(edit season, "Pack", "Base", "+Fin +Vane", gain: 1)
+  build(edit season, "No fin", "Pack", "-Fin", gain: -1)
+  build(edit season, "Fin again", "No fin", "+Fin", gain: 1)
+  expect members_named(season, "Pack").is_empty()
+  build(edit season, "Bare", "Fin again", "-Fin -Vane")
+  build(edit season, "Fin", "Bare", "+Fin", gain: 1)
+  expect members_named(season, "Pack") == ["Vane", "Fin"]
+}
+
 // A car has one version of the wing and one of the flap, and 0 stands for none. Base has W1 alone.
 type Wing = Int where 0 <= it <= 4
 type Flap = Int where 0 <= it <= 2

@@ -1,8 +1,8 @@
 import ./combinations { find_combinations }
 import ./evidence { gather }
 import ./fixtures {
-  adopt_named, build, wing_season, fit, log_session, measure, new_season, take_off, trials_of,
-  try_out,
+  adopt_named, build, wing_season, fit, log_session, measure, new_season, take_off, three_wings,
+  trials_of, try_out,
 }
 import ./lens { Lens }
 import ./runs { Reading, Run }
@@ -89,13 +89,14 @@ test "two cars that only shared a reference haven't been checked against each ot
   expect ledger_of(season).check?.depth == 2
 }
 
-test "taking a part off again promises nothing but what it measured" {
+test "taking a part off again takes back its promise, and books what it measured" {
   var season = two_steps()
   today = season.current
   bare = take_off(edit season, today, ["fin"])
   measure(edit season, today, bare, -0.2)
   season.adopt(bare)
-  expect promised_in(ledger_of(season).steps) == 1.3
+  steps = ledger_of(season).steps
+  expect promised_in(steps) == 0.5 and booked_in(steps) == 1.3
 }
 
 // The cars along the branch of `two_steps`.
@@ -248,4 +249,59 @@ test "trying and adopting a removal and then its return leaves the promised tota
   if has_step_between { advance(edit season, "+Floor", 0) }
   advance(edit season, change.replace("-", "+"), 7)
   expect promised_total(season) == before
+}
+
+// Adopts each change in turn. They gain 1.00, 2.00, 4.00 and so on, so a promise shows whose it is.
+fn promises_of(take season: Season, changes: [Text]) -> List<Int> {
+  for at, change in changes { advance(edit season, change, Amount.units(100 << at)) }
+  ledger_of(season).steps.map(step => step.promised().units / 100)
+}
+
+fn promises(changes: [Text]) -> List<Int> { promises_of(wing_season(), changes) }
+
+test "one step takes back several promises, and their returns restore each" {
+  expect promises(["+A", "+B", "+C", "-A -B", "+B", "+A -C"]) == [1, 2, 4, -3, 2, -3]
+}
+
+test "swaps in a row are taken back together, or one at a time" {
+  expect promises(["-W1 +W2", "-W2 +W3", "-W3 +W1", "-W1 +W3"]) == [1, 2, -3, 3]
+  expect promises(["-W1 +W2", "-W2 +W3", "-W3 +W2", "-W2 +W1"]) == [1, 2, -2, -1]
+  expect promises(["+A", "-A +B", "-B", "+B"]) == [1, 2, -3, 3]
+}
+
+test "a member that's one of a row of swaps is taken back by itself" {
+  var season = three_wings()
+  build(edit season, "Pack", "Base", "-W1 +W3 +Fin", gain: 1.2)
+  adopt_named(edit season, "Pack")
+  expect promises_of(season, ["-W3 +W2", "-Fin", "-W2 +W1"]) == [3, -1, -1, -1]
+}
+
+test "a package is taken back whole, even after one of its parts has been off and on" {
+  expect promises(["+A +B", "-A", "+A", "-A -B"]) == [1, 2, -2, -1]
+}
+
+test "a step keeps its own promise unless all that it does is undo changes that had theirs" {
+  expect promises(["+A", "-A +B"]) == [1, 2]
+  expect promises(["+A +B", "-A", "-B"]) == [1, 2, 4]
+  expect promises(["+A", "-A -Nose"]) == [1, 2]
+}
+
+// The last step is the second's change on a later car, so it promises what that gained.
+test "a promise is taken back only once" {
+  expect promises(["+A", "-A", "+A +B", "-A"]) == [1, -1, 4, 2]
+}
+
+test "a step that isn't booked has no promise to take back" {
+  var season = wing_season()
+  build(edit season, "Hasty", "Base", "+A")
+  adopt_named(edit season, "Hasty")
+  log_session(edit season, baseline, [(baseline, 400), (season.current, 409)])
+  expect promises_of(season, ["+B", "-A"]) == [0, 1, 2]
+}
+
+test "a long row of swaps is taken back one at a time without a long search" {
+  var season = wing_season()
+  for mark in 2..=40 { advance(edit season, "-W{mark - 1} +W{mark}", 1) }
+  for mark in reverse 2..=40 { advance(edit season, "-W{mark} +W{mark - 1}", 0) }
+  expect promised_total(season) == 0
 }

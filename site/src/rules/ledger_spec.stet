@@ -5,7 +5,9 @@ import ./evidence { Evidence }
 import ./evidence_spec { beats_gaps, has_both }
 import ./family { ConfigId, Family, baseline }
 import ./ledger { Check, Ledger, Step }
+import ./promises { Adoption, Pledge }
 import ./scatter { is_root_mean, squared_scatter }
+import ./trials { Trials }
 import ./verdict { Finding }
 
 pub spec fn is_settled(step: Step) -> Bool {
@@ -16,8 +18,10 @@ pub spec fn promised_units(step: Step) -> Int {
   if step.promise is some(promise) { promise.gain.units } else { 0 }
 }
 
-// A combination promises what its members gained apart, and any other step what it gained itself.
+// Unless it's taking back earlier promises, a combination promises what its members gained apart,
+// and any other step what it gained itself.
 pub spec fn has_its_promise(step: Step, combinations: [Combination]) -> Bool {
+  if step.is_taking_back { return true }
   match combinations.find_where(found => found.config == step.config and not found.is_undoing) {
     some(index) => step.promise == combinations[index].promised()
     none => step.promise == step.finding
@@ -28,7 +32,9 @@ pub spec fn has_its_promise(step: Step, combinations: [Combination]) -> Bool {
 // was before both.
 pub spec fn returns_cancel(steps: [Step], family: Family) -> Bool {
   every i in 1..steps.size {
-    if is_settled(steps[i - 1]) and is_settled(steps[i]) and undoes(steps[i], steps[i - 1], family) {
+    if is_settled(steps[i - 1])
+        and is_settled(steps[i])
+        and undoes(steps[i], steps[i - 1], family) {
       promised_units(steps[i - 1]) + promised_units(steps[i]) == 0
     }
   }
@@ -158,6 +164,20 @@ pub proof fn promises_add_up(steps: [Step]) {
 pub spec fn are_members_firm(combinations: [Combination]) -> Bool {
   every combination in combinations {
     every member in combination.members { can_be_judged(member.finding) }
+  }
+}
+
+pub spec fn have_scatters(trials: Trials) -> Bool {
+  every _, trial in trials.by_config { trial.finding.scatter is not none }
+}
+
+pub spec fn is_pledge_firm(pledge: Pledge) -> Bool {
+  can_be_judged(pledge.promise) and every share in pledge.shares { can_be_judged(share.promise) }
+}
+
+pub spec fn are_pledges_firm(adoptions: [Adoption]) -> Bool {
+  every adoption in adoptions {
+    if adoption.pledge is some(pledge) { is_pledge_firm(pledge) }
   }
 }
 

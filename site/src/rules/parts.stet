@@ -16,9 +16,14 @@ pub fn Change.reversed(self) -> Change { Change { removed: @fitted, fitted: @rem
 pub fn Change.is_swap(self) -> Bool { not @removed.is_empty() and not @fitted.is_empty() }
 
 // Both changes together. A part that one of them fits and the other takes off drops out.
-pub fn Change.plus(self, other: Change) -> Change {
+pub fn Change.plus(take self, other: Change) -> Change {
   (removed, fitted) = (@removed.union(other.removed), @fitted.union(other.fitted))
   Change { removed: removed.difference(fitted), fitted: fitted.difference(removed) }
+}
+
+// Whether some part is in both, whichever way each moves it.
+pub fn Change.touches(self, other: Change) -> Bool {
+  @overlaps(other) or @removed.has_any(other.fitted) or @fitted.has_any(other.removed)
 }
 
 // Whether the two fit the same part, or take the same part off.

@@ -16,8 +16,9 @@ pub fn find_lookalikes(
 ) -> List<Lookalikes> {
   new_runs = runs_added(followed, before, after)
   before.sessions.filter_map(session => {
-    counted = followed.sessions
-      .first_where(listed => listed.is_called(session.title, session.date))?.rows.size else 0
+    counted = followed.sessions.first_where(
+      listed => listed.is_called(session.title, session.date)
+    )?.rows.size else 0
     uncounted = session.runs[min(counted, session.runs.size)..]
     rows = sheet.sessions
       .filter(listed => listed.date == session.date)
@@ -26,7 +27,12 @@ pub fn find_lookalikes(
         new_runs.get(number) is some(run)
           and uncounted.any(other => are_alike(run, other, after.family))
       })
-    if rows.is_empty() { none } else { Lookalikes { session: session.id, title: session.title, rows } }
+
+    if rows.is_empty() {
+      none
+    } else {
+      Lookalikes { session: session.id, title: session.title, rows }
+    }
   })
 }
 

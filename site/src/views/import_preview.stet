@@ -62,7 +62,9 @@ pub view ImportPreview(preview: Preview) {
 view LooksLogged(lookalikes: List<Lookalikes>) {
   <div class="alert warning looks-logged">
     <ul>
-      for found in lookalikes { <li>"{rows_that_look(found.rows)} logged in {found.title}."</li> }
+      for found in lookalikes {
+        <li>"{rows_that_look(found.rows)} logged in {found.title}."</li>
+      }
     </ul>
     <p>
       "A run on that date has the same parts, downforce and drag. A run that's logged twice can make a gain look real."
