@@ -1,5 +1,6 @@
 import json
 import test_tabs { BrowserTab, css, open_tab, role }
+import ../place
 import ../rules/family { baseline }
 import ../rules/fixtures { split_at }
 import ../rules/season { Season }
@@ -250,6 +251,41 @@ test "bad rows are all listed, and refuse the sheet" {
   tab.type(css("textarea"), "parts,downforce\nNose,400")
   expect tab.texts(role(:alert)) == ["The first row names no Drag column."]
   expect tab.is_disabled("Import") and saved(tab) == after_day_1()
+}
+
+// Six runs, of which the last three have these notes.
+fn noted_sheet(notes: [Str; 3], is_note_first: Bool = false) -> Text {
+  rows: List<(Text, Text)> = [
+    ("Parts\tDownforce\tDrag", "Note"),
+    ("Nose\t400\t100", ""),
+    ("Nose; Fin\t400.3\t100", ""),
+    ("Nose\t400\t100", "New tape"),
+    ("Nose; Fin\t400.5\t100", notes[0]),
+    ("Nose; Fin\t399.5\t100", notes[1]),
+    ("Nose\t400\t100", notes[2]),
+  ]
+  rows
+    .map(((run, note)) => if is_note_first { "{note}\t{run}" } else { "{run}\t{note}" })
+    .join("\n")
+}
+
+test "a row whose quotation marks swallow another run is bad" {
+  notes = each([`"`, `"`, ""], [`"new tape`, "", `gurney 1/2"`])
+  tab = open_with(bare_season(), screen: "log")
+  preview(tab, noted_sheet(notes, is_note_first: each(false, true)))
+  expect tab.texts(css(".bad-rows li"))
+    == ["Row 5 has a quotation mark or a line break out of place."]
+  expect tab.is_disabled("Import")
+}
+
+test "the word ditto, or a note on two lines, loses no run" {
+  tab = open_with(bare_season(), screen: "log")
+  notes = each(["ditto", "ditto", ""], ["\"Wet\nday\"", "", ""])
+  preview(tab, noted_sheet(notes, is_note_first: each(false, true)))
+  tab.click("Import")
+  expect run_count(tab) == 6
+  tab.visit("/{place.of_config(saved(tab)?.config_named("Fin") else baseline)}")
+  expect tab.texts(css(".gains > :first-child dd")) == ["+0.10 ± 0.73", "Within scatter"]
 }
 
 test "the dialog asks for just the Session or Date that the sheet lacks" {

@@ -16,3 +16,13 @@ test "pasted runs are logged all together or not at all, and undone as one" {
   tab.click("Undo")
   expect tab.count(css(".runs .figure")) == 4
 }
+
+test "a paste whose ditto marks swallow a run logs nothing" {
+  tab = open_with(drifting_season(), screen: "log")
+  tab.click("Paste runs")
+  tab.type(css("textarea"), "Launch\t400\t100\tNew tape\nFin\t400.5\t100\t\"\nFin\t399.5\t100\t\"")
+  tab.click("Log these runs")
+  expect tab.texts(role(:alert))
+    == ["Row 2 has a quotation mark or a line break out of place. Nothing was logged."]
+  expect tab.count(css(".runs .figure")) == 4
+}
