@@ -1,4 +1,5 @@
 import ./fixtures { new_season }
+import ./sheet_fixtures { Note }
 
 fn readings(text: Str) -> List<Text> {
   read_runs(text, new_season()).map(run => "{run.downforce} {run.drag} {run.note}")
@@ -84,6 +85,20 @@ test "however a sheet writes its readings, they're read as they were meant or re
   }
 
   expect found == meant
+}
+
+test "whatever its notes hold, a paste has a run for each row or else is refused" (
+  notes: [Note; 4],
+) {
+  (separator, ending) = (each(",", "\t", ";"), each("\n", "\r\n"))
+  rows =
+    List.filled_by(notes.size, i => ["Launch", "40{i}.5", "100.5", notes[i].text].join(separator))
+  runs = read_runs(rows.join("\n").replace("\n", ending), new_season()) catch _ {
+    expect notes.any(note => not note.is_sound)
+    return
+  }
+
+  expect runs.map(run => "{run.downforce}") == List.filled_by(notes.size, i => "40{i}.50")
 }
 
 test "a first row that has a reading is logged or refused, and never dropped" {

@@ -1,4 +1,5 @@
 import csv
+import ./sheet_fixtures { Note }
 
 // Each row's number, parts and readings.
 fn rows_of(text: Str) -> List<Text> {
@@ -38,6 +39,33 @@ test "an inch mark is part of its cell, but a quotation that never closes is bad
   expect rows_of("parts\tdownforce\tdrag\n1\" gurney\t400\t100") == ["2: 1\" gurney|400|100"]
   expect bad_numbers("parts,downforce,drag\na,1,2\n\n\"b,1,2\nc,1,2") == [4]
   expect bad_numbers("parts,downforce,drag\n\"b\"c,1,2") == [2]
+}
+
+type Place = Int where 0 <= it <= 3
+
+test "whatever its notes hold, a sheet has a row for each run or else a bad row" (
+  notes: [Note; 4],
+  note_at: Place,
+) {
+  (separator, ending) = (each(",", "\t", ";"), each("\n", "\r\n", "\r"))
+  var text = ""
+  for at in 0..=notes.size {
+    var cells: List<Text> = if at == 0 {
+      ["Parts", "Downforce", "Drag"]
+    } else {
+      ["Nose", "40{at}.5", "100.5"]
+    }
+
+    cells.insert(note_at, if at == 0 { "Note" } else { notes[at - 1].text })
+    text.add(cells.join(separator) + "\n")
+  }
+
+  sheet = text.replace("\n", ending)
+  if bad_numbers(sheet).is_empty() {
+    expect rows_of(sheet) == List.filled_by(notes.size, i => "{i + 2}: Nose|40{i + 1}.5|100.5")
+  } else {
+    expect notes.any(note => not note.is_sound)
+  }
 }
 
 test "a reading that may be split at its comma is bad" {

@@ -60,3 +60,14 @@ pub fn vane_day(count: Int = 7, first_retitled: Int = 9) -> Text {
     "Day 1{if i + 2 >= first_retitled { " (2)" } else { "" }},2027-01-04,{rows[i]}"
   }))
 }
+
+// What someone might type in a Note column. The sound ones are well-formed CSV by themselves.
+pub table Note | text: Str          | is_sound: Bool {
+  blank        | ""                 | true
+  plain        | "New tape"         | true
+  two_lines    | "\"Wet\nday\""     | true
+  with_numbers | "\"Wet,\n25; 30\"" | true
+  ditto        | `"`                | false
+  unclosed     | `"new tape`        | false
+  inches       | `gurney 1/2"`      | false
+}
