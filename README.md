@@ -46,6 +46,12 @@ Downforce and Drag are required. Session, Date, Configuration, Reference car, Pa
 and Note are optional, and others are ignored. Parts is the car's whole list, split at semicolons. A
 Standing of "Struck out" strikes the run out. The exported CSV is such a sheet.
 
+A quoted cell may have line breaks. But a row that quotation marks stretch over several lines is bad
+if two of those lines each have numbers under both Downforce and Drag, as with two ditto marks.
+Paste runs has the same rule. It can't catch a swallowed line that lacks a reading, or has one that's
+mistyped or in the wrong column, or a single run that's swallowed by the header. It also refuses a
+true note whose second line has numbers in just those places.
+
 Rows with the same Session and Date (as 2027-01-04) are one session, and must be together. A new
 session goes last. Its reference is what its first row gives under Reference car, or else that row's
 car. A session that's logged already keeps its reference and its runs. The rows have to match those
@@ -200,8 +206,8 @@ The rest is only tested:
 - That an edit, a paste or a save changes the log as it should.
 - The number in a split-off session's title. It's proved only that no other session on its date has
   that title.
-- Reading a sheet's text into rows, sessions and parts. Quotation marks at the start of a note can
-  swallow a row, as REVIEWS.md shows.
+- Reading a sheet's text into rows, sessions and parts, and refusing a row whose quotation marks
+  have swallowed another.
 - An imported run's readings, note and striking out, and its car if the row lists no parts.
 - Which twin, name, parent and reference an import chooses, that a sound sheet is accepted (the
   second time too), and the preview.

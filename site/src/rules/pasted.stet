@@ -1,5 +1,6 @@
 // Reads runs that are pasted from a spreadsheet: configuration, downforce, drag and perhaps a note.
 import csv
+import unicode
 import ./family { ConfigId }
 import ./runs { Amount, Reading }
 import ./season { Season }
@@ -22,6 +23,10 @@ pub fn read_runs(text: Str, season: Season) -> List<PastedRun> {
 
   var runs = List<PastedRun>()
   for index, row in rows {
+    if swallows_a_run(row, separator, [1, 2]) {
+      fail BadRow { number: index + 1, reason: misplaced_quote }
+    }
+
     if row.all(cell => cell.is_blank()) or (index == 0 and is_header(row, season)) { continue }
     runs.push(read_row(row, index + 1, season))
     if separator == ',' and may_split_a_reading(row) {
@@ -40,6 +45,37 @@ fn is_header(row: [Text], season: Season) -> Bool {
 }
 
 pub fn is_number(cell: Str) -> Bool { cell.replace(",", "").trim().to_float() is not none }
+
+// Whether quotation marks stretch the row over several lines, two of which each have numbers at the
+// readings' places. Two ditto marks do that, and are still sound CSV.
+pub fn swallows_a_run(row: [Text], separator: csv.Separator, readings: [Size]) -> Bool {
+  if not row.any(has_line_break) { return false }
+  runs = lines_of(row, separator).count(cells => {
+    readings.all(at => is_number(unicode.trim(cells.get(at) else "")))
+  })
+
+  runs >= 2
+}
+
+fn has_line_break(cell: Text) -> Bool { cell.has('\n') or cell.has('\r') }
+
+// The cells that each of the row's lines would have, were it not for the marks that join them.
+fn lines_of(row: [Text], separator: csv.Separator) -> List<List<Text>> {
+  var lines = List<List<Text>>(), line = List<Text>()
+  for cell in row {
+    if not has_line_break(cell) {
+      line.push(cell)
+      continue
+    }
+
+    for at, piece in cell.replace("\r", "\n").split('\n').list() {
+      if at > 0 { lines.push(replace(edit line, [])) }
+      for part in piece.split(separator) { line.push(part) }
+    }
+  }
+
+  lines + [line]
+}
 
 // A reading such as 1,200.5 or 400,5 would become two cells, and push a number into the note.
 fn may_split_a_reading(row: [Text]) -> Bool {

@@ -1,7 +1,7 @@
 // Splits a run sheet's text into cells, and finds its columns by the names in its first row.
 import csv
 import unicode
-import ./pasted { BadRow, is_number, may_run_on, misplaced_quote, split_reading }
+import ./pasted { BadRow, is_number, may_run_on, misplaced_quote, split_reading, swallows_a_run }
 
 pub table Column | label: Str      | is_required: Bool {
   parts          | "Parts"         | true
@@ -48,13 +48,17 @@ pub fn read_cells(text: Str) -> Cells {
 
     if not has_row { break }
     row = reader.row
-    first = header_number else {
+    number = reader.row_number - (header_number else reader.row_number) + 1
+    if swallows_a_run(row, separator, [columns[:downforce], columns[:drag]]) {
+      bad_rows.push(BadRow { number, reason: misplaced_quote })
+    }
+
+    if header_number is none {
       header_number = reader.row_number
       continue
     }
 
     if row.all(cell => cell.is_blank()) { continue }
-    number = reader.row_number - first + 1
     lines.push(Line { number, cells: row })
     if row[min(row.size, header.size)..].any(cell => not cell.is_blank()) {
       bad_rows.push(BadRow { number, reason: "has more cells than the header" })

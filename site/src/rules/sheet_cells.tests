@@ -41,6 +41,12 @@ test "an inch mark is part of its cell, but a quotation that never closes is bad
   expect bad_numbers("parts,downforce,drag\n\"b\"c,1,2") == [2]
 }
 
+test "a row on several lines is bad only if two of them have both readings" {
+  expect bad_numbers("parts,downforce,drag,note\n\"a, b\",\"1,5\",2,\"\nc,3,4,\"") == [2]
+  expect bad_numbers("parts,downforce,drag,\"x\na,1,2,\nb,3,4,\"\nc,5,6,") == [1]
+  expect bad_numbers("parts,downforce,drag,note\na,1,2,\"Wet\nday,3\n4\n,,5,6\"").is_empty()
+}
+
 type Place = Int where 0 <= it <= 3
 
 test "whatever its notes hold, a sheet has a row for each run or else a bad row" (
