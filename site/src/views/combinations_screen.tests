@@ -1,7 +1,7 @@
 import test_tabs { css }
 import ../rules/family { baseline }
 import ../rules/fixtures {
-  adopt_named, build, fit, log_session, measure, new_season, take_off, three_wings,
+  adopt_named, build, fit, log_session, measure, new_season, take_off, three_wings, wing_season,
 }
 import ../rules/season { Season }
 import ./helpers { open_with, worked_season }
@@ -128,4 +128,29 @@ test "a trial of the very swap that a package makes comes before swaps in a row"
     "Pack", "Lost in combination",
     "Fin alone", "+1.00", "Direct alone", "+1.80", "Together", "+1.20",
   ]
+}
+
+// Pack fits a fin and makes one other change, and each is then tried back off it.
+fn pack_taken_apart(other: Str, other_back: Str) -> Season {
+  var season = wing_season()
+  build(edit season, "Pack", "Base", "+Fin {other}", gain: 1)
+  build(edit season, "No fin", "Pack", "-Fin", gain: -0.1)
+  build(edit season, "Other back", "Pack", other_back, gain: -0.1)
+  adopt_named(edit season, "Pack")
+  season
+}
+
+test "taking each of a package's changes back off doesn't make it a combination" {
+  (other, other_back) = each(("+Vane", "-Vane"), ("-W1 +W2", "-W2 +W1"))
+  season = pack_taken_apart(other, other_back)
+  expect cards_of(season).is_empty()
+  expect answer_of(season) == ["The gains add up.", "+1.00", "+1.00"]
+  expect open_with(season).count(css(".vanished li")) == 0
+}
+
+test "a package that's been taken apart is still set against its parts' trials alone" {
+  var season = pack_taken_apart("+Vane", "-Vane")
+  build(edit season, "Fin", "Base", "+Fin", gain: 0.8)
+  build(edit season, "Vane", "Base", "+Vane", gain: 0.8)
+  expect open_with(season).texts(css(".vanished li > div")).has("Pack Promised +1.60, gave +1.00")
 }
