@@ -359,3 +359,41 @@ test "a combination's members, in some order, make exactly its change or the one
     expect Set.of(configs + [found.config]).size == configs.size + 1
   }
 }
+
+type Pick = Int where 0 <= it <= 9
+
+// A trial takes off some parts, or goes to an earlier wing, or adds a part of its own.
+type Dismantling = no_fin | no_vane | neither | second_wing | first_wing | add_part
+type Dismantlings = List<(Pick, Dismantling)> where it.size <= 8
+
+// The trials are on the package, its twin, a car that has it and more, or anything built on those.
+test "however a package is taken apart, that doesn't make it a combination" (steps: Dismantlings) {
+  var season = wing_season()
+  change = each("+Fin +Vane", "+Fin -W1 +W3", "-W1 +W3")
+  build(edit season, "Pack", "Base", change, gain: 1)
+  build(edit season, "Twin", "Base", change)
+  build(edit season, "Larger", "Base", "{change} +Flap", gain: 1)
+  cars = season.family.entries()[1..].map(entry => entry.id)
+  var parents = copy cars
+  for (pick, step) in steps {
+    parent = parents[pick % parents.size]
+    var parts = copy season.family.config(parent).parts
+    match step {
+      :no_fin => parts.remove_all(Parts.of(["Fin"]))
+      :no_vane => parts.remove_all(Parts.of(["Vane"]))
+      :neither => parts.remove_all(Parts.of(["Fin", "Vane"]))
+      :second_wing => if parts.swap_remove("W3") { parts.add("W2") }
+      :first_wing => if parts.swap_remove("W3") or parts.swap_remove("W2") { parts.add("W1") }
+      :add_part => parts.add("Part {parents.size}")
+    }
+
+    config = add_car(edit season, parent, parts)
+    if config == parent { continue }
+    measure(edit season, parent, config, -0.1)
+    parents.push(config)
+  }
+
+  for found in find_combinations(season.family, trials_of(season)) {
+    expect not cars.has(found.config)
+  }
+}
