@@ -266,8 +266,10 @@ The brief and the tickets leave these open.
   combination's cars has it. The row counts as one trial, on the car that it begins on. So if it's
   the whole change, it has to begin on a simpler car, or on one as simple and be added earlier. A
   row between the very same two cars is only a repeat.
-- **Putting back** just what was taken off a package, or off a car that's built on it, isn't trying
-  that change alone, so such a trial is no member of the package.
+- **Taking a package apart** isn't trying its changes alone, so such trials are no members of it.
+  That goes for the package, a car that's built on it, and any other car whose line had all of its
+  changes made, such as a twin. Nor is a trial a member of a package that it's built on, if it puts
+  back just what was taken off.
 - **A retest's stake** is what reversing the decision was measured to win, plus twice the scatter,
   plus any gain that its adopted combination lost. Each later change adds a quarter to its weight,
   or a half in the same area of the car. A member is cleared of a lost gain once the trial that's

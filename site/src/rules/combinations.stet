@@ -184,16 +184,29 @@ fn members_of(
   in_order(family, members, before, after)
 }
 
-// Whether a trial is evidence of its own about some of a package's change. Putting back what was
-// taken off the package isn't, or doing so would change what the package had promised.
+// Whether a trial is evidence of its own about some of a package's change.
 fn is_tried_apart(family: Family, trial: Entry, package: Entry) -> Bool {
-  if trial.id == package.id { return false }
   line = family.lineage(trial.id)
-  start = line.find(package.id) else return true
-  latest = line[start..line.size - 1].last_where(
-    id => family.entry(id).change.touches(trial.change)
-  ) else return true
-  not family.entry(latest).change.same_as(trial.change.reversed())
+  trial.id != package.id
+    and not takes_apart(family, line, trial.change, package.change)
+    and not puts_back(family, line, trial.change, package.id)
+}
+
+// Whether a trial takes just some of a package back off a car, in a line that the package went on.
+fn takes_apart(family: Family, line: [ConfigId], trial: Change, package: Change) -> Bool {
+  removal = package.reversed()
+  if not trial.overlaps(removal) or trial.same_as(removal) { return false }
+  bare = line.find_where(car => package.fits(family.config(car).parts)) else return false
+  line[bare..].any(car => package.is_made_on(family.config(car).parts))
+}
+
+// Whether the trial that ends a line puts back just what was taken off since the package. If that
+// counted, a removal and its return would change what the package had promised.
+fn puts_back(family: Family, line: [ConfigId], trial: Change, package: ConfigId) -> Bool {
+  start = line.find(package) else return false
+  line[start..line.size - 1].last_where(id => family.entry(id).change.touches(trial))
+      is some(latest)
+    and family.entry(latest).change.same_as(trial.reversed())
 }
 
 // A chain ranks as one trial on the car that it begins on, and is as new as its newest.
