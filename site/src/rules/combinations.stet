@@ -1,10 +1,10 @@
 // Finds the configurations whose changes were also tried separately, and asks whether the separate
 // gains survived being put together.
-import ./chains { Chain, chains_between }
+import ./chains { Chain, Links, is_on_the_way }
 import ./combinations_spec { is_made_by_members, lead_to }
 import ./cover { Piece, cover }
 import ./family { ConfigId, Entry, Family }
-import ./parts { Change, Parts, change_between }
+import ./parts { Change, Parts }
 import ./scatter { is_root_mean, squared_scatter, total_of }
 import ./trials { Trials }
 import ./verdict { Finding }
@@ -71,15 +71,15 @@ pub spec fn can_be_judged(finding: Finding) -> Bool {
   not finding.is_provisional and finding.scatter is not none
 }
 
-// A settled trial that could be a member. Those that rank lower are smaller changes to simpler
-// cars.
-pub data Candidate { entry: Entry, finding: Finding, rank: Rank }
+// A settled trial that could be a member. `line` leads to it from the starting car.
+data Candidate { entry: Entry, finding: Finding, line: List<ConfigId> }
 
-pub type Rank = (Int, Int, ConfigId)
+// Trials that rank lower are smaller changes to simpler cars.
+type Rank = (Int, Int, ConfigId)
 
-fn rank_of(family: Family, entry: Entry) -> Rank {
-  (entry.change.size(), family.lineage(entry.id).size, entry.id)
-}
+fn rank_of(entry: Entry, line: [ConfigId]) -> Rank { (entry.change.size(), line.size, entry.id) }
+
+fn Candidate.rank(self) -> Rank { rank_of(@entry, @line) }
 
 // Whether a combination's figures are its own trial's, and its members' settled ones.
 pub spec fn is_from_trials(combination: Combination, trials: Trials) -> Bool {
@@ -108,17 +108,18 @@ pub fn find_combinations(family: Family, trials: Trials) -> List<Combination> {
     .filter_map(entry => Candidate {
       entry,
       finding: try trials.settled(entry.id),
-      rank: rank_of(family, entry),
+      line: family.lineage(entry.id),
     })
-    .sorted_by(candidate => candidate.rank)
+    .sorted_by(candidate => candidate.rank())
 
   prove every candidate in candidates {
     trials.by_config.get(candidate.entry.id)?.finding == candidate.finding
       and not candidate.finding.is_provisional
   }
 
+  links = Links(candidates.map(candidate => candidate.entry.change))
   entries
-    .filter_map(entry => explain(family, entry, try trials.finding(entry.id), candidates))
+    .filter_map(entry => explain(family, entry, try trials.finding(entry.id), candidates, links))
     .sorted_by(combination => (combination.outcome() != :vanished, combination.surplus().gain))
 }
 
@@ -127,6 +128,7 @@ fn explain(
   entry: Entry,
   finding: Finding,
   candidates: [Candidate],
+  links: Links,
 ) -> Combination? {
   proved require family.configs.get(entry.id)?.entry.parent == entry.parent
   claim if result is some(found) {
@@ -138,95 +140,102 @@ fn explain(
 
   parents = family.config(try entry.parent).parts
   own = family.config(entry.id).parts
-  if members_of(family, entry, parents, own, candidates) is some(members) {
+  if members_of(family, entry, entry.change, parents, own, candidates, links) is some(members) {
     return Combination { config: entry.id, is_undoing: false, members, delivered: finding }
   }
 
-  members = try members_of(family, entry, own, parents, candidates)
+  members = try members_of(family, entry, entry.change.reversed(), own, parents, candidates, links)
   Combination { config: entry.id, is_undoing: true, members, delivered: finding.reversed() }
 }
 
-// Finds other trials that between them lead from one of the entry's two cars to the other. Swaps in
-// a row are used only if single trials can't do it.
+// Finds other trials that between them make `change`, which leads from one of the entry's two cars
+// to the other. Swaps in a row are used only if single trials can't do it.
 fn members_of(
   family: Family,
   entry: Entry,
+  change: Change,
   before: Parts,
   after: Parts,
   candidates: [Candidate],
+  links: Links,
 ) -> List<Member>? {
   claim if result is some(members) {
     are_among(members, candidates) and lead_to(family, members, before, after)
   }
 
-  (change, rank) = (change_between(before, after), rank_of(family, entry))
-  singles = candidates[..candidates.partition_point(candidate => candidate.rank < rank)]
-    .filter(candidate => {
-      candidate.entry.change.is_within(change) and is_tried_apart(family, candidate.entry, entry)
-    })
-    .map(candidate => Chain(candidate))
-    .filter(single => not is_repeat(family, single, before, after))
+  rank = rank_of(entry, family.lineage(entry.id))
+  var singles = List<Chain>()
+  for at, candidate in candidates[..candidates.partition_point(other => other.rank() < rank)] {
+    if not candidate.entry.change.is_within(change) { continue }
+    if candidate.is_apart_from(entry, family)
+        and not is_repeat(family, [candidate], before, after) {
+      singles.push(Chain { trials: [at], change: candidate.entry.change })
+    }
+  }
+
   chosen = making_up(change, singles) else {
-    chains = chains_between(
-      before,
-      after,
-      candidates,
-      candidate => is_tried_apart(family, candidate.entry, entry),
-    ).filter(chain => chain_rank(chain) < rank and not is_repeat(family, chain, before, after))
+    chains = links
+      .chains_within(change, at => {
+        is_on_the_way(candidates[at].entry.change, before, after)
+          and candidates[at].is_apart_from(entry, family)
+      })
+      .filter(chain => {
+        trials = chain.trials.map(at => candidates[at])
+        chain_rank(chain.change, trials) < rank and not is_repeat(family, trials, before, after)
+      })
+
     if chains.is_empty() { return none }
     try making_up(change, singles + chains)
   }
 
-  members = candidates
-    .filter(candidate => chosen.has(candidate.entry.id))
-    .map(candidate => Member { config: candidate.entry.id, finding: candidate.finding })
+  members = chosen
+    .map(at => Member { config: candidates[at].entry.id, finding: candidates[at].finding })
     .sorted_by(member => member.config)
   in_order(family, members, before, after)
 }
 
-// Whether a trial is evidence of its own about some of a package's change.
-fn is_tried_apart(family: Family, trial: Entry, package: Entry) -> Bool {
-  line = family.lineage(trial.id)
-  trial.id != package.id
-    and not takes_apart(family, line, trial.change, package.change)
-    and not puts_back(family, line, trial.change, package.id)
+// Whether the trial is evidence of its own about some of a package's change.
+fn Candidate.is_apart_from(self, package: Entry, family: Family) -> Bool {
+  @entry.id != package.id
+    and not @takes_apart(package.change, family)
+    and not @puts_back(package.id, family)
 }
 
-// Whether a trial takes just some of a package back off a car, in a line that the package went on.
-fn takes_apart(family: Family, line: [ConfigId], trial: Change, package: Change) -> Bool {
+// Whether the trial takes just some of a package back off a car, in a line that the package went
+// on.
+fn Candidate.takes_apart(self, package: Change, family: Family) -> Bool {
   removal = package.reversed()
-  if not trial.overlaps(removal) or trial.same_as(removal) { return false }
-  bare = line.find_where(car => package.fits(family.config(car).parts)) else return false
-  line[bare..].any(car => package.is_made_on(family.config(car).parts))
+  if not @entry.change.overlaps(removal) or @entry.change.same_as(removal) { return false }
+  bare = @line.find_where(car => package.fits(family.config(car).parts)) else return false
+  @line[bare..].any(car => package.is_made_on(family.config(car).parts))
 }
 
-// Whether the trial that ends a line puts back just what was taken off since the package. If that
+// Whether the trial is built on the package, and puts back just what was taken off since. If that
 // counted, a removal and its return would change what the package had promised.
-fn puts_back(family: Family, line: [ConfigId], trial: Change, package: ConfigId) -> Bool {
-  start = line.find(package) else return false
-  line[start..line.size - 1].last_where(id => family.entry(id).change.touches(trial))
-      is some(latest)
-    and family.entry(latest).change.same_as(trial.reversed())
+fn Candidate.puts_back(self, package: ConfigId, family: Family) -> Bool {
+  since = @line[(@line.find(package) else return false)..@line.size - 1]
+  latest = since.last_where(id => family.entry(id).change.touches(@entry.change)) else return false
+  family.entry(latest).change.same_as(@entry.change.reversed())
 }
 
 // A chain ranks as one trial on the car that it begins on, and is as new as its newest.
-fn chain_rank(chain: Chain) -> Rank {
-  newest = chain.trials.map(trial => trial.entry.id).max() else panic("no chain is empty")
-  (chain.change.size(), chain.trials[0].rank.1, newest)
+fn chain_rank(change: Change, trials: [Candidate]) -> Rank {
+  newest = trials.map(trial => trial.entry.id).max() else panic("no chain is empty")
+  (change.size(), trials[0].line.size, newest)
 }
 
 // Going between the same two cars is only a repeat.
-fn is_repeat(family: Family, chain: Chain, before: Parts, after: Parts) -> Bool {
-  (first, last) = (chain.trials[0].entry, chain.trials[chain.trials.size - 1].entry)
+fn is_repeat(family: Family, trials: [Candidate], before: Parts, after: Parts) -> Bool {
+  (first, last) = (trials[0].entry, trials[trials.size - 1].entry)
   family.config(last.id).parts.same_as(after)
     and family.config(first.parent else panic("the baseline is no trial")).parts.same_as(before)
 }
 
-// The trials of some chains that have each part of the change once.
-fn making_up(change: Change, chains: [Chain]) -> List<ConfigId>? {
+// The trials of some chains that have each part of the change once. Two chains may share a trial.
+fn making_up(change: Change, chains: [Chain]) -> Set<Size>? {
   pieces = List.filled_by(chains.size, id => Piece { id, parts: chains[id].change.parts() })
   chosen = try cover(change.removed.keys().sorted() + change.fitted.keys().sorted(), pieces)
-  chosen.flat_map(id => chains[id].trials.map(trial => trial.entry.id))
+  Set.of(chosen.flat_map(id => chains[id].trials))
 }
 
 // Applies each member once, taking the first that fits each time. Returns them in that order if it

@@ -189,6 +189,26 @@ test "any number of swaps in a row make up one swap on a later car, whenever tha
   expect members_named(season, "Late") == List.filled_by(39, i => "W{i + 2}")
 }
 
+test "a package's swaps are all found, though each of its parts has had many versions and rivals" {
+  var season = wing_season()
+  places: List<Text> = ["A", "B", "C", "D", "E"]
+  build(edit season, "E0", "Base", places.map(place => "+{place}0").join(" "), gain: 1)
+  var today = "E0"
+  for mark in 1..=6 {
+    for place in places {
+      for name in ["{place}{mark}x", "{place}{mark}y", "{place}{mark}"] {
+        build(edit season, name, today, "-{place}{mark - 1} +{name}", gain: 1)
+      }
+
+      today = "{place}{mark}"
+    }
+  }
+
+  build(edit season, "Fin", "Base", "+Fin", gain: 1)
+  build(edit season, "All", "Fin", places.map(place => "+{place}6").join(" "), gain: 1)
+  expect members_named(season, "All").size == 31
+}
+
 test "two swaps that were tried in the other order are listed as they'd be applied" {
   var season = wing_season()
   build(edit season, "Rig", "Base", "-W1 +W2 +Rig")

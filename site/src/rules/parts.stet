@@ -13,8 +13,6 @@ pub fn Change.parts(self) -> Parts { @removed.union(@fitted) }
 
 pub fn Change.reversed(self) -> Change { Change { removed: @fitted, fitted: @removed } }
 
-pub fn Change.is_swap(self) -> Bool { not @removed.is_empty() and not @fitted.is_empty() }
-
 // Both changes together. A part that one of them fits and the other takes off drops out.
 pub fn Change.plus(take self, other: Change) -> Change {
   (removed, fitted) = (@removed.union(other.removed), @fitted.union(other.fitted))
