@@ -48,9 +48,9 @@ Standing of "Struck out" strikes the run out. The exported CSV is such a sheet.
 
 A quoted cell may have line breaks. But a row that quotation marks stretch over several lines is bad
 if two of those lines each have numbers under both Downforce and Drag, as with two ditto marks.
-Paste runs has the same rule. It can't catch a swallowed line that lacks a reading, or has one that's
-mistyped or in the wrong column, or a single run that's swallowed by the header. It also refuses a
-true note whose second line has numbers in just those places.
+Paste runs has the same rule. It can't catch a swallowed line that lacks a reading, or has one
+that's mistyped or in the wrong column, or a single run that's swallowed by the header. It also
+refuses a true note whose second line has numbers in just those places.
 
 Rows with the same Session and Date (as 2027-01-04) are one session, and must be together. A new
 session goes last. Its reference is what its first row gives under Reference car, or else that row's
@@ -197,8 +197,8 @@ The rest is only tested:
 
 - Which combinations are found. The steps' promises rest on that, and so does the Ledger's answer.
   If one is missed, the gains may seem to add up.
-- Which other steps take back earlier promises, and how much. It's proved that any step that doesn't
-  promises its members' gains if it's a combination, and otherwise its own.
+- Which steps take back earlier promises, and how much, except for a step that undoes the one just
+  before it. It's proved that the rest promise their members' gains, or else their own.
 - The exact margin by which a combination is judged.
 - The retests' stakes, ages and reasons. It's proved only that they're in order, and that "Run it
   again" is of a car on the adopted branch.
@@ -300,13 +300,55 @@ The brief and the tickets leave these open.
   text as a download, unchanged. The Season menu offers it too for as long as the browser holds it.
   If that has happened more than once, the menu numbers them from the oldest.
 
+## Known limits
+
+Each of these can mislead, and is settled as the page stands. REVIEWS.md has their inputs. The
+limits of the checks on rows that look logged, and on quotation marks, are given with those rules.
+
+Retests has two bugs:
+
+- **It can drop an old decision that was never retested.** That happens when a package loses one of
+  its parts, so that no decision stands for the rest. It may then say "No decision is in doubt".
+- **It can call a configuration adopted that never was,** if today's car happens to have its change.
+  That also counts as a change to the car, and raises other retests' weights.
+
+In judging gains:
+
+- **Luck often passes as real.** Of parts that did nothing and were run once, about a quarter were
+  called a real gain or loss. With a scatter of 0.00, +0.01 is real.
+- **One untried part hides a package's loss.** The package is then no combination, so it promises
+  only what it gave, and the Ledger may say that the gains add up. It's the same when the search for
+  members gives up, and the page doesn't say that it has.
+- **The better of two rival parts isn't named for a retest** if the other one replaced the same part
+  and was adopted.
+- **A lost gain can be listed twice** under Gains that vanished, once for fitting the part and once
+  for taking it off. It stays there after the Ledger has stopped promising it.
+
+In keeping the log:
+
+- **Pasting the same runs twice logs them twice,** with no warning.
+- **Deleted runs come back** if their sheet is imported again, and the preview counts them as new. A
+  deleted later half's runs go into the first half, so the jump counts as scatter again.
+- **Striking a run out in the sheet does nothing** once that run is logged.
+- **A run that's added by hand to a first half blocks the day's sheet,** and the messages only say
+  that rows differ.
+- **A stray separator can go unnoticed in a short row.** Under `Parts,Downforce,Drag,Run`, the row
+  `Nose,400,5,100` has a drag of 5.00.
+- **An export can come back as a different tree** in a new season, since its first reference becomes
+  the starting car even if it names a Parent.
+- **Changing Built on rewrites the parts of every later car,** even those that have been run, and
+  the dialog doesn't name them.
+- **The Fit box can take a different part from the one typed.** Enter may choose Big fin for Fin,
+  and a comma makes two parts. The dialog shows the result before it's saved.
+- **A killed browser can lose its last saves,** and may reopen on the example with no warning.
+
 ## The code
 
 - site/src/rules/ has the rules and their claims, and knows nothing of the page. analysis.stet shows
   the order that they run in, and what's proved of the whole. The `_spec` files say what the
-  evidence, the ledger, a split and an import have to hold. Keep them apart from the code that they
-  check. A sheet goes through sheet_cells, sheet_rows, sheet_splits, sheet_import, sheet_lookalikes
-  and sheet_preview, in that order.
+  evidence, a combination, the ledger, a split and an import have to hold. Keep them apart from the
+  code that they check. A sheet goes through sheet_cells, sheet_rows, sheet_splits, sheet_import,
+  sheet_lookalikes and sheet_preview, in that order.
 - site/src/state.stet saves the season, and place.stet reads the address.
 - site/src/views/ has the screens, each beside its styles and its page tests.
 

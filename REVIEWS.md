@@ -1,5 +1,7 @@
 # Reviews
 
+Bugs 1 to 5 have been fixed since. README.md lists what's left under Known limits.
+
 ## 2027-01-09, of commit 51b5468
 
 I tried the page in page tests, and the built site in Chromium.
