@@ -248,7 +248,6 @@ fn in_order(family: Family, members: [Member], before: Parts, after: Parts) -> L
   var waiting: List<Member> = members, applied = List<Member>(), parts = copy before
   while not waiting.is_empty() {
     invariant lead_to(family, applied, before, parts)
-    invariant every member in applied { members.has(member) }
     invariant every member in waiting { members.has(member) }
 
     next = waiting.remove(
