@@ -318,7 +318,8 @@ In judging gains:
   called a real gain or loss. With a scatter of 0.00, +0.01 is real.
 - **One untried part hides a package's loss.** The package is then no combination, so it promises
   only what it gave, and the Ledger may say that the gains add up. It's the same when the search for
-  members gives up, and the page doesn't say that it has.
+  members gives up, and the page doesn't say that it has. The search can also miss swaps of several
+  parts at once, if the same part has to go on and come off twice.
 - **The better of two rival parts isn't named for a retest** if the other one replaced the same part
   and was adopted.
 - **A lost gain can be listed twice** under Gains that vanished, once for fitting the part and once

@@ -1,10 +1,10 @@
 // Finds swaps in a row. A part that one trial fits and a later one swaps for another drops out, so
 // a chain of them can stand for one trial of what's left.
-import ./cover { most_tries }
+import ./cover { Piece, cover, most_tries }
 import ./parts { Change, Parts }
 
-// `trials` has each trial's place among the candidates, and `change` is what they make between
-// them. One trial by itself is a chain too.
+// `trials` has each trial's place among the candidates, in order, and `change` is what they make
+// between them. One trial by itself is a chain too.
 pub data Chain { trials: List<Size>, change: Change }
 
 // The candidates' changes, and the places of those that fit each part or take it off.
@@ -44,22 +44,8 @@ pub fn Links.chains_within(self, whole: Change, may_join: fn(Size) -> Bool) -> L
 
   var finished = List<Chain>(), seen = Set<(List<Text>, List<Text>)>()
   while seen.size < most_tries and growing.pop_front() is some(chain) {
-    // Some part has yet to drop out, by being fitted before the chain or swapped after it. Taking
-    // the newest follows one part's versions to their end before it starts on another's.
-    lacking = chain.change.removed.difference(whole.removed).keys()
-    part = lacking.last()
-      else chain.change.fitted.difference(whole.fitted).keys().last()
-      else panic("the chain would be finished")
-    for at in @by_part[part] {
-      link = @changes[at]
-
-      // No part goes on twice in a chain, or comes off twice.
-      if not usable.has(at) or chain.trials.any(other => @changes[other].overlaps(link)) {
-        continue
-      }
-
-      change = chain.change.plus(link)
-      trials = if lacking.is_empty() { chain.trials + [at] } else { [at] + chain.trials }
+    for trials in @longer_than(chain, whole, usable) {
+      change = @made_by(trials) else continue
       if change.is_within(whole) {
         finished.push(Chain { trials, change })
       } else if seen.add((change.removed.keys().sorted(), change.fitted.keys().sorted())) {
@@ -69,6 +55,44 @@ pub fn Links.chains_within(self, whole: Change, may_join: fn(Size) -> Bool) -> L
   }
 
   finished
+}
+
+// Each way of adding a trial that makes another part drop out. One that fits a part which the chain
+// takes off goes first. Once there's no such part, one that swaps a part which is left over goes
+// last.
+fn Links.longer_than(self, chain: Chain, whole: Change, usable: Set<Size>) -> List<List<Size>> {
+  lacking = chain.change.removed.difference(whole.removed)
+  if not lacking.is_empty() {
+    return Set.of(lacking.keys().flat_map(part => @by_part[part]))
+      .filter(
+        at => usable.has(at) and not chain.trials.has(at) and lacking.has_any(@changes[at].fitted)
+      )
+      .map(at => [at] + chain.trials)
+  }
+
+  // Taking the newest follows one part's versions to their end before it starts on another's.
+  part = chain.change.fitted.difference(whole.fitted).keys().last()
+    else panic("the chain would be finished")
+  @by_part[part]
+    .filter(at => usable.has(at) and not chain.trials.has(at) and @changes[at].removed.has(part))
+    .map(at => chain.trials + [at])
+}
+
+// What the trials need to find on a car, and what they leave fitted, if they can be made in this
+// order. A part that comes off and goes back on is in both, so it doesn't drop out.
+fn Links.made_by(self, trials: [Size]) -> Change? {
+  var made = Change {}, taken_off = Parts()
+  for at in trials {
+    link = @changes[at]
+    if made.fitted.has_any(link.fitted) or taken_off.has_any(link.removed) { return none }
+    made.removed.add_all(link.removed.difference(made.fitted))
+    made.fitted.remove_all(link.removed)
+    made.fitted.add_all(link.fitted)
+    taken_off.remove_all(link.fitted)
+    taken_off.add_all(link.removed)
+  }
+
+  made
 }
 
 // The trials that fit only parts which the change fits, or which further swaps can turn into those.
@@ -96,3 +120,24 @@ pub fn is_on_the_way(change: Change, before: Parts, after: Parts) -> Bool {
     and not after.has_any(change.removed)
     and (not change.fitted.is_empty() or before.has_all(change.removed))
 }
+
+// Some of the chains, which have each part of the change once between them and share no trial.
+pub fn making_up(change: Change, chains: [Chain]) -> List<Chain>? {
+  // A trial that several chains have is covered once as a part is, by one of them or by a spare.
+  var seen = Set<Size>(), contested = Parts()
+  for at in chains.flat_map(chain => chain.trials) {
+    if not seen.add(at) { contested.add(as_part(at)) }
+  }
+
+  pieces = List.filled_by(chains.size, id => {
+    trials = Parts.of(chains[id].trials.map(as_part))
+    Piece { id, parts: chains[id].change.parts().union(trials.intersection(contested)) }
+  })
+
+  spares = contested.map(trial => Piece { id: chains.size, parts: Parts.of([trial]) })
+  wanted = change.removed.keys().sorted() + change.fitted.keys().sorted() + contested.keys()
+  (try cover(wanted, pieces + spares)).filter(id => id < chains.size).map(id => chains[id])
+}
+
+// No part's name begins with a space.
+fn as_part(trial: Size) -> Text { " {trial}" }

@@ -1,8 +1,7 @@
 // Finds the configurations whose changes were also tried separately, and asks whether the separate
 // gains survived being put together.
-import ./chains { Chain, Links, is_on_the_way }
+import ./chains { Chain, Links, is_on_the_way, making_up }
 import ./combinations_spec { is_made_by_members, lead_to }
-import ./cover { Piece, cover }
 import ./family { ConfigId, Entry, Family }
 import ./parts { Change, Parts }
 import ./scatter { is_root_mean, squared_scatter, total_of }
@@ -189,8 +188,9 @@ fn members_of(
   }
 
   members = chosen
+    .sorted_by(chain => candidates[chain.trials[0]].entry.id)
+    .flat_map(chain => chain.trials)
     .map(at => Member { config: candidates[at].entry.id, finding: candidates[at].finding })
-    .sorted_by(member => member.config)
   in_order(family, members, before, after)
 }
 
@@ -229,13 +229,6 @@ fn is_repeat(family: Family, trials: [Candidate], before: Parts, after: Parts) -
   (first, last) = (trials[0].entry, trials[trials.size - 1].entry)
   family.config(last.id).parts.same_as(after)
     and family.config(first.parent else panic("the baseline is no trial")).parts.same_as(before)
-}
-
-// The trials of some chains that have each part of the change once. Two chains may share a trial.
-fn making_up(change: Change, chains: [Chain]) -> Set<Size>? {
-  pieces = List.filled_by(chains.size, id => Piece { id, parts: chains[id].change.parts() })
-  chosen = try cover(change.removed.keys().sorted() + change.fitted.keys().sorted(), pieces)
-  Set.of(chosen.flat_map(id => chains[id].trials))
 }
 
 // Applies each member once, taking the first that fits each time. Returns them in that order if it

@@ -248,6 +248,47 @@ test "a part doesn't drop out by just coming off, or if the car has it all along
   expect described(season).is_empty()
 }
 
+test "two rows of swaps may pass through the same part" {
+  var season = wing_season()
+  build(edit season, "Wing M", "Base", "-W1 +M", gain: 1)
+  build(edit season, "Nose M", "Base", "-Nose +M", gain: 1)
+  build(edit season, "A", "Wing M", "-M +A", gain: 1)
+  build(edit season, "B", "Nose M", "-M +B", gain: 1)
+  build(edit season, "Pack", "Base", "-W1 -Nose +A +B", gain: 1)
+  expect members_named(season, "Pack").sorted() == ["A", "B", "Nose M", "Wing M"]
+}
+
+test "one row of swaps may pass through a part twice" {
+  var season = wing_season()
+  build(edit season, "M", "Base", "-W1 +M", gain: 1)
+  build(edit season, "A", "M", "-M +A", gain: 1)
+  build(edit season, "N", "M", "-M +N", gain: 1)
+  build(edit season, "B", "N", "-N +M +B", gain: 1)
+  build(edit season, "Fin", "Base", "+Fin", gain: 1)
+  build(edit season, "Pack", "Base", "-W1 +A +B +Fin", gain: 1)
+  expect members_named(season, "Pack") == ["M", "N", "B", "A", "Fin"]
+}
+
+test "two rows of swaps that begin alike each get a trial of their own" {
+  var season = wing_season()
+  build(edit season, "M", "Base", "+M", gain: 1)
+  build(edit season, "A", "M", "-M +A", gain: 1)
+  build(edit season, "M again", "A", "+M", gain: 1)
+  build(edit season, "B", "M again", "-M +B", gain: 1)
+  build(edit season, "Pack", "Base", "+A +B", gain: 1)
+  expect members_named(season, "Pack").sorted() == ["A", "B", "M", "M again"]
+}
+
+test "two parts that go on together and come off together may be swapped apart in between" {
+  var season = wing_season()
+  build(edit season, "Both", "Base", "-W1 +W2 +F1", gain: 1)
+  build(edit season, "F2", "Both", "-F1 +F2", gain: 1)
+  build(edit season, "W3", "F2", each("-W2 -F2 +W3", "-F2 -W2 +W3"), gain: 1)
+  build(edit season, "Fin", "Base", "+Fin", gain: 1)
+  build(edit season, "Pack", "Base", "-W1 +W3 +Fin", gain: 1)
+  expect members_named(season, "Pack") == ["Both", "F2", "W3", "Fin"]
+}
+
 test "one swap can't serve two rows of swaps" {
   var season = wing_season()
   build(edit season, "Wing M", "Base", "-W1 +M", gain: 1)
@@ -312,24 +353,25 @@ fn season_of_swaps(swaps: [Swap]) -> (Season, List<Build>) {
   (season, builds)
 }
 
-// Tries every order. No part goes on a second time, and one that's been fitted comes off only in a
-// swap.
-fn can_reach(goal: Parts, parts: Parts, start: Parts, seen: Parts, changes: [Change]) -> Bool {
-  parts.same_as(goal) or changes.any(change => {
-    parts.has_all(change.removed)
-      and not seen.has_any(change.fitted)
-      and (start.has_all(change.removed) or not change.fitted.is_empty())
-      and can_reach(
-        goal,
-        parts.difference(change.removed).union(change.fitted),
-        start,
-        seen.union(change.fitted),
-        changes,
-      )
-  })
+// Tries every order, and uses each change at most once. Only a part that neither car has may come
+// and go, and it goes only in a swap. None that's been `seen` goes on again, unless that's none.
+fn can_reach(goal: Parts, parts: Parts, start: Parts, seen: Parts?, changes: [Change]) -> Bool {
+  if parts.same_as(goal) { return true }
+  for at, change in changes {
+    if not parts.has_all(change.removed) or parts.has_any(change.fitted) { continue }
+    if goal.has_any(change.removed) or start.has_any(change.fitted) { continue }
+    if change.fitted.is_empty() and not start.has_all(change.removed) { continue }
+    if seen?.has_any(change.fitted) == true { continue }
+    next = parts.difference(change.removed).union(change.fitted)
+    rest = changes[..at] + changes[at + 1..]
+    if can_reach(goal, next, start, seen.map(it => it.union(change.fitted)), rest) { return true }
+  }
+
+  false
 }
 
-test "a package is a combination exactly when trials in some order lead to it" (swaps: Swaps) {
+// The search may miss an order in which the same part has to go on twice.
+test "a package is a combination if trials in some order lead to it, and only then" (swaps: Swaps) {
   (drawn, builds) = season_of_swaps(swaps)
   start = drawn.family.config(baseline).parts
   trials = trials_of(drawn)
@@ -344,8 +386,22 @@ test "a package is a combination exactly when trials in some order lead to it" (
     build(edit season, "Fin", "Base", "+Fin", gain: 1)
     pack = add_car(edit season, baseline, goal.union(Parts.of(["Fin"])))
     measure(edit season, baseline, pack, 1)
-    expect (promise_of(season, pack) is not none) == can_reach(goal, start, start, start, changes)
+    if promise_of(season, pack) is none {
+      expect not can_reach(goal, start, start, start, changes)
+    } else {
+      expect can_reach(goal, start, start, none, changes)
+    }
   }
+}
+
+test "a pair of swaps that only undo each other doesn't hide the row that leads to a package" {
+  var season = season_of_swaps([
+    :flap(1), :flap(2), :both(Build { wing: 2, flap: 1 }), :both(Build { wing: 0, flap: 2 }),
+    :both(Build { wing: 2, flap: 0 }), :wing(3),
+  ]).0
+  build(edit season, "Fin", "Base", "+Fin", gain: 1)
+  build(edit season, "Pack", "Base", "-W1 +W3 +Fin", gain: 1)
+  expect members_named(season, "Pack").size == 7
 }
 
 // Tries every order, and uses each change once.
