@@ -1,6 +1,6 @@
 // Shorthand for building small seasons in tests.
 import time
-import ./family { Area, ConfigId }
+import ./family { Area, ConfigId, Entry }
 import ./parts { Change, Parts }
 import ./evidence { gather }
 import ./lens { Lens }
@@ -112,4 +112,9 @@ pub fn three_wings() -> Season {
   build(edit season, "W3", "W2", "-W2 +W3", gain: 1)
   build(edit season, "Fin", "Base", "+Fin", gain: 1)
   season
+}
+
+// Puts every configuration in one area, which doubles the weight that each adds to a retest.
+pub fn set_every_area(edit season: Season, area: Area) {
+  for entry in season.family.entries() { season.amend_config(entry, Entry { ..entry, area }) }
 }

@@ -1,7 +1,8 @@
 import test_tabs { css }
 import ../rules/family { baseline }
 import ../rules/fixtures {
-  adopt_named, build, fit, log_session, measure, new_season, take_off, three_wings, wing_season,
+  adopt_named, build, fit, log_session, measure, new_season, set_every_area, take_off, three_wings,
+  wing_season,
 }
 import ../rules/season { Season }
 import ./helpers { open_with, worked_season }
@@ -128,6 +129,24 @@ test "a trial of the very swap that a package makes comes before swaps in a row"
     "Pack", "Lost in combination",
     "Fin alone", "+1.00", "Direct alone", "+1.80", "Together", "+1.20",
   ]
+}
+
+test "of two rows of swaps, the shorter is used" {
+  var season = three_wings()
+  build(edit season, "Direct", "Base", "-W1 +W3", gain: 1.8)
+  build(edit season, "W4", "W3", "-W3 +W4", gain: 0.5)
+  build(edit season, "Pack", "Base", "-W1 +W4 +Fin", gain: 1.2)
+  set_every_area(edit season, :floor)
+  adopt_named(edit season, "Pack")
+  expect answer_of(season) == ["The gains don't add up.", "+3.30", "+1.20"]
+  expect cards_of(season) == [
+    "Pack", "Lost in combination",
+    "Fin alone", "+1.00", "Direct alone", "+1.80", "W4 alone", "+0.50", "Together", "+1.20",
+  ]
+  tab = open_with(season)
+  expect tab.has_text(css(".explanation"), "2.10 pts of what the parts promised is missing")
+  tab.click("Retests")
+  expect tab.texts(css(".retests h2, .stake strong")) == ["W4", "2.70", "Fin", "1.95"]
 }
 
 // Pack fits a fin and makes one other change, and each is then tried back off it.

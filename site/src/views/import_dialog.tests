@@ -196,6 +196,75 @@ test "the tick doesn't cover a row that comes to look logged when another tab sa
   expect not tab.is_checked("These are new runs") and tab.is_disabled("Import")
 }
 
+fn dated_sheet(rows: [Text]) -> Text { sheet_text("Session,Date,Parts,Downforce", rows) }
+
+const fin_day: List<Text> = [
+  "Day 1,2027-01-04,Nose,400",
+  "Day 1,2027-01-04,Nose; Fin,401",
+  "Day 1,2027-01-04,Nose,400.2",
+]
+
+const late_vane = dated_sheet(["Late,2027-01-04,Nose; Vane,402"])
+
+test "a tick for one session's rows doesn't cover another's" {
+  season = imported(bare_season(), dated_sheet(fin_day))
+  tab = previewing(season, dated_sheet([
+    "Again,2027-01-04,Nose,399",
+    "Again,2027-01-04,Nose; Fin,401",
+    "Again,2027-01-04,Nose; Vane,402",
+  ]))
+  expect tab.texts(css(".looks-logged li")) == ["Row 3 looks logged in Day 1."]
+  tab.click("These are new runs")
+  expect not tab.is_disabled("Import")
+  tab.store(:local, "season", json.encode(imported(season, late_vane)), is_heard: true)
+  expect tab.texts(css(".looks-logged li"))
+    == ["Row 3 looks logged in Day 1.", "Row 4 looks logged in Late."]
+  expect not tab.is_checked("These are new runs") and tab.is_disabled("Import")
+}
+
+test "a row looks logged by its own date, and not by that of the half that it would join" {
+  var season = imported(bare_season(), dated_sheet(fin_day))
+  split_at(edit season, 1, 3)
+  half = copy season.sessions[1]
+  next_day = half.date.plus_days(1) else panic("that's a date")
+  season.amend_session(half, half.title, next_day, half.reference)
+  grown = dated_sheet(fin_day + ["Day 1,2027-01-04,Nose; Vane,402"])
+  tab = previewing(imported(season, late_vane), grown)
+  expect tab.texts(css(".summary"))
+    == ["1 new run, 3 already logged, 2 provisional, and 0 new configurations."]
+  expect tab.texts(css(".sheet-sessions tbody tr:last-child > *"))[..4]
+    == ["Day 1 (2) · Jan 5, 2027", "Launch car", "1", "1"]
+  expect tab.texts(css(".looks-logged li")) == ["Row 5 looks logged in Late."]
+  expect tab.is_disabled("Import")
+}
+
+test "the preview and the Run log count provisional runs alike" {
+  rows = fin_day[..2].map(row => "{row},") + ["{fin_day[2]},Struck out"]
+  tab = previewing(bare_season(), sheet_text("Session,Date,Parts,Downforce,Standing", rows))
+  expect tab.texts(css(".summary"))
+    == ["3 new runs, 0 already logged, 1 provisional, and 1 new configuration."]
+  tab.click("Import")
+  expect tab.texts(css(".sessions .warning")) == ["1 provisional"]
+  expect tab.texts(css(".runs .figure"))[1] == "+1.00"
+  expect tab.has_text(css(".runs tbody tr:nth-child(2)"), "Provisional")
+}
+
+test "a sheet with semicolons and decimal commas is read in full" {
+  tab = previewing(bare_season(), """
+    Session;Date;Parts;Downforce;Drag;Note
+    D;2027-01-04;Nose;400;100;
+    D;2027-01-04;"Nose; Fin";400,5;100,25;"Wet
+    day"
+    D;2027-01-04;Nose;400,2;100;
+    """)
+  tab.click("Import")
+  expect tab.texts(css(".runs .figure")) == ["–", "+0.40", "–"]
+  season = saved(tab) else panic("it was imported")
+  run = season.sessions[0].runs[1]
+  expect "{season.family.name(run.config)} {run.downforce} {run.drag} {run.note}"
+    == "Fin 400.50 100.25 Wet\nday"
+}
+
 type Place = Int where 0 <= it <= 5
 
 // What can come between a sheet and its log. Each names a run, or that run's session.
@@ -219,7 +288,7 @@ fn suffer(edit season: Season, mishap: Mishap) {
 
 // Six runs that all differ in downforce. The rows from `cut` on have a second title.
 fn six_runs(cut: Int) -> Text {
-  sheet_text("Session,Date,Parts,Downforce", List.filled_by(6, i => {
+  dated_sheet(List.filled_by(6, i => {
     "Day 1{if i >= cut { " (2)" } else { "" }},2027-01-04,Nose,40{i}"
   }))
 }
@@ -365,7 +434,7 @@ fn long_sheet() -> Text {
     car.push("Front wing endplate {week}.5")
   }
 
-  sheet_text("Session,Date,Parts,Downforce", rows)
+  dated_sheet(rows)
 }
 
 test "a thousand runs are previewed on a phone, and imported" {

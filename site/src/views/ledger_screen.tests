@@ -238,3 +238,26 @@ test "taking off a part that had no promise of its own promises what it gave, un
   adopt_named(edit season, "Fin again")
   expect answer_and_totals(season)[1..3] == ["+2.00", "+2.10"]
 }
+
+// Three parts go on, and then Trim takes the first two off again.
+fn trimmed_season(whole_gain: Amount?) -> Season {
+  var season = wing_season()
+  build(edit season, "Fin", "Base", "+Fin", gain: 1)
+  build(edit season, "Vane", "Fin", "+Vane", gain: 1)
+  build(edit season, "Flap", "Vane", "+Flap", gain: 0.5)
+  build(edit season, "Trim", "Flap", "-Fin -Vane", gain: -1.5)
+  adopt_named(edit season, "Trim", whole_gain: whole_gain)
+  season
+}
+
+test "promises that are taken back still count toward the margin" {
+  expect answer_and_totals(trimmed_season(none))[1..3] == ["+0.50", "+1.00"]
+  expect open_with(trimmed_season(0.25)).texts(css("h1, .explanation")) == [
+    "The gains add up.",
+    "The whole car is 0.25 pts from what its parts promised, and scatter could explain 0.25.",
+  ]
+  expect open_with(trimmed_season(0.24)).texts(css("h1, .explanation")) == [
+    "The gains don't add up.",
+    "0.26 pts of what the parts promised is missing from the whole car. Scatter could explain only 0.25.",
+  ]
+}

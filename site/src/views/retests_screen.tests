@@ -1,6 +1,8 @@
 import test_tabs { BrowserTab, css, open_tab }
 import ../rules/family { baseline }
-import ../rules/fixtures { fit, log_session, new_season, try_out }
+import ../rules/fixtures {
+  adopt_named, build, fit, log_session, new_season, set_every_area, three_wings, try_out,
+}
 import ../rules/runs { Amount }
 import ./helpers { log_run, open_with, worked_season }
 
@@ -120,4 +122,18 @@ test "a winning package's members are still named for themselves" {
   expect tab.texts(css(".stake strong")) == ["3.30", "1.80", "1.80"]
   expect tab.texts(css(".stake small"))
     == ["2.20", "1.20", "1.20"].map(stake => "{stake} pts at stake × 1.50 weight")
+}
+
+test "a winning package that's made of swaps in a row is named" {
+  var season = three_wings()
+  build(edit season, "Pack", "Base", "-W1 +W3 +Fin", gain: 3)
+  build(edit season, "Vane", "Base", "+Vane", gain: 0.5)
+  set_every_area(edit season, :floor)
+  adopt_named(edit season, "Vane")
+  tab = open_with(season, screen: "combinations")
+  expect tab.texts(css(".combination h2, .outcome")) == ["Pack", "Adds up"]
+  tab.click("Retests")
+  expect tab.texts(css(".retests h2, .stake strong"))
+    == ["Pack", "4.80", "W2", "1.80", "Fin", "1.80"]
+  expect tab.texts(css(".reason")) == List.filled(3, "Left off despite a real gain")
 }
