@@ -1,7 +1,9 @@
 // Finds swaps in a row. A part that one trial fits and a later one swaps for another drops out, so
 // a chain of them can stand for one trial of what's left.
-import ./cover { Piece, cover, most_tries }
 import ./parts { Change, Parts }
+
+// Swaps can be put in a row in very many ways, so the search gives up after this many.
+const most_unfinished = 2_000
 
 // `trials` has each trial's place among the candidates, in order, and `change` is what they make
 // between them. One trial by itself is a chain too.
@@ -43,7 +45,7 @@ pub fn Links.chains_within(self, whole: Change, may_join: fn(Size) -> Bool) -> L
   }
 
   var finished = List<Chain>(), seen = Set<(List<Text>, List<Text>)>()
-  while seen.size < most_tries and growing.pop_front() is some(chain) {
+  while seen.size < most_unfinished and growing.pop_front() is some(chain) {
     for trials in @longer_than(chain, whole, usable) {
       change = @made_by(trials) else continue
       if change.is_within(whole) {
@@ -120,24 +122,3 @@ pub fn is_on_the_way(change: Change, before: Parts, after: Parts) -> Bool {
     and not after.has_any(change.removed)
     and (not change.fitted.is_empty() or before.has_all(change.removed))
 }
-
-// Some of the chains, which have each part of the change once between them and share no trial.
-pub fn making_up(change: Change, chains: [Chain]) -> List<Chain>? {
-  // A trial that several chains have is covered once as a part is, by one of them or by a spare.
-  var seen = Set<Size>(), contested = Parts()
-  for at in chains.flat_map(chain => chain.trials) {
-    if not seen.add(at) { contested.add(as_part(at)) }
-  }
-
-  pieces = List.filled_by(chains.size, id => {
-    trials = Parts.of(chains[id].trials.map(as_part))
-    Piece { id, parts: chains[id].change.parts().union(trials.intersection(contested)) }
-  })
-
-  spares = contested.map(trial => Piece { id: chains.size, parts: Parts.of([trial]) })
-  wanted = change.removed.keys().sorted() + change.fitted.keys().sorted() + contested.keys()
-  (try cover(wanted, pieces + spares)).filter(id => id < chains.size).map(id => chains[id])
-}
-
-// No part's name begins with a space.
-fn as_part(trial: Size) -> Text { " {trial}" }

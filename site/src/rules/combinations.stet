@@ -1,7 +1,8 @@
 // Finds the configurations whose changes were also tried separately, and asks whether the separate
 // gains survived being put together.
-import ./chains { Chain, Links, is_on_the_way, making_up }
+import ./chains { Chain, Links, is_on_the_way }
 import ./combinations_spec { is_made_by_members, lead_to }
+import ./cover { cover }
 import ./family { ConfigId, Entry, Family }
 import ./parts { Change, Parts }
 import ./scatter { is_root_mean, squared_scatter, total_of }
@@ -172,7 +173,7 @@ fn members_of(
     }
   }
 
-  chosen = making_up(change, singles) else {
+  chosen = cover(change, singles) else {
     chains = links
       .chains_within(change, at => {
         is_on_the_way(candidates[at].entry.change, before, after)
@@ -184,7 +185,7 @@ fn members_of(
       })
 
     if chains.is_empty() { return none }
-    try making_up(change, singles + chains)
+    try cover(change, singles + chains)
   }
 
   members = chosen
