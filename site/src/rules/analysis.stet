@@ -1,6 +1,6 @@
 // Everything that the page concludes from a season, worked out afresh from its log.
-import ./combinations { Combination, find_combinations, is_from_trials }
-import ./combinations_spec { is_made_by_members }
+import ./combinations { Combination, find_combinations }
+import ./combinations_spec { is_from_trials, is_made_by_members }
 import ./comparison { compare }
 import ./evidence { Evidence, gather }
 import ./evidence_spec {

@@ -3,7 +3,7 @@ import ./fixtures {
   build, fit, log_session, measure, new_season, take_off, three_wings, trials_of, try_out,
   wing_season,
 }
-import ./parts { Parts, change_between }
+import ./parts { Change, Parts, change_between }
 import ./runs { Amount }
 import ./season { Season }
 

@@ -1,7 +1,31 @@
-// What a combination's members have to make between them. Only claims use these.
-import ./combinations { Combination, Member }
-import ./family { Family }
+// Where a combination's figures have to come from, and what its members have to make between them.
+// Only claims use these.
+import ./combinations { Combination }
+import ./family { ConfigId, Family }
+import ./members { Member }
 import ./parts { Parts }
+import ./trials { Trials }
+import ./verdict { Finding }
+
+// Whether a combination's figures are its own trial's, and its members' settled ones.
+pub spec fn is_from_trials(combination: Combination, trials: Trials) -> Bool {
+  trial = trials.by_config.get(combination.config) else return false
+  is_finding_of(combination.delivered, trial.finding, combination.is_undoing)
+    and every member in combination.members {
+      is_settled_trial(member.config, member.finding, trials)
+    }
+}
+
+pub spec fn is_settled_trial(config: ConfigId, finding: Finding, trials: Trials) -> Bool {
+  trials.by_config.get(config)?.finding == finding and not finding.is_provisional
+}
+
+// Whether `seen` is `measured`, from the other car's side if `is_reversed`.
+spec fn is_finding_of(seen: Finding, measured: Finding, is_reversed: Bool) -> Bool {
+  seen.gain.units == (if is_reversed { -measured.gain.units } else { measured.gain.units })
+    and seen.scatter == measured.scatter
+    and seen.is_provisional == measured.is_provisional
+}
 
 // Whether the members lead from the combination's parent to its own car, or else the other way if
 // it undoes them.

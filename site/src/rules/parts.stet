@@ -21,12 +21,12 @@ pub fn Change.plus(take self, other: Change) -> Change {
 
 // Whether some part is in both, whichever way each moves it.
 pub fn Change.touches(self, other: Change) -> Bool {
-  @overlaps(other) or @removed.has_any(other.fitted) or @fitted.has_any(other.removed)
+  @removed.has_any(other.removed) or @fitted.has_any(other.fitted) or @opposes(other)
 }
 
-// Whether the two fit the same part, or take the same part off.
-pub fn Change.overlaps(self, other: Change) -> Bool {
-  @removed.has_any(other.removed) or @fitted.has_any(other.fitted)
+// Whether one of the two fits a part that the other takes off.
+pub fn Change.opposes(self, other: Change) -> Bool {
+  @removed.has_any(other.fitted) or @fitted.has_any(other.removed)
 }
 
 // A change fits a car if all that it removes is on the car, and nothing that it fits is there yet.
@@ -64,6 +64,11 @@ pub fn Change.is_within(self, larger: Change) -> Bool {
 }
 
 pub fn Change.same_as(self, other: Change) -> Bool { @is_within(other) and other.is_within(self) }
+
+// Whether this is exactly the other change, made backwards.
+pub fn Change.undoes(self, other: Change) -> Bool {
+  @removed.same_as(other.fitted) and @fitted.same_as(other.removed)
+}
 
 // Whether a car with these parts has this change made to it already.
 pub fn Change.is_made_on(self, parts: Parts) -> Bool {

@@ -1,8 +1,8 @@
 // What the adopted steps have promised, and which of those promises a later step takes back.
-import ./chains { is_on_the_way }
 import ./combinations { can_be_judged }
 import ./ledger_spec { are_pledges_firm, is_pledge_firm }
 import ./parts { Change, Parts }
+import ./routes { Route }
 import ./scatter { total_of }
 import ./verdict { Finding }
 
@@ -52,7 +52,8 @@ pub fn take_back(change: Change, after: Parts, earlier: [Adoption]) -> Pledge? {
   // Between them, the shares have to make the change as a combination's members would.
   shares = try shares_of(undone, earlier)
   before = undone.applied_to(after)
-  if not shares.all(share => is_on_the_way(share.change, after, before)) { return none }
+  back = Route { change: undone, from: after, to: before }
+  if not shares.all(share => back.allows(share.change)) { return none }
   Pledge { promise: total_of(shares.map(share => share.promise)), shares }.reversed()
 }
 
@@ -72,7 +73,7 @@ fn shares_of(change: Change, earlier: [Adoption]) -> List<Share>? {
     }
 
     (made, promise) = history.remove(try history.find_last_where(it => it.0.touches(left)))
-    if left.overlaps(made.reversed()) { return none }
+    if left.opposes(made) { return none }
     left = left.plus(made.reversed())
     share = Share { change: made, promise: try promise }
     if found.find_where(other => other.cancels(share)) is some(at) {
