@@ -50,10 +50,15 @@ pub fn analyze(season: Season, lens: Lens) -> Analysis {
   claim steps.map(step => step.config) == season.family.lineage(season.current)[1..]
   claim every step in steps {
     step.finding == result.trials.by_config.get(step.config)?.finding
-      and has_its_promise(step, result.combinations)
   }
 
   claim goes_by_right_check(result.ledger, found)
+
+  // A step that touches no part that an earlier step did promises its members' gains, or else its
+  // own. So does any other that isn't taking a promise back.
+  claim every at in 0..steps.size {
+    has_its_promise(steps, at, season.family, result.combinations)
+  }
 
   // A change's removal and then its return leave the promised total as it was.
   claim returns_cancel(steps, season.family)

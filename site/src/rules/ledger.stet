@@ -4,32 +4,16 @@ import ./comparison { Comparison, compare }
 import ./evidence { Evidence }
 import ./family { Area, ConfigId, Family, baseline }
 import ./ledger_spec {
-  are_members_firm, are_pledges_firm, have_scatters, is_pledge_firm, is_promise_firm, first_depth,
-  goes_by_right_check, has_check, has_its_promise, has_settled_check, is_latest_check, is_settled,
-  is_surplus, is_true_check, is_well_founded, promised_units, promises_add_up, returns_cancel,
+  are_members_firm, have_scatters, is_promise_firm, goes_by_right_check, has_check, has_its_promise,
+  has_settled_check, is_latest_check, is_settled, is_surplus, is_well_founded, promised_units,
+  promises_add_up, returns_cancel,
 }
-import ./promises { Adoption, Pledge, Share, take_back }
+import ./promises { Step, steps_along }
 import ./runs { Amount }
 import ./scatter { total_of }
 import ./season { Season }
 import ./trials { Trials }
 import ./verdict { Finding }
-
-// One adopted configuration. `finding` is its gain over its parent, and `promise` is what its
-// changes gained when they were first tried. They differ only for a combination, or for a step that
-// `is_taking_back` what earlier ones promised.
-pub data Step { key config: ConfigId, finding: Finding?, promise: Finding?, is_taking_back: Bool }
-
-// A step counts for nothing until it has been measured between references.
-pub fn Step.booked(self) -> Amount {
-  if @finding is some(found) and not found.is_provisional { found.gain } else { 0 }
-}
-
-pub fn Step.is_booked(self) -> Bool { @finding is some(found) and not found.is_provisional }
-
-pub fn Step.promised(self) -> Amount {
-  if @is_booked() { @promise?.gain else 0 } else { 0 }
-}
 
 // A direct comparison of the baseline with the car as it stood after `depth` steps. `surplus` is
 // how far that beat the promises of those steps.
@@ -69,7 +53,10 @@ pub fn draw_up(
 ) -> Ledger {
   claim result.steps.map(step => step.config) == season.family.lineage(season.current)[1..]
   claim every step in result.steps { step.finding == trials.finding(step.config) }
-  claim every step in result.steps { has_its_promise(step, combinations) }
+  claim every at in 0..result.steps.size {
+    has_its_promise(result.steps, at, season.family, combinations)
+  }
+
   claim returns_cancel(result.steps, season.family)
   claim if are_members_firm(combinations) and have_scatters(trials) {
     every step in result.steps { is_promise_firm(step) }
@@ -80,82 +67,6 @@ pub fn draw_up(
 
   branch = season.family.lineage(season.current)[1..]
   choose_check(steps_along(branch, season.family, trials, combinations), evidence)
-}
-
-fn steps_along(
-  branch: [ConfigId],
-  family: Family,
-  trials: Trials,
-  combinations: [Combination],
-) -> List<Step> {
-  claim result.map(step => step.config) == branch
-  claim every step in result {
-    step.finding == trials.finding(step.config) and has_its_promise(step, combinations)
-  }
-
-  claim returns_cancel(result, family)
-  spec is_firm = are_members_firm(combinations) and have_scatters(trials)
-  claim if is_firm {
-    every step in result { is_promise_firm(step) }
-  }
-
-  var steps = List<Step>(), adoptions = List<Adoption>()
-  for config in branch {
-    invariant adoptions.size == steps.size and every i, step in steps {
-      family.configs.get(step.config) is some(made)
-        and identical(adoptions[i].change, made.entry.change)
-        and if is_settled(step) {
-          adoptions[i].pledge is some(pledge) and step.promise == pledge.promise
-        }
-    }
-
-    invariant if is_firm { are_pledges_firm(adoptions) }
-
-    (change, finding) = (family.entry(config).change, trials.finding(config))
-    taken_back = take_back(change, family.config(config).parts, adoptions)
-    is_taking_back = taken_back is not none
-    pledge = if is_taking_back {
-      taken_back
-    } else {
-      pledge_of(config, family, finding, combinations)
-    }
-
-    step = Step { config, finding, promise: pledge?.promise, is_taking_back }
-    adoptions.push(Adoption { change, pledge: if step.is_booked() { pledge } else { none } })
-    steps.push(step)
-  }
-
-  steps
-}
-
-// A combination promises what its members gained apart, and any other change what it gained itself.
-fn pledge_of(
-  config: ConfigId,
-  family: Family,
-  finding: Finding?,
-  combinations: [Combination],
-) -> Pledge? {
-  claim match combinations.find_where(found => found.config == config and not found.is_undoing) {
-    some(index) => result?.promise == combinations[index].promised()
-    none => result?.promise == finding
-  }
-
-  claim if are_members_firm(combinations) and finding is some(found) and can_be_judged(found) {
-    result is some(pledge) and is_pledge_firm(pledge)
-  }
-
-  for combination in combinations {
-    if combination.config == config and not combination.is_undoing {
-      shares = combination.members.map(member => {
-        Share { change: family.entry(member.config).change, promise: member.finding }
-      })
-
-      return Pledge { promise: combination.promised(), shares }
-    }
-  }
-
-  promise = try finding
-  Pledge { promise, shares: [Share { change: family.entry(config).change, promise }] }
 }
 
 // The first step is always measured against the baseline, so it's no check on a longer branch.

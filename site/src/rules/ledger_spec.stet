@@ -4,8 +4,8 @@ import ./comparison { can_be_compared, compare }
 import ./evidence { Evidence }
 import ./evidence_spec { beats_gaps, has_both }
 import ./family { ConfigId, Family, baseline }
-import ./ledger { Check, Ledger, Step }
-import ./promises { Adoption, Pledge }
+import ./ledger { Check, Ledger }
+import ./promises { Share, Step }
 import ./scatter { is_root_mean, squared_scatter }
 import ./trials { Trials }
 import ./verdict { Finding }
@@ -18,13 +18,36 @@ pub spec fn promised_units(step: Step) -> Int {
   if step.promise is some(promise) { promise.gain.units } else { 0 }
 }
 
-// Unless it's taking back earlier promises, a combination promises what its members gained apart,
-// and any other step what it gained itself.
-pub spec fn has_its_promise(step: Step, combinations: [Combination]) -> Bool {
-  if step.is_taking_back { return true }
+// Whether the step at `at` promises its members' gains, or else its own. It's excused only if it's
+// taking back earlier promises, and touches a part that an earlier step did.
+pub spec fn has_its_promise(
+  steps: [Step],
+  at: Int,
+  family: Family,
+  combinations: [Combination],
+) -> Bool {
+  step = steps.get(at) else return false
+  if step.is_taking_back {
+    any earlier in 0..at { share_a_part(steps[earlier], step, family) }
+  } else {
+    promises_its_gains(step, combinations)
+  }
+}
+
+pub spec fn promises_its_gains(step: Step, combinations: [Combination]) -> Bool {
   match combinations.find_where(found => found.config == step.config and not found.is_undoing) {
     some(index) => step.promise == combinations[index].promised()
     none => step.promise == step.finding
+  }
+}
+
+// Whether some part is in both steps' logged changes, whichever way each moves it.
+spec fn share_a_part(one: Step, other: Step, family: Family) -> Bool {
+  first = family.configs.get(one.config)?.entry.change else return false
+  second = family.configs.get(other.config)?.entry.change else return false
+  any part: Text {
+    (first.removed.has(part) or first.fitted.has(part))
+      and (second.removed.has(part) or second.fitted.has(part))
   }
 }
 
@@ -171,14 +194,16 @@ pub spec fn have_scatters(trials: Trials) -> Bool {
   every _, trial in trials.by_config { trial.finding.scatter is not none }
 }
 
-pub spec fn is_pledge_firm(pledge: Pledge) -> Bool {
-  can_be_judged(pledge.promise) and every share in pledge.shares { can_be_judged(share.promise) }
+pub spec fn are_shares_firm(shares: [Share]) -> Bool {
+  every share in shares {
+    if share.promise is some(promise) { can_be_judged(promise) }
+  }
 }
 
-pub spec fn are_pledges_firm(adoptions: [Adoption]) -> Bool {
-  every adoption in adoptions {
-    if adoption.pledge is some(pledge) { is_pledge_firm(pledge) }
-  }
+// Whether all that a later step could take back from this one can be judged by.
+pub spec fn is_step_firm(step: Step) -> Bool {
+  are_shares_firm(step.shares)
+    and if is_settled(step) { step.promise is some(promise) and can_be_judged(promise) }
 }
 
 // Whether the step's promise can be judged by, if its own gain can.

@@ -1,6 +1,7 @@
 // The answer to the season's question, with the three totals that it rests on.
 import ../rules/family { baseline }
-import ../rules/ledger { Answer, Check, Ledger, Step, booked_in, promised_in }
+import ../rules/ledger { Answer, Check, Ledger, booked_in, promised_in }
+import ../rules/promises { Step }
 import ../state
 import ./figures { Scatter, Span, Track, scale_for, signed }
 

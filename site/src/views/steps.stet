@@ -2,7 +2,8 @@
 import fields
 import extra/data_table
 import ../place
-import ../rules/ledger { Step, booked_in }
+import ../rules/ledger { booked_in }
+import ../rules/promises { Step }
 import ../rules/runs { Amount }
 import ../state
 import ./figures { Gain, Scale, Scatter, Span, Track, VerdictBadge, scale_for, signed }
