@@ -5,7 +5,7 @@ import ./fixtures { fit, log_session, new_season, split_at, trials_of }
 import ./lens { Lens }
 import ./parts { Change }
 import ./runs { Run }
-import ./sheet { log_as_csv }
+import ./csv_export { log_as_csv }
 import ./sheet_fixtures { after_day_1, bare_season, day_1, day_1_rows, day_2, imported, sheet_text }
 import ./drift
 

@@ -4,7 +4,7 @@ import json
 import uploads
 import widgets/dialog
 import ../rules/season { Season }
-import ../rules/sheet { log_as_csv }
+import ../rules/csv_export { log_as_csv }
 import ../state
 import ./form_parts { ProblemNote }
 

@@ -1,4 +1,4 @@
-// The log as rows for a spreadsheet.
+// Exports the log as rows for a spreadsheet.
 import csv
 import ./drift { Standing }
 import ./evidence { Spot }
