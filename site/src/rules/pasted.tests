@@ -44,7 +44,7 @@ table Style           | decimal_mark: Str | thousands_mark: Str {
   continental_grouped | ","               | "."
 }
 
-table Layout    | separator: Str {
+table Parting   | separator: Str {
   tabs          | "\t"
   commas        | ","
   spaced_commas | ", "
@@ -68,14 +68,14 @@ fn Written.value(self) -> Text { "{@whole}.{(@hundredths else 0).zero_pad(2)}" }
 test "however a sheet writes its readings, they're read as they were meant or refused" (
   runs: List<(Written, Written, Bool)>,
   style: Style,
-  layout: Layout,
+  parting: Parting,
   has_header: Bool,
 ) {
-  var text = if has_header { ["Car", "Downforce", "Drag\n"].join(layout.separator) } else { "" }
+  var text = if has_header { ["Car", "Downforce", "Drag\n"].join(parting.separator) } else { "" }
   var meant = List<Text>()
   for (downforce, drag, has_note) in runs {
-    text.add(["Launch", downforce.text(style), drag.text(style)].join(layout.separator))
-    text.add(if has_note { "{layout.separator}Wet\n" } else { "\n" })
+    text.add(["Launch", downforce.text(style), drag.text(style)].join(parting.separator))
+    text.add(if has_note { "{parting.separator}Wet\n" } else { "\n" })
     meant.push("{downforce.value()} {drag.value()} {if has_note { "Wet" } else { "" }}")
   }
 

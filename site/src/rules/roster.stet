@@ -3,7 +3,7 @@ import unicode { name_key }
 import ./config_draft { ConfigDraft }
 import ./family { Area, ConfigId, Family }
 import ./parts { Change, change_between }
-import ./pasted { BadRow }
+import ./row_checks { BadRow }
 import ./runs { Run }
 import ./season { Season }
 import ./sheet_rows { Row }

@@ -1,7 +1,7 @@
 // Splits a run sheet's text into cells, and finds its columns by the names in its first row.
 import csv
 import unicode
-import ./pasted { BadRow, is_number, may_run_on, misplaced_quote, split_reading, swallows_a_run }
+import ./row_checks { BadRow, Layout, misplaced_quote, split_reading }
 
 pub table Column | label: Str      | is_required: Bool {
   parts          | "Parts"         | true
@@ -26,58 +26,81 @@ pub type BadHeader = lacks(List<Column>) | repeats(Column)
 
 const separators: [csv.Separator] = [',', '\t', ';']
 
+// An inch mark is part of its cell.
+const leniency = csv.Leniency { quotes: :allow_bare }
+
 pub fn read_cells(text: Str) -> Cells {
-  // Parts are split at semicolons too, so only the header shows what splits the cells.
-  separator = separators.max_by(it => header_of(text, it).count(name => name is not none))
-    else panic("there are three")
-  header = header_of(text, separator)
-  columns = find_columns(header)
-  repaired = csv.repair(text, separator, csv.Leniency { quotes: :allow_bare })
-
-  var reader = csv.reader(repaired, separator), lines = List<Line>(), bad_rows = List<BadRow>()
-  var header_number: Int? = none
-  loop {
-    has_row = reader.next() catch _ {
-      bad_rows.push(BadRow {
-        number: reader.row_number - (header_number else 1) + 1,
-        reason: misplaced_quote,
-      })
-
-      break
-    }
-
-    if not has_row { break }
-    row = reader.row
-    number = reader.row_number - (header_number else reader.row_number) + 1
-    if swallows_a_run(row, separator, [columns[:downforce], columns[:drag]]) {
-      bad_rows.push(BadRow { number, reason: misplaced_quote })
-    }
-
-    if header_number is none {
-      header_number = reader.row_number
-      continue
-    }
-
-    if row.all(cell => cell.is_blank()) { continue }
-    lines.push(Line { number, cells: row })
-    if row[min(row.size, header.size)..].any(cell => not cell.is_blank()) {
-      bad_rows.push(BadRow { number, reason: "has more cells than the header" })
-    } else if separator == ',' and may_split_a_reading(row, columns, header.size) {
-      bad_rows.push(BadRow { number, reason: split_reading })
-    }
+  header = find_header(text)
+  columns = find_columns(header.named)
+  layout = Layout {
+    separator: header.separator,
+    width: header.named.size,
+    readings: [columns[:downforce], columns[:drag]],
+    note: columns.get(:note),
   }
 
+  (lines, unreadable) = read_lines(text, header.separator)
+  var bad_rows =
+    lines.filter_map(line => BadRow { number: line.number, reason: try fault_in(line, layout) })
+  if layout.swallows_a_run(header.cells) {
+    bad_rows.insert(0, BadRow { number: 1, reason: misplaced_quote })
+  }
+
+  if unreadable is some(number) { bad_rows.push(BadRow { number, reason: misplaced_quote }) }
   Cells { columns, lines, bad_rows }
 }
 
-// The column that each cell of the first row names, if any.
-fn header_of(text: Str, separator: csv.Separator) -> List<Column?> {
-  repaired = csv.repair(text, separator, csv.Leniency { quotes: :allow_bare })
-  var reader = csv.reader(repaired, separator)
+fn fault_in(line: Line, layout: Layout) -> Text? {
+  if layout.swallows_a_run(line.cells) { return misplaced_quote }
+  if layout.has_extra_cells(line.cells) { return "has more cells than the header" }
+  if layout.may_split_a_reading(line.cells) { return split_reading }
+  none
+}
+
+// Returns the rows under the header that aren't blank. If one can't be split into cells, they stop
+// there, and its number is returned too.
+fn read_lines(text: Str, separator: csv.Separator) -> (List<Line>, Int?) {
+  repaired = csv.repair(text, separator, leniency)
+  var reader = csv.reader(repaired, separator), lines = List<Line>()
+  _ = reader.next() catch _ { panic("the header has been read already") }
+  above_header = reader.row_number - 1
+  loop {
+    has_row = reader.next() catch _ { return (lines, reader.row_number - above_header) }
+    if not has_row { return (lines, none) }
+    if reader.row.all(cell => cell.is_blank()) { continue }
+    lines.push(Line { number: reader.row_number - above_header, cells: reader.row })
+  }
+}
+
+// The first row as one separator splits it, and the column that each cell names, if any.
+data Header { separator: csv.Separator, cells: List<Text>, named: List<Column?> }
+
+// Parts are split at semicolons too, so only the header shows what splits the cells.
+fn find_header(text: Str) -> Header {
+  headers = separators.map(separator => {
+    cells = first_row(text, separator)
+    Header { separator, cells, named: cells.map(column_named) }
+  })
+
+  headers.max_by(header => header.named.count(it => it is not none)) else panic("there are three")
+}
+
+fn column_named(name: Text) -> Column? {
+  Column.all.first_where(it => unicode.name_key(it.label) == unicode.name_key(name))
+}
+
+// A sheet can be long, so this stops once it's past a line with a word in it, and outside quotes.
+fn first_row(text: Str, separator: csv.Separator) -> List<Text> {
+  var repairer = csv.Repairer.new(separator, leniency, text.size), start = List<u8>()
+  for line in text.split_inclusive('\n') {
+    repairer.add(line, edit start)
+    if line.bytes.any(byte => byte.is_letter()) and not repairer.is_in_quotes() { break }
+  }
+
+  repairer.end(edit start)
+  var reader = csv.reader(start.utf8() else panic("only ASCII is repaired"), separator)
   _ = reader.next() catch _ { return [] }
-  reader.row.map(
-    name => Column.all.first_where(it => unicode.name_key(it.label) == unicode.name_key(name))
-  )
+  reader.row
 }
 
 fn find_columns(header: [Column?]) -> Map<Column, Size> {
@@ -91,17 +114,6 @@ fn find_columns(header: [Column?]) -> Map<Column, Size> {
   lacking = Column.all.filter(column => column.is_required and not columns.has(column))
   if not lacking.is_empty() { fail BadHeader.lacks(lacking) }
   columns
-}
-
-// A reading such as 400,5 would become two cells, and push a number into the column after the
-// readings. That's suspect if the row has outgrown the header, or as in a paste, if it's the note.
-fn may_split_a_reading(row: [Text], columns: Map<Column, Size>, width: Int) -> Bool {
-  readings = [columns[:downforce], columns[:drag]]
-  readings.any(at => may_run_on(row, at)) and readings.any(at => {
-    not readings.has(Size(at + 1))
-      and is_number(row.get(at + 1) else "")
-      and (row.size > width or (columns.get(:note) is some(note) and note == at + 1))
-  })
 }
 
 // This is blank if the sheet has no such column, or the row stops short of it. The export puts a '

@@ -35,6 +35,11 @@ test "blank rows count, and line breaks inside a cell don't" {
     == ["2: a|1|2", "5: b|3|"]
 }
 
+test "the header may have an inch mark or a line break, and come after blank lines" {
+  (opening, name) = (each("", "\u{feff}\r\n\n"), each(`Ride 1"`, "\"Ride\nheight\""))
+  expect rows_of("{opening}{name},parts,downforce,drag\n5,a,1,2") == ["2: a|1|2"]
+}
+
 test "an inch mark is part of its cell, but a quotation that never closes is bad" {
   expect rows_of("parts\tdownforce\tdrag\n1\" gurney\t400\t100") == ["2: 1\" gurney|400|100"]
   expect bad_numbers("parts,downforce,drag\na,1,2\n\n\"b,1,2\nc,1,2") == [4]

@@ -1,6 +1,6 @@
 // Logs a run sheet in a season. A row is logged only if its session has no run at its place yet.
 import ./evidence { Spot }
-import ./pasted { BadRow, read_reading }
+import ./row_checks { BadRow, read_reading }
 import ./roster { Roster }
 import ./season { Season }
 import ./sheet_reference { previous_reference, settle_reference, with_starting_car }

@@ -3,7 +3,7 @@
 import unicode { name_key }
 import ./family { ConfigId, Entry, baseline }
 import ./parts { Change }
-import ./pasted { BadRow }
+import ./row_checks { BadRow }
 import ./roster { Roster }
 import ./season { Season }
 import ./sheet_rows { Row, Sheet }

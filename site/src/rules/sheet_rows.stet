@@ -3,7 +3,7 @@ import time
 import unicode
 import ./config_draft { Spellings }
 import ./parts { Parts }
-import ./pasted { BadRow }
+import ./row_checks { BadRow }
 import ./runs { Session }
 import ./sheet_cells { Cells, Line }
 

@@ -1,6 +1,6 @@
 // A sheet may still list a session as one after it has been split. This divides its rows as the
 // runs were divided, so that those which moved aren't logged in the first half again.
-import ./pasted { BadRow }
+import ./row_checks { BadRow }
 import ./runs { Session }
 import ./sheet_rows { Sheet, SheetSession }
 import ./sheet_spec { covers, halves_cover, has_same_heading, is_logged_in_halves, rows_in_order }

@@ -6,7 +6,7 @@ import widgets/dialog
 import widgets/toasts
 import ../place
 import ../rules/config_draft { known_parts }
-import ../rules/pasted { BadRow }
+import ../rules/row_checks { BadRow }
 import ../rules/season { Refusal, Season }
 import ../rules/sheet_cells { BadHeader, Cells, Column, read_cells }
 import ../rules/sheet_lookalikes { Lookalikes }
