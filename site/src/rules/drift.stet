@@ -160,6 +160,11 @@ pub fn standings(session: Session, lens: Lens) -> List<Standing> {
   List.filled_by(session.runs.size, place => standing_of(session, place, lens))
 }
 
+// Whether a run is provisional depends only on the order of the runs, so any lens will do.
+pub fn count_provisional(session: Session) -> Int {
+  standings(session, Lens {}).count(standing => standing is :provisional(_))
+}
+
 // A test run's gain over the reference car, whether it's corrected or only rough.
 pub fn Standing.gain(self) -> Amount? {
   match self {

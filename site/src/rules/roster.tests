@@ -5,6 +5,7 @@ import ./fixtures { fit, new_season, twin_of }
 fn row_with(parts: [Text], name: Str = "", parent: Str = "", area: Str = "") -> Row {
   Row {
     number: 2,
+    date: none,
     name,
     parts: Set.of(parts + ["old wing", "floor"]),
     downforce: "400",

@@ -1,17 +1,17 @@
 // What importing a sheet would do to a season.
 import time
 import ./config_draft { known_parts }
-import ./drift
+import ./drift { count_provisional }
 import ./family { ConfigId, Entry, baseline }
-import ./lens { Lens }
 import ./parts { Parts }
 import ./runs { Session, SessionId }
 import ./season { Season }
 import ./sheet_import { import_sheet }
-import ./sheet_lookalikes { Lookalikes, find_lookalikes }
+import ./sheet_lookalikes { Lookalikes, find_lookalikes, find_repeated_session }
 import ./sheet_rows { Sheet }
 import ./sheet_spec { is_logged_in_halves }
 import ./sheet_splits { follow_splits }
+import ./sheet_tally { Tally, tally_rows }
 
 // `logged_runs` counts the sheet's rows that are logged already. `provisional_runs` is of the whole
 // session as it will stand, since a new reference run can settle an old run.
@@ -23,7 +23,6 @@ pub data SessionPreview {
   new_runs: Int,
   logged_runs: Int,
   provisional_runs: Int,
-  // A logged session that this new one seems to repeat, as it would if that had been renamed.
   seems_to_repeat: Session?,
 }
 
@@ -46,42 +45,32 @@ pub fn preview_of(before: Season, sheet: Sheet) -> Preview {
 
   followed = follow_splits(sheet, before.sessions)
   after = import_sheet(before, followed)
-  sessions = followed.sessions.map(listed => {
-    index = listed.index_in(after.sessions) else panic("each of the sheet's sessions is logged")
-    session = after.sessions[index]
-    new_runs = session.runs.size - (before.sessions.get(index)?.runs.size else 0)
-    SessionPreview {
-      id: session.id,
-      title: session.title,
-      date: session.date,
-      reference: session.reference,
-      new_runs,
-      logged_runs: listed.rows.size - new_runs,
-      provisional_runs: drift.standings(session, Lens {}).count(it => it is :provisional(_)),
-      seems_to_repeat: before.sessions.first_where(
-        other => index >= before.sessions.size and begin_alike(session, other)
-      ),
-    }
-  })
-
+  tallies = tally_rows(followed, before, after)
   start = after.family.entry(baseline)
   Preview {
     before,
     after,
-    sessions,
-    lookalikes: find_lookalikes(sheet, followed, before, after),
+    sessions: tallies.map(tally => preview_session(tally, before, after)),
+    lookalikes: find_lookalikes(tallies, before.sessions, after.family),
     starting_car: if start != before.family.entry(baseline) { start } else { none },
     new_configs: after.family.entries().filter(entry => not before.family.has(entry.id)),
     new_parts: known_parts(after.family).difference(known_parts(before.family)),
   }
 }
 
-// Whether two sessions have the same cars and readings, for as long as the shorter one lasts.
-fn begin_alike(one: Session, other: Session) -> Bool {
-  count = min(one.runs.size, other.runs.size)
-  count > 0
-    and one.runs[..count].map(run => (run.config, run.downforce, run.drag))
-      == other.runs[..count].map(run => (run.config, run.downforce, run.drag))
+fn preview_session(tally: Tally, before: Season, after: Season) -> SessionPreview {
+  session = after.sessions[tally.index]
+  is_new = tally.index >= before.sessions.size
+  SessionPreview {
+    id: session.id,
+    title: session.title,
+    date: session.date,
+    reference: session.reference,
+    new_runs: tally.new_runs.size,
+    logged_runs: tally.logged,
+    provisional_runs: count_provisional(session),
+    seems_to_repeat: if is_new { find_repeated_session(session, before.sessions) } else { none },
+  }
 }
 
 pub fn Preview.new_runs(self) -> Int { @sessions.sum(session => session.new_runs) }

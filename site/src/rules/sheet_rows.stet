@@ -11,6 +11,8 @@ import ./sheet_cells { Cells, Line }
 // what they mean depends on what's logged.
 pub data Row {
   number: Int,
+  // This stays the row's own, even if it goes to a split session's half that has another date.
+  date: time.Date?,
   name: Text,
   parts: Parts,
   downforce: Text,
@@ -43,7 +45,6 @@ pub fn read_sheet(cells: Cells, title: Str, date: time.Date?, known: Parts) -> S
   // were left out, the sound rows after it might be reported too.
   var strays = List<(Text, Row)>()
   for line in cells.lines {
-    row = read_row(cells, line, edit spellings)
     row_title = if cells.columns.has(:session) {
       cells.get(line, :session)
     } else {
@@ -52,6 +53,7 @@ pub fn read_sheet(cells: Cells, title: Str, date: time.Date?, known: Parts) -> S
 
     typed_date = cells.get(line, :date)
     row_date = if cells.columns.has(:date) { time.Date.parse(typed_date) } else { date }
+    row = read_row(cells, line, row_date, edit spellings)
 
     if row_date is some(day) and not row_title.is_empty() {
       rows = strays.filter(stray => stray.0 == row_title).map(stray => stray.1) + [row]
@@ -97,9 +99,10 @@ fn Sheet.add(edit self, take more: SheetSession) {
   }
 }
 
-fn read_row(cells: Cells, line: Line, edit spellings: Spellings) -> Row {
+fn read_row(cells: Cells, line: Line, date: time.Date?, edit spellings: Spellings) -> Row {
   Row {
     number: line.number,
+    date,
     name: cells.get(line, :configuration),
     parts: spellings.respell(cells.get(line, :parts).split(';').list().map(part => Text(part))),
     downforce: cells.get(line, :downforce),

@@ -2,7 +2,7 @@
 import icons { Icon }
 import locale
 import ../place
-import ../rules/drift
+import ../rules/drift { count_provisional }
 import ../rules/runs { Session }
 import ../state
 import ./drift_chart { DriftChart }
@@ -11,10 +11,6 @@ import ./paste_dialog { PasteDialog }
 import ./run_form { RunForm }
 import ./run_table { RunTable }
 import ./session_dialog { edit_session, start_session }
-
-fn count_provisional(session: Session) -> Int {
-  drift.standings(session, state.lens).count(standing => standing is :provisional(_))
-}
 
 pub view LogScreen() {
   sessions = state.season.sessions
