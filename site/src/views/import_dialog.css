@@ -1,5 +1,6 @@
 .import { width: 50rem; padding-block-end: 0 }
 form { grid-template-columns: minmax(0, 1fr) }
+.fields { display: contents }
 textarea { field-sizing: fixed; height: 7.5rem; white-space: pre }
 .bad-rows { margin: 0; padding: 0; list-style: none; overflow-wrap: anywhere }
 .said-new { flex: 1 0 100% }

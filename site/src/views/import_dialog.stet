@@ -98,13 +98,16 @@ view ImportForm() {
   live outcome = outcome_of(@source, @title, @date, state.season)
   live can_import = @outcome is :ready(preview) and preview.can_import(@said_new)
 
+  // Opening a file does this, and so does any field's input, which bubbles up to their box.
+  fn clear_tick() { @said_new = [] }
+
   action open(files: List<File>) {
     queue if running
 
     file = files.first() else return
     contents = await Files.read_text(file)
     @text = contents else ""
-    @said_new = []
+    clear_tick()
     @problem = if contents is none {
       "{Files.name(file)} couldn't be read. Save it as a CSV file in UTF-8."
     } else {
@@ -119,45 +122,44 @@ view ImportForm() {
   <dialog.AlertDialog class="import" aria-label="Import a sheet" on.close={@is_open = false}>
     <form on.submit={submit() catch refusal { @problem = refusal.message }}>
       <h2>"Import a sheet"</h2>
-      <uploads.DropZone class="stack" on.files={open(value)}>
-        <label>
-          "Sheet"
-          <textarea
-            spellcheck="false"
-            placeholder="Parts, Downforce, Drag\nNose; Wing 1, 340.25, 98.10"
-            value={edit @text}
-            on.input={
-              @problem = none
-              @said_new = []
+      <div class="fields" on.input={clear_tick()}>
+        <uploads.DropZone class="stack" on.files={open(value)}>
+          <label>
+            "Sheet"
+            <textarea
+              spellcheck="false"
+              placeholder="Parts, Downforce, Drag\nNose; Wing 1, 340.25, 98.10"
+              value={edit @text}
+              on.input={@problem = none}
+            ></textarea>
+            <small>
+              "Paste it with its header row. It needs Parts (the car's whole list, with semicolons between), Downforce and Drag. "
+              "It may have Session, Date, Configuration, Reference car, Parent, Area, Standing and Note."
+            </small>
+          </label>
+          <div class="row">
+            <uploads.FileButton
+              accept=".csv,.tsv,.txt,text/csv"
+              multiple={false}
+              on.files={open(value)}
+            >
+              "Choose a CSV file"
+            </uploads.FileButton>
+          </div>
+        </uploads.DropZone>
+        if @source.lacks(:session) or @source.lacks(:date) {
+          <div class="pair">
+            if @source.lacks(:session) {
+              <label>
+                "Session" <input autocomplete="off" value={edit @title}/>
+              </label>
             }
-          ></textarea>
-          <small>
-            "Paste it with its header row. It needs Parts (the car's whole list, with semicolons between), Downforce and Drag. "
-            "It may have Session, Date, Configuration, Reference car, Parent, Area, Standing and Note."
-          </small>
-        </label>
-        <div class="row">
-          <uploads.FileButton
-            accept=".csv,.tsv,.txt,text/csv"
-            multiple={false}
-            on.files={open(value)}
-          >
-            "Choose a CSV file"
-          </uploads.FileButton>
-        </div>
-      </uploads.DropZone>
-      if @source.lacks(:session) or @source.lacks(:date) {
-        <div class="pair">
-          if @source.lacks(:session) {
-            <label>
-              "Session" <input autocomplete="off" value={edit @title} on.input={@said_new = []}/>
-            </label>
-          }
-          if @source.lacks(:date) {
-            <label>"Date" <input type="date" value={edit @date} on.input={@said_new = []}/></label>
-          }
-        </div>
-      }
+            if @source.lacks(:date) {
+              <label>"Date" <input type="date" value={edit @date}/></label>
+            }
+          </div>
+        }
+      </div>
       <ProblemNote problem={@problem}/>
       match @outcome {
         :waiting(hint) => <p class="muted hint">{hint}</p>
