@@ -1,6 +1,6 @@
 // A decision is a change that's either on today's car or could go on it, with all its trials.
 import ./combinations { Combination }
-import ./family { ConfigId, Entry, Family }
+import ./family { Area, ConfigId, Entry, Family }
 import ./parts { Change, Parts }
 import ./trials { Trials }
 
@@ -8,64 +8,77 @@ import ./trials { Trials }
 pub data Trial { config: ConfigId, is_undoing: Bool }
 
 // `first` is where the change was first logged.
-pub data Decision { first: Entry, trials: List<Trial>, is_adopted: Bool }
-
-// A change that a later one has replaced is no longer a decision, and a combination of several is
-// left to its members.
-pub fn list_decisions(
-  family: Family,
-  current: ConfigId,
-  combinations: [Combination],
-) -> List<Decision> {
-  today = family.config(current).parts
-  adopted = family.lineage(current).map(id => family.entry(id).change)
-  bundles = Set.of(combinations.filter(found => found.members.size > 1).map(found => found.config))
-  var decisions = List<Decision>()
-  for entry in family.entries() {
-    if entry.parent is none { continue }
-
-    // Any later trial of a decision counts, even one that wouldn't be a decision by itself.
-    if decisions.find_where(known => known.is_about(entry.change)) is some(index) {
-      is_undoing = not entry.change.same_as(decisions[index].first.change)
-      decisions[index].trials.push(Trial { config: entry.id, is_undoing })
-      continue
-    }
-
-    is_adopted = entry.change.is_made_on(today)
-    is_available =
-      entry.change.fits(today) and not adopted.any(step => replaces(step, entry.change))
-    if (is_adopted or is_available) and not bundles.has(entry.id) {
-      trials: List<Trial> = [Trial { config: entry.id, is_undoing: false }]
-      decisions.push(Decision { first: entry, trials, is_adopted })
-    }
-  }
-
-  decisions
+pub data Decision {
+  first: Entry,
+  is_adopted: Bool,
+  trials: List<Trial> = [],
+  // How it counts toward other decisions' ages, going by the first of its trials that's no package.
+  // A package doesn't count, since its members already do.
+  counted_as: Counted? = none,
 }
 
-// A combination is a decision by itself too if its own trial is a real gain, and it could go on
-// today's car. It's the decision that it would be if its parts had never been tried alone, so it
-// takes the place of any that's about the same change.
-pub fn with_winning_packages(
-  take decisions: List<Decision>,
+pub data Counted { change: Change, area: Area, is_adopted: Bool }
+
+// A change that a later one has replaced is no longer a decision. A package, which is a combination
+// of several members, is left to them unless it has won. It's then the decision that it would be if
+// its parts had never been tried alone.
+pub fn list_decisions(
   family: Family,
   current: ConfigId,
   combinations: [Combination],
   trials: Trials,
 ) -> List<Decision> {
-  winners = combinations
-    .filter(found => {
-      found.members.size > 1
-        and trials.finding(found.config)?.verdict == :gain
-        and family.entry(found.config).change.fits(family.config(current).parts)
-    })
-    .map(found => found.config)
-  if winners.is_empty() { return decisions }
+  today = family.config(current).parts
+  adopted = family.lineage(current).map(id => family.entry(id).change)
+  packages = Set.of(combinations.filter(found => found.members.size > 1).map(found => found.config))
+  winners = packages.filter(id => has_won(family.entry(id), today, trials))
+  entries = family.entries()[1..]
+  var decisions = List<Decision>()
+  for at, entry in entries {
+    is_package = packages.has(entry.id)
+    is_adopted = entry.change.is_made_on(today)
+    is_open = is_adopted or could_go_on(entry.change, today, adopted)
 
-  packages = list_decisions(family, current, [])
-    .filter(decision => decision.trials.any(trial => winners.has(trial.config)))
-  decisions.retain(other => not packages.any(package => package.is_about(other.first.change)))
-  (decisions + packages).sorted_by(decision => decision.first.id)
+    // Any later trial of a decision counts, even one that wouldn't be a decision by itself.
+    index = decisions.find_where(known => are_one_decision(known.first.change, entry.change)) else {
+      if not is_open or (is_package and not wins_among(entries[at..], entry.change, winners)) {
+        continue
+      }
+
+      decisions.push(Decision { first: entry, is_adopted })
+      decisions.size - 1
+    }
+
+    edit decision = decisions[index]
+    decision.trials.push(Trial {
+      config: entry.id,
+      is_undoing: entry.change.undoes(decision.first.change),
+    })
+
+    if is_open and not is_package and decision.counted_as is none {
+      decision.counted_as = Counted { change: entry.change, area: entry.area, is_adopted }
+    }
+  }
+
+  // The order decides ties in Retests. Sorting changes it only if a file was reordered by hand.
+  if not winners.is_empty() { decisions.sort_by(decision => decision.first.id) }
+  decisions
+}
+
+// A package has won if its own trial is a real gain, and its change fits today's car.
+fn has_won(package: Entry, today: Parts, trials: Trials) -> Bool {
+  trials.finding(package.id)?.verdict == :gain and package.change.fits(today)
+}
+
+// Whether any of these entries is a winning package that makes the change, or undoes it.
+fn wins_among(entries: [Entry], change: Change, winners: Set<ConfigId>) -> Bool {
+  entries.any(entry => winners.has(entry.id) and are_one_decision(entry.change, change))
+}
+
+fn are_one_decision(one: Change, other: Change) -> Bool { one.same_as(other) or one.undoes(other) }
+
+fn could_go_on(change: Change, today: Parts, adopted: [Change]) -> Bool {
+  change.fits(today) and not adopted.any(step => replaces(step, change))
 }
 
 // Whether `later` swapped a part that `earlier` fitted for some new one.
@@ -73,18 +86,15 @@ fn replaces(later: Change, earlier: Change) -> Bool {
   later.removed.has_any(earlier.fitted) and not earlier.removed.has_all(later.fitted)
 }
 
-fn Decision.is_about(self, change: Change) -> Bool {
-  own = @first.change
-  (own.removed.same_as(change.removed) and own.fitted.same_as(change.fitted))
-    or (own.removed.same_as(change.fitted) and own.fitted.same_as(change.removed))
-}
-
 // What to do to today's car to try the decision the other way.
 pub fn Decision.reversal(self) -> Change {
   if @is_adopted { @first.change.reversed() } else { @first.change }
 }
 
-// Whether a car that had these parts differed from today's in this decision.
-pub fn Decision.was_different_on(self, parts: Parts) -> Bool {
-  @first.change.is_made_on(parts) != @is_adopted
+// The area of each decision in which a car with these parts differed from today's.
+pub fn areas_that_differ(decisions: [Decision], parts: Parts) -> List<Area> {
+  decisions.filter_map(decision => {
+    counted = try decision.counted_as
+    if counted.change.is_made_on(parts) != counted.is_adopted { counted.area } else { none }
+  })
 }

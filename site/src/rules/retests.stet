@@ -1,6 +1,6 @@
 // Ranks old decisions by how much reversing each could win, and how much the car has changed since.
 import ./combinations { Combination }
-import ./decisions { Decision, Trial, list_decisions, with_winning_packages }
+import ./decisions { Decision, Trial, areas_that_differ, list_decisions }
 import ./family { Area, ConfigId, Family }
 import ./parts { Change }
 import ./runs { Amount }
@@ -59,82 +59,77 @@ pub fn rank_retests(
     if retest.step_to_rerun is some(step) { season.family.lineage(season.current).has(step) }
   }
 
-  family = season.family
-  branch = family.lineage(season.current)
-  decisions = list_decisions(family, season.current, combinations)
-  losses = combinations
-    .filter(
-      found => found.outcome() == :vanished and not found.is_undoing and branch.has(found.config)
-    )
-    .map(found => loss_of(found, combinations))
-
-  // Ages are counted in `decisions`, since a package's members already count for it.
-  var retests = List<Retest>()
-  for decision in with_winning_packages(decisions, family, season.current, combinations, trials) {
-    trial = best_trial(decision, decisions, family, trials)
-    finding = trials.finding(trial.config)
-      .map(found => if trial.is_undoing { found.reversed() } else { found })
-    loss = if decision.is_adopted {
-      loss_involving(decision, family.lineage(trial.config), losses)
-    } else {
-      none
-    }
-
-    since = areas_changed_since(trial, decision, decisions, family)
-
-    // No step made just this change if it was left off, or went on as part of a larger one.
-    step = branch[1..].last_where(
-      id => decision.is_adopted and family.entry(id).change.same_as(decision.first.change)
-    )
-    retest = Retest {
-      config: decision.first.id,
-      is_adopted: decision.is_adopted,
-      reversal: decision.reversal(),
-      finding,
-      vanished_in: loss?.config,
-      step_to_rerun: if is_on_trust(finding) { step } else { none },
-      stake: stake_of(decision.is_adopted, finding, scatter) + (loss?.shortfall else 0),
-      changes_since: since.size,
-      changes_nearby: since.count(area => area == decision.first.area and area != :several),
-    }
-
-    if retest.is_worthwhile() { retests.push(retest) }
+  branch = season.family.lineage(season.current)
+  history = History {
+    family: season.family,
+    trials,
+    scatter,
+    steps: branch[1..],
+    decisions: list_decisions(season.family, season.current, combinations, trials),
+    losses: losses_along(branch, combinations),
   }
 
-  retests.sorted_by(retest => -retest.priority())
+  history.decisions
+    .map(decision => history.retest_of(decision))
+    .filter(retest => retest.is_worthwhile())
+    .sorted_by(retest => -retest.priority())
+}
+
+// What each decision is weighed against. `steps` is the adopted branch, after the starting car.
+data History {
+  family: read Family,
+  trials: read Trials,
+  scatter: Amount?,
+  steps: [ConfigId],
+  decisions: List<Decision>,
+  losses: List<Loss>,
+}
+
+fn History.retest_of(self, decision: Decision) -> Retest {
+  trial = @best_trial(decision)
+  finding = @finding_of(trial)
+  loss = @loss_involving(decision, trial)
+  since = @areas_changed_since(decision, trial)
+  Retest {
+    config: decision.first.id,
+    is_adopted: decision.is_adopted,
+    reversal: decision.reversal(),
+    finding,
+    vanished_in: loss?.config,
+    step_to_rerun: if is_on_trust(finding) { @step_that_made(decision) } else { none },
+    stake: stake_of(decision.is_adopted, finding, @scatter) + (loss?.shortfall else 0),
+    changes_since: since.size,
+    changes_nearby: since.count(area => area == decision.first.area and area != :several),
+  }
 }
 
 // The settled trial whose car was most like today's, or else the first that measured anything.
-fn best_trial(decision: Decision, decisions: [Decision], family: Family, trials: Trials) -> Trial {
-  settled = decision.trials.filter(trial => trials.settled(trial.config) is not none)
-  nearest = settled.min_by(
-    trial => (areas_changed_since(trial, decision, decisions, family).size, -trial.config)
-  )
-  nearest
-    else decision.trials.first_where(trial => trials.finding(trial.config) is not none)
+fn History.best_trial(self, decision: Decision) -> Trial {
+  settled = decision.trials.filter(trial => @trials.settled(trial.config) is not none)
+  settled.min_by(trial => (@areas_changed_since(decision, trial).size, -trial.config))
+    else decision.trials.first_where(trial => @trials.finding(trial.config) is not none)
     else decision.trials[0]
 }
 
-// The area of each other decision in which the trial's car differed from today's.
-fn areas_changed_since(
-  trial: Trial,
-  decision: Decision,
-  decisions: [Decision],
-  family: Family,
-) -> List<Area> {
-  // A trial has two cars. The one that differs from today's in this decision would seem to differ
-  // in any other that shares a part with it.
-  parent = family.entry(trial.config).parent else panic("the baseline is no trial")
-  parts =
-    family.config(if decision.is_adopted != trial.is_undoing { trial.config } else { parent }).parts
-  var areas = List<Area>()
-  for other in decisions {
-    if other.first.id != decision.first.id and other.was_different_on(parts) {
-      areas.push(other.first.area)
-    }
-  }
+// What the trial says of the decision's change, made forwards.
+fn History.finding_of(self, trial: Trial) -> Finding? {
+  found = try @trials.finding(trial.config)
+  if trial.is_undoing { found.reversed() } else { found }
+}
 
-  areas
+// The area of each other decision in which the trial's car differed from today's.
+fn History.areas_changed_since(self, decision: Decision, trial: Trial) -> List<Area> {
+  // A trial has two cars, and this takes the one that agrees with today's in this decision. The
+  // other would seem to differ in any decision that shares a part with it.
+  parent = @family.entry(trial.config).parent else panic("the baseline is no trial")
+  car = if decision.is_adopted != trial.is_undoing { trial.config } else { parent }
+  areas_that_differ(@decisions, @family.config(car).parts)
+}
+
+// No step made just this change if it was left off, or went on as part of a larger one.
+fn History.step_that_made(self, decision: Decision) -> ConfigId? {
+  if not decision.is_adopted { return none }
+  @steps.last_where(id => @family.entry(id).change.same_as(decision.first.change))
 }
 
 // What reversing was measured to win, plus twice the scatter for what the measurement may have
@@ -146,7 +141,16 @@ fn stake_of(is_adopted: Bool, finding: Finding?, season_scatter: Amount?) -> Amo
   if is_adopted { margin - found.gain } else { margin + found.gain }
 }
 
+// An adopted combination that lost some of its gain.
 data Loss { config: ConfigId, shortfall: Amount, suspects: List<ConfigId> }
+
+fn losses_along(branch: [ConfigId], combinations: [Combination]) -> List<Loss> {
+  combinations
+    .filter(
+      found => found.outcome() == :vanished and not found.is_undoing and branch.has(found.config)
+    )
+    .map(found => loss_of(found, combinations))
+}
 
 // A member may be made of swaps in a row. It's then no decision, so its own members stand for it.
 fn loss_of(lost: Combination, combinations: [Combination]) -> Loss {
@@ -159,11 +163,12 @@ fn loss_of(lost: Combination, combinations: [Combination]) -> Loss {
 
 // Nothing says which member lost its gain, so each is suspected of the whole shortfall. That ends
 // once its best trial is of a car that descends from the combination.
-fn loss_involving(decision: Decision, trial_lineage: [ConfigId], losses: [Loss]) -> Loss? {
+fn History.loss_involving(self, decision: Decision, best: Trial) -> Loss? {
+  if not decision.is_adopted { return none }
   configs = decision.trials.filter(trial => not trial.is_undoing).map(trial => trial.config)
-  losses.first_where(
-    loss => loss.suspects.any(suspect => configs.has(suspect))
-      and not trial_lineage.has(loss.config)
+  line = @family.lineage(best.config)
+  @losses.first_where(
+    loss => loss.suspects.any(suspect => configs.has(suspect)) and not line.has(loss.config)
   )
 }
 
