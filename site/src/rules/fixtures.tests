@@ -1,4 +1,11 @@
-// Shorthand for building small seasons in tests.
+// Shorthand for building small seasons in tests. There are two ways to add a car.
+//
+// - By id, with fit, take_off and try_out, when a test logs its own sessions or checks answers that
+//   hold ids. Each returns the new car's id, and makes up its name.
+// - By name, with build and adopt_named, when a test swaps parts or reads names off the page. One
+//   line is then one row of a table of trials. These start from wing_season or three_wings.
+//
+// A test that only needs a row of adopted steps can use advance, on any season.
 import time
 import ./family { Area, ConfigId, Entry }
 import ./parts { Change, Parts }
@@ -7,6 +14,72 @@ import ./lens { Lens }
 import ./runs { Amount, Reading, SessionId }
 import ./trials { Trials, run_trials }
 import ./season { Season, Settings }
+
+// For any season
+
+// Logs a session from each run's configuration and downforce. Every run's drag is 100.
+pub fn log_session(
+  edit season: Season,
+  reference: ConfigId,
+  runs: [(ConfigId, Reading)],
+) -> ignorable SessionId {
+  date = time.Date.of(2027, 1, 4) else panic("that's a date")
+  session = season.add_session("Session", date, reference)
+  for (config, downforce) in runs { _ = season.log_run(session, config, downforce, 100) }
+  session
+}
+
+// Logs a session in which `config` scores `gain` over `reference`, twice and 0.10 apart. If every
+// session is one of these, the scatter is 0.10 too.
+pub fn measure(edit season: Season, reference: ConfigId, config: ConfigId, gain: Amount) {
+  log_session(edit season, reference, [
+    (reference, 400),
+    (config, 399.95 + gain),
+    (config, 400.05 + gain),
+    (reference, 400),
+  ])
+}
+
+// Splits at the run with this label, so (2, 6) is run 2.06.
+pub fn split_at(edit season: Season, session: Int, run: Int) {
+  _ = season.split_session(copy season.sessions[session - 1].runs[run - 1].id)
+}
+
+pub fn rename_session(edit season: Season, index: Size, title: Str) {
+  was = copy season.sessions[index]
+  season.amend_session(was, title, was.date, was.reference)
+}
+
+// Puts every configuration in one area, which doubles the weight that each adds to a retest.
+pub fn set_every_area(edit season: Season, area: Area) {
+  for entry in season.family.entries() { season.amend_config(entry, Entry { ..entry, area }) }
+}
+
+// Tries a change such as "-W1 +W2" on today's car, and adopts it.
+pub fn advance(
+  edit season: Season,
+  change: Str,
+  gain: Amount,
+  area: Area = :several,
+) -> ignorable ConfigId {
+  (today, name) = (season.current, "Car {season.family.configs.size}")
+  config = season.add_config(name, today, change_of(change), area)
+  measure(edit season, today, config, gain)
+  season.adopt(config)
+  config
+}
+
+fn change_of(written: Str) -> Change {
+  words = written.words().list()
+  Change {
+    removed: Parts.of(words.filter_map(word => Text(try word.strip_prefix("-")))),
+    fitted: Parts.of(words.filter_map(word => Text(try word.strip_prefix("+")))),
+  }
+}
+
+pub fn trials_of(season: Season) -> Trials { run_trials(season.family, gather(season, Lens {})) }
+
+// By id
 
 pub fn new_season() -> Season {
   Season(Settings { title: "Test season" }, "Launch", Parts.of(["old wing", "floor"]))
@@ -35,34 +108,6 @@ pub fn twin_of(edit season: Season, config: ConfigId) -> ConfigId {
   season.add_config("Twin {season.family.configs.size}", parent, entry.change, entry.area)
 }
 
-// Logs a session from each run's configuration and downforce. Every run's drag is 100.
-pub fn log_session(
-  edit season: Season,
-  reference: ConfigId,
-  runs: [(ConfigId, Reading)],
-) -> ignorable SessionId {
-  date = time.Date.of(2027, 1, 4) else panic("that's a date")
-  session = season.add_session("Session", date, reference)
-  for (config, downforce) in runs { _ = season.log_run(session, config, downforce, 100) }
-  session
-}
-
-// Splits at the run with this label, so (2, 6) is run 2.06.
-pub fn split_at(edit season: Season, session: Int, run: Int) {
-  _ = season.split_session(copy season.sessions[session - 1].runs[run - 1].id)
-}
-
-// Logs a session in which `config` scores `gain` over `reference`, twice and 0.10 apart. If every
-// session is one of these, the scatter is 0.10 too.
-pub fn measure(edit season: Season, reference: ConfigId, config: ConfigId, gain: Amount) {
-  log_session(edit season, reference, [
-    (reference, 400),
-    (config, 399.95 + gain),
-    (config, 400.05 + gain),
-    (reference, 400),
-  ])
-}
-
 // Fits these parts to `parent`, and measures them against it.
 pub fn try_out(
   edit season: Season,
@@ -76,7 +121,7 @@ pub fn try_out(
   config
 }
 
-pub fn trials_of(season: Season) -> Trials { run_trials(season.family, gather(season, Lens {})) }
+// By name
 
 // A season whose starting car is Base, with a nose and the first of several wings.
 pub fn wing_season() -> Season {
@@ -90,11 +135,8 @@ pub fn car(season: Season, name: Str) -> ConfigId {
 // Adds a configuration whose change is written as in "-W1 +W2". If it's given a gain, it's tried on
 // its parent.
 pub fn build(edit season: Season, name: Str, parent: Str, change: Str, gain: Amount? = none) {
-  words = change.words().list()
-  removed = Parts.of(words.filter_map(word => Text(try word.strip_prefix("-"))))
-  fitted = Parts.of(words.filter_map(word => Text(try word.strip_prefix("+"))))
   base = car(season, parent)
-  config = season.add_config(name, base, Change { removed, fitted }, :several)
+  config = season.add_config(name, base, change_of(change), :several)
   if gain is some(amount) { measure(edit season, base, config, amount) }
 }
 
@@ -112,9 +154,4 @@ pub fn three_wings() -> Season {
   build(edit season, "W3", "W2", "-W2 +W3", gain: 1)
   build(edit season, "Fin", "Base", "+Fin", gain: 1)
   season
-}
-
-// Puts every configuration in one area, which doubles the weight that each adds to a retest.
-pub fn set_every_area(edit season: Season, area: Area) {
-  for entry in season.family.entries() { season.amend_config(entry, Entry { ..entry, area }) }
 }

@@ -1,5 +1,5 @@
 import ./family { baseline }
-import ./fixtures { adopt_named, build, log_session, three_wings, wing_season }
+import ./fixtures { adopt_named, advance, build, log_session, three_wings, wing_season }
 import ./ledger { ledger_of, promised_in }
 import ./season { Season }
 
@@ -8,13 +8,6 @@ type Part = fin | vane | flap | tab
 // A step fits those of its parts that are off the car, or else takes off those that are on it.
 data Move { is_fitting: Bool, parts: [Part; 3], gain: i8 }
 type Moves = List<Move> where it.size <= 8
-
-// Tries a change on today's car, and adopts it.
-fn advance(edit season: Season, change: Str, gain: Amount) {
-  name = "Car {season.family.configs.size}"
-  build(edit season, name, Text(season.family.name(season.current)), change, gain: gain)
-  adopt_named(edit season, name)
-}
 
 // The move's change to today's car, which is blank if there's nothing to do.
 fn Move.change_on(self, season: Season) -> Text {

@@ -1,7 +1,8 @@
 import ./analysis { analyze }
 import ./family { baseline }
 import ./fixtures {
-  adopt_named, build, fit, log_session, measure, new_season, take_off, three_wings, try_out,
+  adopt_named, advance, build, fit, log_session, measure, new_season, take_off, three_wings,
+  try_out,
 }
 import ./lens { Lens }
 
@@ -10,24 +11,13 @@ fn listed(season: Season) -> List<Text> {
     .map(retest => "{retest.config}: {retest.reason()}, {retest.stake}, {retest.priority()}")
 }
 
-fn adopt(
-  edit season: Season,
-  part: Str,
-  gain: Amount,
-  area: Area = :several,
-) -> ignorable ConfigId {
-  config = try_out(edit season, season.current, [part], gain, area: area)
-  season.adopt(config)
-  config
-}
-
 test "doubtful decisions are named, and clear ones are left alone" {
   var season = new_season()
-  adopt(edit season, "sure", 2)
-  lucky = adopt(edit season, "lucky", 0.04)
+  advance(edit season, "+sure", 2)
+  lucky = advance(edit season, "+lucky", 0.04)
   try_out(edit season, season.current, ["dud"], -2)
   shelved = try_out(edit season, season.current, ["shelved"], 0.6)
-  adopt(edit season, "latest", 0.04)
+  advance(edit season, "+latest", 0.04)
   expect listed(season) == [
     "{shelved}: Left off despite a real gain, 0.80, 1.00",
     "{lucky}: Adopted on a result within scatter, 0.16, 0.20",
@@ -38,7 +28,7 @@ test "a later change in the same area counts double" {
   var season = new_season()
   wing = try_out(edit season, baseline, ["flap"], 0, area: :rear_wing)
   floor = try_out(edit season, baseline, ["fence"], 0, area: :floor)
-  adopt(edit season, "edge", 2, area: :floor)
+  advance(edit season, "+edge", 2, area: :floor)
   expect listed(season) == [
     "{floor}: Left off on a result within scatter, 0.20, 0.30",
     "{wing}: Left off on a result within scatter, 0.20, 0.25",
@@ -59,8 +49,8 @@ test "the members of an adopted combination are suspected of its shortfall" {
 
 test "a retest on today's car settles a decision, but only once it's bracketed" {
   var season = new_season()
-  lucky = adopt(edit season, "lucky", 0.04)
-  today = adopt(edit season, "sure", 2)
+  lucky = advance(edit season, "+lucky", 0.04)
+  today = advance(edit season, "+sure", 2)
   bare = take_off(edit season, today, ["lucky"])
   log_session(edit season, today, [(today, 400), (bare, 400)])
   expect listed(season) == ["{lucky}: Adopted on a result within scatter, 0.16, 0.20"]
@@ -68,13 +58,13 @@ test "a retest on today's car settles a decision, but only once it's bracketed" 
   expect listed(season).is_empty()
 
   // The retest is the best evidence from now on, and it says that the part costs 0.05.
-  adopt(edit season, "next", 2)
+  advance(edit season, "+next", 2)
   expect listed(season) == ["{lucky}: Adopted on a result within scatter, 0.25, 0.31"]
 }
 
 test "a change adopted on trust is named at once" {
   var season = new_season()
-  today = adopt(edit season, "sure", 2)
+  today = advance(edit season, "+sure", 2)
   hasty = fit(edit season, today, ["hasty"])
   log_session(edit season, today, [(today, 400), (hasty, 401)])
   blind = fit(edit season, hasty, ["blind"])
@@ -87,7 +77,7 @@ test "a change adopted on trust is named at once" {
 
 test "a part that has since been replaced isn't worth retesting" {
   var season = new_season()
-  lucky = adopt(edit season, "lucky", 0.04)
+  lucky = advance(edit season, "+lucky", 0.04)
   swap = Change { removed: Set.of(["lucky"]), fitted: Set.of(["better"]) }
   better = season.add_config("Better", lucky, swap, :floor)
   measure(edit season, lucky, better, 2)
@@ -101,15 +91,15 @@ test "a combination that wasn't adopted casts no suspicion" {
   try_out(edit season, baseline, ["fence"], -1)
   try_out(edit season, baseline, ["fence", "fin"], -3)
   season.adopt(fin)
-  adopt(edit season, "sure", 2)
+  advance(edit season, "+sure", 2)
   expect listed(season).is_empty()
 }
 
 test "a real loss that was adopted, and a gain that only just beat the scatter, are named" {
   var season = new_season()
-  costly = adopt(edit season, "costly", -0.5)
-  thin = adopt(edit season, "thin", 0.15)
-  adopt(edit season, "sure", 2)
+  costly = advance(edit season, "+costly", -0.5)
+  thin = advance(edit season, "+thin", 0.15)
+  advance(edit season, "+sure", 2)
   expect listed(season) == [
     "{costly}: Adopted at a real loss, 0.70, 1.05",
     "{thin}: Adopted on a thin margin, 0.05, 0.06",
@@ -135,31 +125,31 @@ test "a part whose own repeats disagree has twice their scatter at stake" {
   shaky = fit(edit season, baseline, ["shaky"])
   log_session(edit season, baseline, [(baseline, 400), (shaky, 400), (shaky, 401), (baseline, 400)])
   season.adopt(shaky)
-  adopt(edit season, "sure", 4)
+  advance(edit season, "+sure", 4)
   expect listed(season) == ["{shaky}: Adopted on a result within scatter, 1.50, 1.88"]
 }
 
 test "parts that were cheap to take off together cast no suspicion once one is back on" {
   var season = new_season()
-  adopt(edit season, "fin", 1)
-  fence = adopt(edit season, "fence", 1)
+  advance(edit season, "+fin", 1)
+  fence = advance(edit season, "+fence", 1)
   bare = take_off(edit season, fence, ["fin", "fence"])
   measure(edit season, fence, bare, -0.5)
   refitted = fit(edit season, bare, ["fin"])
   season.adopt(refitted)
-  adopt(edit season, "sure", 2)
+  advance(edit season, "+sure", 2)
   expect not listed(season).any(line => line.contains("combination"))
   expect analyze(season, Lens {}).combinations.map(found => found.outcome()) == [:vanished]
 }
 
 test "a new version of a part that's tried on today's car is no old decision" {
   var season = new_season()
-  today = adopt(edit season, "Mk1", 2)
+  today = advance(edit season, "+Mk1", 2)
   swap = Change { removed: Set.of(["Mk1"]), fitted: Set.of(["Mk2"]) }
   newer = season.add_config("Mk2", today, swap, :floor)
   measure(edit season, today, newer, 0)
   expect listed(season).is_empty()
-  adopt(edit season, "sure", 2)
+  advance(edit season, "+sure", 2)
   expect listed(season) == ["{newer}: Left off on a result within scatter, 0.20, 0.25"]
 }
 
@@ -176,7 +166,7 @@ test "a retest on today's car settles a part that was adopted with others" {
 
 test "a retest counts even if it fits a part that today's car has replaced" {
   var season = new_season()
-  old_car = adopt(edit season, "Mk1", 2)
+  old_car = advance(edit season, "+Mk1", 2)
   bare = take_off(edit season, old_car, ["Mk1"])
   measure(edit season, old_car, bare, 0)
   swap = Change { removed: Set.of(["Mk1"]), fitted: Set.of(["Mk2"]) }
@@ -191,7 +181,7 @@ test "a retest counts even if it fits a part that today's car has replaced" {
 test "a member is still suspected if it was tried again before it went into the combination" {
   var season = new_season()
   fin = try_out(edit season, baseline, ["fin"], 1)
-  today = adopt(edit season, "sure", 2)
+  today = advance(edit season, "+sure", 2)
   try_out(edit season, today, ["fin"], 1)
   fence = try_out(edit season, today, ["fence"], 1)
   both = try_out(edit season, today, ["fence", "fin"], 0.2)
@@ -210,7 +200,7 @@ test "the members of a failed combination are suspected until they're tried in i
   fence_depths: [Depth; 2],
 ) {
   var season = new_season()
-  for part in ["a", "b", "c"] { adopt(edit season, part, 5) }
+  for part in ["a", "b", "c"] { advance(edit season, "+{part}", 5) }
   cars = season.family.lineage(season.current)
   for depth in Set.of(fin_depths) { try_out(edit season, cars[depth], ["fin"], 1) }
   for depth in Set.of(fence_depths) { try_out(edit season, cars[depth], ["fence"], 1) }
@@ -220,7 +210,7 @@ test "the members of a failed combination are suspected until they're tried in i
 
   bare = take_off(edit season, both, ["fin"])
   measure(edit season, both, bare, -1)
-  adopt(edit season, "later", 5)
+  advance(edit season, "+later", 5)
   expect suspects(season) == ["fence: 1.00"]
 }
 
@@ -246,7 +236,7 @@ type Fate = absent | untried | won | tied | lost | won_and_taken_off
 // A fin and a fence are tried as a package on any of four adopted cars, with a vane on top of each.
 fn retests_around_package(fates: [Fate], is_tried_alone: Bool) -> List<Retest> {
   var season = new_season()
-  for part in ["a", "b", "c"] { adopt(edit season, part, 0.05, area: :floor) }
+  for part in ["a", "b", "c"] { advance(edit season, "+{part}", 0.05, area: :floor) }
   members = [fit(edit season, baseline, ["fin"]), fit(edit season, baseline, ["fence"])]
   for depth, car in season.family.lineage(season.current) {
     if fates[depth] == :absent { continue }
@@ -299,7 +289,7 @@ test "a package isn't named by itself unless it won, and could go on today's car
   package = try_out(edit season, baseline, ["fence", "fin"], each(0.1, 0.11))
   season.adopt(each(baseline, fin, package))
   is_available = season.current == baseline
-  adopt(edit season, "sure", 2)
+  advance(edit season, "+sure", 2)
   found = analyze(season, Lens {})
   has_won = found.trials.finding(package)?.gain == 0.11
   expect found.retests.any(retest => retest.config == package) == (has_won and is_available)
@@ -307,10 +297,10 @@ test "a package isn't named by itself unless it won, and could go on today's car
 
 test "taking several parts off is a winning package too, if that was a real gain" {
   var season = new_season()
-  adopt(edit season, "fin", 1)
-  both = adopt(edit season, "fence", 1)
+  advance(edit season, "+fin", 1)
+  both = advance(edit season, "+fence", 1)
   bare = take_off(edit season, both, ["fin", "fence"])
   measure(edit season, both, bare, 3)
-  adopt(edit season, "sure", 2)
+  advance(edit season, "+sure", 2)
   expect listed(season) == ["{bare}: Left off despite a real gain, 3.20, 4.00"]
 }

@@ -1,7 +1,7 @@
 import ../example { example_season }
 import ./analysis { analyze }
 import ./family { baseline }
-import ./fixtures { fit, log_session, new_season, split_at, trials_of }
+import ./fixtures { fit, log_session, new_season, rename_session, split_at, trials_of }
 import ./lens { Lens }
 import ./parts { Change }
 import ./runs { Run }
@@ -264,14 +264,9 @@ fn split_day_1() -> Season {
 
 fn sizes(season: Season) -> List<Text> { season.sessions.map(it => "{it.title}: {it.runs.size}") }
 
-fn rename(edit season: Season, index: Size, title: Str) {
-  was = copy season.sessions[index]
-  season.amend_session(was, title, was.date, was.reference)
-}
-
 test "a sheet that's imported again after a split logs nothing twice, whatever the later half is called" {
   var season = split_day_1()
-  if each(true, false) { rename(edit season, 1, "Afternoon") }
+  if each(true, false) { rename_session(edit season, 1, "Afternoon") }
   expect imported(season, first_rows(each(1..=8))) == season
   expect imported(season, log_as_csv(season)) == season
 }
@@ -313,7 +308,7 @@ test "a session that only has a half's title isn't one" {
 test "a split session's sheet is bad once its first half has been renamed or deleted" {
   var season = split_day_1()
   if each(true, false) {
-    rename(edit season, 0, "Morning")
+    rename_session(edit season, 0, "Morning")
   } else {
     season.remove_session(season.sessions[0].id)
   }

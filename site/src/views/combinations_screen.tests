@@ -5,7 +5,7 @@ import ../rules/fixtures {
   wing_season,
 }
 import ../rules/season { Season }
-import ./helpers { open_with, worked_season }
+import ./helpers { answer_and_totals, open_with, worked_season }
 
 with test_tabs
 
@@ -71,11 +71,6 @@ fn summary_with_nothing_vanished(season: Season) -> Text {
   tab.texts(css(".summary")).join(" ")
 }
 
-// The Ledger's answer, and its promised and booked totals.
-fn answer_of(season: Season) -> List<Text> {
-  open_with(season).texts(css("h1, .totals .figure"))[..3]
-}
-
 // Each card's name and outcome, and then its bars.
 fn cards_of(season: Season) -> List<Text> {
   open_with(season, screen: "combinations")
@@ -86,7 +81,7 @@ test "a package with a part's third version is promised the gain of both swaps" 
   var season = three_wings()
   build(edit season, "Pack", "Base", "-W1 +W3 +Fin", gain: 1.2)
   adopt_named(edit season, "Pack")
-  expect answer_of(season) == ["The gains don't add up.", "+3.00", "+1.20"]
+  expect answer_and_totals(season) == ["The gains don't add up.", "+3.00", "+1.20", "+1.20 ± 0.10"]
   expect cards_of(season) == [
     "Pack", "Lost in combination",
     "W2 alone", "+1.00", "W3 alone", "+1.00", "Fin alone", "+1.00", "Together", "+1.20",
@@ -109,14 +104,14 @@ test "a package with a part's fourth version is promised all three swaps" {
   build(edit season, "W4", "W3", "-W3 +W4", gain: 0.5)
   build(edit season, "Pack", "Base", "-W1 +W4 +Fin", gain: 1.2)
   adopt_named(edit season, "Pack")
-  expect answer_of(season) == ["The gains don't add up.", "+3.50", "+1.20"]
+  expect answer_and_totals(season) == ["The gains don't add up.", "+3.50", "+1.20", "+1.20 ± 0.10"]
 }
 
 test "a swap straight to the third version, on a later car, is promised both swaps" {
   var season = three_wings()
   build(edit season, "Late", "Fin", "-W1 +W3", gain: 0.2)
   adopt_named(edit season, "Late", whole_gain: 1.2)
-  expect answer_of(season) == ["The gains don't add up.", "+3.00", "+1.20"]
+  expect answer_and_totals(season) == ["The gains don't add up.", "+3.00", "+1.20", "+1.20 ± 0.10"]
 }
 
 test "a trial of the very swap that a package makes comes before swaps in a row" {
@@ -124,7 +119,7 @@ test "a trial of the very swap that a package makes comes before swaps in a row"
   build(edit season, "Pack", "Base", "-W1 +W3 +Fin", gain: 1.2)
   build(edit season, "Direct", "Base", "-W1 +W3", gain: 1.8)
   adopt_named(edit season, "Pack")
-  expect answer_of(season) == ["The gains don't add up.", "+2.80", "+1.20"]
+  expect answer_and_totals(season) == ["The gains don't add up.", "+2.80", "+1.20", "+1.20 ± 0.10"]
   expect cards_of(season) == [
     "Pack", "Lost in combination",
     "Fin alone", "+1.00", "Direct alone", "+1.80", "Together", "+1.20",
@@ -138,7 +133,7 @@ test "of two rows of swaps, the shorter is used" {
   build(edit season, "Pack", "Base", "-W1 +W4 +Fin", gain: 1.2)
   set_every_area(edit season, :floor)
   adopt_named(edit season, "Pack")
-  expect answer_of(season) == ["The gains don't add up.", "+3.30", "+1.20"]
+  expect answer_and_totals(season) == ["The gains don't add up.", "+3.30", "+1.20", "+1.20 ± 0.10"]
   expect cards_of(season) == [
     "Pack", "Lost in combination",
     "Fin alone", "+1.00", "Direct alone", "+1.80", "W4 alone", "+0.50", "Together", "+1.20",
@@ -163,7 +158,7 @@ test "taking each of a package's changes back off doesn't make it a combination"
   (other, other_back) = each(("+Vane", "-Vane"), ("-W1 +W2", "-W2 +W1"))
   season = pack_taken_apart(other, other_back)
   expect cards_of(season).is_empty()
-  expect answer_of(season) == ["The gains add up.", "+1.00", "+1.00"]
+  expect answer_and_totals(season) == ["The gains add up.", "+1.00", "+1.00", "+1.00 ± 0.10"]
   expect open_with(season).count(css(".vanished li")) == 0
 }
 

@@ -1,6 +1,6 @@
 // Shared by the page tests.
 import json
-import test_tabs { BrowserTab, open_blank_tab }
+import test_tabs { BrowserTab, css, open_blank_tab }
 import ../rules/family { ConfigId, Entry, baseline }
 import ../rules/fixtures { fit, log_session, measure, new_season, try_out }
 import ../rules/parts { Change }
@@ -13,6 +13,11 @@ pub fn open_with(season: Season, screen: Str = "ledger") -> BrowserTab {
   tab.store(:local, "season", json.encode(season))
   tab.visit("/?view={screen}")
   tab
+}
+
+// The Ledger's answer, and its promised, booked and measured totals.
+pub fn answer_and_totals(season: Season) -> List<Text> {
+  open_with(season).texts(css("h1, .totals .figure"))
 }
 
 // A season that's small enough to work out by hand, in which the scatter is 0.10 throughout.

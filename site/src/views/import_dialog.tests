@@ -2,7 +2,7 @@ import json
 import test_tabs { BrowserTab, css, open_tab, role }
 import ../place
 import ../rules/family { baseline }
-import ../rules/fixtures { split_at }
+import ../rules/fixtures { rename_session, split_at }
 import ../rules/season { Season }
 import ../rules/sheet_fixtures {
   after_day_1, bare_season, day_1, day_1_rows, day_2, imported, sheet_text, vane_day,
@@ -11,18 +11,20 @@ import ./helpers { open_with }
 
 with test_tabs
 
-fn preview(tab: BrowserTab, text: Str, day: Int = 1) {
+// A sheet with no Session or Date needs a day. Day 1 is 2027-01-04, Day 2 the day after, and so on.
+fn preview(tab: BrowserTab, text: Str, day: Int? = none) {
   tab.click("Import a sheet")
   tab.type(css("textarea"), text)
-  tab.type("Session", "Day {day}")
-  tab.type("Date", "2027-01-0{3 + day}")
+  number = day else return
+  tab.type("Session", "Day {number}")
+  tab.type("Date", "2027-01-0{3 + number}")
 }
 
 fn saved(tab: BrowserTab) -> Season? { json.try_decode<Season>(try tab.stored(:local, "season")) }
 
 test "a sheet is previewed before anything changes, and one Undo takes it all back" {
   tab = open_with(bare_season(), screen: "log")
-  preview(tab, day_1)
+  preview(tab, day_1, day: 1)
   expect tab.texts(css(".summary"))
     == ["8 new runs, 0 already logged, 0 provisional, and 5 new configurations."]
   expect tab.texts(css(".starting-car summary, .starting-car li"))
@@ -54,15 +56,15 @@ test "the preview gives each session's reference, and each new configuration's p
 
 test "a sheet that has grown shows what's new, and then has nothing to import" {
   tab = open_with(bare_season(), screen: "log")
-  preview(tab, sheet_text("parts,downforce", day_1_rows[..7]))
+  preview(tab, sheet_text("parts,downforce", day_1_rows[..7]), day: 1)
   expect tab.texts(css(".sheet-sessions tbody tr > *"))[2..] == ["7", "0", "6"]
   tab.click("Import")
-  preview(tab, day_1)
+  preview(tab, day_1, day: 1)
   expect tab.texts(css(".summary"))
     == ["1 new run, 7 already logged, 0 provisional, and 0 new configurations."]
   expect tab.texts(css(".sheet-sessions tbody tr > *"))[2..] == ["1", "7", "0"]
   tab.click("Import")
-  preview(tab, sheet_text("parts,downforce", day_1_rows[..4]))
+  preview(tab, sheet_text("parts,downforce", day_1_rows[..4]), day: 1)
   expect tab.texts(css(".summary")) == ["There's nothing new: 4 runs are already logged."]
   expect tab.is_disabled("Import")
 }
@@ -72,7 +74,7 @@ test "after a split, the sheet's rows are shown in the halves that have them" {
   tab.click("Change run 1.06")
   tab.click("Split session here")
   tab.reload()
-  preview(tab, day_1)
+  preview(tab, day_1, day: 1)
   expect tab.texts(css(".summary")) == ["There's nothing new: 8 runs are already logged."]
   expect tab.is_disabled("Import")
   tab.type(css("textarea"), day_1 + "Nose; Wing 1,400.80,100")
@@ -93,42 +95,30 @@ test "the preview warns of a new session that repeats a logged one's runs" {
   tab.type(css("textarea"), day_1.replace("400.70", "400.71"))
   expect tab.count(css(".preview .warning")) == 0
   tab.click("Cancel")
-  preview(tab, day_1)
+  preview(tab, day_1, day: 1)
   expect tab.count(css(".preview .warning")) == 0
-}
-
-// Previews a sheet that has its own Session and Date.
-fn previewing(season: Season, text: Str) -> BrowserTab {
-  tab = open_with(season, screen: "log")
-  tab.click("Import a sheet")
-  tab.type(css("textarea"), text)
-  tab
 }
 
 fn run_count(tab: BrowserTab) -> Int? { saved(tab)?.sessions.sum(session => session.runs.size) }
 
-fn rename_first(edit season: Season, title: Str) {
-  was = copy season.sessions[0]
-  season.amend_session(was, title, was.date, was.reference)
-}
-
 test "retitled rows look logged, and are imported only once they're said to be new" {
   season = imported(bare_season(), vane_day())
-  tab = previewing(season, vane_day(first_retitled: 6))
+  tab = open_with(season, screen: "log")
+  preview(tab, vane_day(first_retitled: 6))
   expect tab.is_disabled("Import")
   expect tab.texts(css(".looks-logged li")) == ["Rows 6, 7 and 8 look logged in Day 1."]
   tab.click("Cancel")
   expect run_count(tab) == 7
 
-  tab.click("Import a sheet")
-  tab.type(css("textarea"), vane_day(first_retitled: 6))
+  preview(tab, vane_day(first_retitled: 6))
   tab.click("These are new runs")
   tab.click("Import")
   expect run_count(tab) == 10
 }
 
 test "rows that would go on the end of a logged session look logged too" {
-  tab = previewing(imported(bare_season(), vane_day(first_retitled: 6)), vane_day())
+  tab = open_with(imported(bare_season(), vane_day(first_retitled: 6)), screen: "log")
+  preview(tab, vane_day())
   expect tab.is_disabled("Import")
   expect tab.texts(css(".looks-logged li")) == ["Rows 6, 7 and 8 look logged in Day 1 (2)."]
 }
@@ -136,8 +126,9 @@ test "rows that would go on the end of a logged session look logged too" {
 test "a renamed session's rows look logged, except for one whose run was deleted" {
   var season = imported(bare_season(), vane_day())
   season.remove_run(season.sessions[0].runs[2].id)
-  rename_first(edit season, "Monday")
-  tab = previewing(season, vane_day())
+  rename_session(edit season, 0, "Monday")
+  tab = open_with(season, screen: "log")
+  preview(tab, vane_day())
   expect tab.is_disabled("Import")
   expect tab.texts(css(".looks-logged li")) == ["Rows 2, 3, 5, 6, 7 and 8 look logged in Monday."]
 }
@@ -148,13 +139,15 @@ test "a later half's rows look logged once its first half has been replaced by a
   first = copy season.sessions[0]
   season.remove_session(first.id)
   _ = season.add_session(first.title, first.date, baseline)
-  tab = previewing(season, vane_day())
+  tab = open_with(season, screen: "log")
+  preview(tab, vane_day())
   expect tab.is_disabled("Import")
   expect tab.texts(css(".looks-logged li")) == ["Rows 2, 5, 6, 7 and 8 look logged in Day 1 (2)."]
 }
 
 test "a new row doesn't look logged in a run that an earlier row accounts for" {
-  tab = previewing(imported(bare_season(), vane_day(count: 4)), vane_day())
+  tab = open_with(imported(bare_season(), vane_day(count: 4)), screen: "log")
+  preview(tab, vane_day())
   expect tab.texts(css(".summary"))
     == ["3 new runs, 4 already logged, 0 provisional, and 1 new configuration."]
   expect not tab.is_visible("These are new runs")
@@ -164,9 +157,9 @@ test "a new row doesn't look logged in a run that an earlier row accounts for" {
 
 test "the tick is cleared by a change to the sheet, its title or its date, or by another file" {
   var season = after_day_1()
-  rename_first(edit season, "Monday")
+  rename_session(edit season, 0, "Monday")
   tab = open_with(season, screen: "log")
-  preview(tab, day_1)
+  preview(tab, day_1, day: 1)
   expect tab.count(css(".preview .warning")) == 2
   tab.press_in("Session", "enter")
   expect saved(tab) == season
@@ -190,7 +183,8 @@ test "the tick is cleared by a change to the sheet, its title or its date, or by
 }
 
 test "the tick doesn't cover a row that comes to look logged when another tab saves" {
-  tab = previewing(imported(bare_season(), vane_day(count: 2)), vane_day(first_retitled: 2))
+  tab = open_with(imported(bare_season(), vane_day(count: 2)), screen: "log")
+  preview(tab, vane_day(first_retitled: 2))
   tab.click("These are new runs")
   tab.store(:local, "season", json.encode(imported(bare_season(), vane_day())), is_heard: true)
   expect not tab.is_checked("These are new runs") and tab.is_disabled("Import")
@@ -208,7 +202,8 @@ const late_vane = dated_sheet(["Late,2027-01-04,Nose; Vane,402"])
 
 test "a tick for one session's rows doesn't cover another's" {
   season = imported(bare_season(), dated_sheet(fin_day))
-  tab = previewing(season, dated_sheet([
+  tab = open_with(season, screen: "log")
+  preview(tab, dated_sheet([
     "Again,2027-01-04,Nose,399",
     "Again,2027-01-04,Nose; Fin,401",
     "Again,2027-01-04,Nose; Vane,402",
@@ -229,7 +224,8 @@ test "a row looks logged by its own date, and not by that of the half that it wo
   next_day = half.date.plus_days(1) else panic("that's a date")
   season.amend_session(half, half.title, next_day, half.reference)
   grown = dated_sheet(fin_day + ["Day 1,2027-01-04,Nose; Vane,402"])
-  tab = previewing(imported(season, late_vane), grown)
+  tab = open_with(imported(season, late_vane), screen: "log")
+  preview(tab, grown)
   expect tab.texts(css(".summary"))
     == ["1 new run, 3 already logged, 2 provisional, and 0 new configurations."]
   expect tab.texts(css(".sheet-sessions tbody tr:last-child > *"))[..4]
@@ -240,7 +236,8 @@ test "a row looks logged by its own date, and not by that of the half that it wo
 
 test "the preview and the Run log count provisional runs alike" {
   rows = fin_day[..2].map(row => "{row},") + ["{fin_day[2]},Struck out"]
-  tab = previewing(bare_season(), sheet_text("Session,Date,Parts,Downforce,Standing", rows))
+  tab = open_with(bare_season(), screen: "log")
+  preview(tab, sheet_text("Session,Date,Parts,Downforce,Standing", rows))
   expect tab.texts(css(".summary"))
     == ["3 new runs, 0 already logged, 1 provisional, and 1 new configuration."]
   tab.click("Import")
@@ -250,7 +247,8 @@ test "the preview and the Run log count provisional runs alike" {
 }
 
 test "a sheet with semicolons and decimal commas is read in full" {
-  tab = previewing(bare_season(), """
+  tab = open_with(bare_season(), screen: "log")
+  preview(tab, """
     Session;Date;Parts;Downforce;Drag;Note
     D;2027-01-04;Nose;400;100;
     D;2027-01-04;"Nose; Fin";400,5;100,25;"Wet
@@ -301,7 +299,8 @@ test "whatever has become of a sheet or its sessions, importing it again logs no
   set_time_limit(120s)
   var season = imported(bare_season(), six_runs(first_cut + 1))
   for mishap in mishaps { suffer(edit season, mishap) }
-  tab = previewing(season, six_runs(second_cut + 1))
+  tab = open_with(season, screen: "log")
+  preview(tab, six_runs(second_cut + 1))
   if not tab.is_disabled("Import") { tab.click("Import") }
   readings = saved(tab)?.sessions.flat_map(session => session.runs.map(run => run.downforce.units))
   expect readings is some(all) and Set.of(all).size == all.size
@@ -309,7 +308,7 @@ test "whatever has become of a sheet or its sessions, importing it again logs no
 
 test "bad rows are all listed, and refuse the sheet" {
   tab = open_with(after_day_1(), screen: "log")
-  preview(tab, day_1.replace("401.05", "401.06") + ",400,100")
+  preview(tab, day_1.replace("401.05", "401.06") + ",400,100", day: 1)
   expect tab.texts(role(:alert)) == ["The sheet has 2 bad rows, so none of it can be imported."]
   expect tab.texts(css(".bad-rows li")) == [
     "Row 3 differs from run 1.02, which is logged as Fin with downforce 401.05 and drag 100.00.",
@@ -341,7 +340,7 @@ fn noted_sheet(notes: [Str; 3], is_note_first: Bool = false) -> Text {
 test "a row whose quotation marks swallow another run is bad" {
   notes = each([`"`, `"`, ""], [`"new tape`, "", `gurney 1/2"`])
   tab = open_with(bare_season(), screen: "log")
-  preview(tab, noted_sheet(notes, is_note_first: each(false, true)))
+  preview(tab, noted_sheet(notes, is_note_first: each(false, true)), day: 1)
   expect tab.texts(css(".bad-rows li"))
     == ["Row 5 has a quotation mark or a line break out of place."]
   expect tab.is_disabled("Import")
@@ -350,7 +349,7 @@ test "a row whose quotation marks swallow another run is bad" {
 test "the word ditto, or a note on two lines, loses no run" {
   tab = open_with(bare_season(), screen: "log")
   notes = each(["ditto", "ditto", ""], ["\"Wet\nday\"", "", ""])
-  preview(tab, noted_sheet(notes, is_note_first: each(false, true)))
+  preview(tab, noted_sheet(notes, is_note_first: each(false, true)), day: 1)
   tab.click("Import")
   expect run_count(tab) == 6
   tab.visit("/{place.of_config(saved(tab)?.config_named("Fin") else baseline)}")
@@ -359,8 +358,7 @@ test "the word ditto, or a note on two lines, loses no run" {
 
 test "the dialog asks for just the Session or Date that the sheet lacks" {
   tab = open_with(bare_season(), screen: "log")
-  tab.click("Import a sheet")
-  tab.type(css("textarea"), sheet_text("session,parts,downforce", ["Day 1,Nose,400"]))
+  preview(tab, sheet_text("session,parts,downforce", ["Day 1,Nose,400"]))
   expect tab.texts(css("dialog .pair label, .hint"))
     == ["Date", "Give the session's date to see a preview."]
   tab.type(css("textarea"), sheet_text("date,parts,downforce", ["2027-01-04,Nose,400"]))
@@ -406,7 +404,7 @@ test "a file that isn't text is refused" {
 test "a sheet that another tab imports meanwhile isn't logged twice, even if this tab hasn't heard" {
   is_heard = each(true, false)
   tab = open_with(bare_season(), screen: "log")
-  preview(tab, day_1)
+  preview(tab, day_1, day: 1)
   var theirs = after_day_1()
   theirs.adopt(theirs.sessions[0].runs[1].config)
   tab.store(:local, "season", json.encode(theirs), is_heard: is_heard)

@@ -6,7 +6,7 @@ import ../rules/fixtures {
 import ../rules/runs { Amount }
 import ../rules/parts { Change }
 import ../rules/season { Season }
-import ./helpers { log_run, open_with, season_without_repeats, worked_season }
+import ./helpers { answer_and_totals, log_run, open_with, season_without_repeats, worked_season }
 
 with test_tabs
 
@@ -198,10 +198,6 @@ test "of several checks that are passed over, the line names the latest and what
   expect tab.texts(css(".waiting")) == [
     "The check of D needs a reference run on both sides. C still has to be measured against its parent, between two reference runs.",
   ]
-}
-
-fn answer_and_totals(season: Season) -> List<Text> {
-  open_with(season).texts(css("h1, .totals .figure"))
 }
 
 test "a part that comes off and goes back on is promised once" {
