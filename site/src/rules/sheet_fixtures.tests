@@ -1,8 +1,11 @@
 // Run sheets for tests, and shorthand for importing them.
 import time
 import ./config_draft { known_parts }
+import ./family { baseline }
+import ./parts { Change }
 import ./season { Season, Settings }
 import ./sheet_cells { read_cells }
+import ./sheet_import { Refused }
 import ./sheet_preview { preview_of }
 import ./sheet_rows { read_sheet }
 
@@ -30,6 +33,8 @@ pub const day_1_rows: List<Text> = [
 
 pub const day_1 = sheet_text("parts,downforce", day_1_rows)
 
+pub fn first_rows(count: Size) -> Text { sheet_text("parts,downforce", day_1_rows[..count]) }
+
 // Its reference is new, and isn't its first row.
 pub const day_2 = sheet_text("Reference car,Configuration,Parent,Area,Parts,Downforce", [
   "Race,Old car,,,Nose; Wing 1,408.70",
@@ -47,7 +52,23 @@ pub fn imported(season: Season, text: Str, day: Int = 1) -> Season {
   preview_of(season, sheet).after
 }
 
+// Each bad row's number and reason.
+pub fn faults(season: Season, text: Str, day: Int = 2) -> List<Text> {
+  _ = imported(season, text, day: day) catch Refused(refused) {
+    return refused.bad_rows.map(bad => "{bad.number} {bad.reason}")
+  }
+
+  []
+}
+
 pub fn after_day_1() -> Season { imported(bare_season(), day_1) }
+
+// Day 1, with a twin of Fin that hasn't been run.
+pub fn after_day_1_with_twin() -> Season {
+  var season = after_day_1()
+  _ = season.add_config("Twin", baseline, Change { fitted: Set.of(["Fin"]) }, :several)
+  season
+}
 
 // Seven runs on 2027-01-04, in which the vane is run once. The rows from `first_retitled` on are
 // listed as "Day 1 (2)", where the first is row 2.

@@ -2,10 +2,9 @@
 import json
 import ./config_draft { known_parts }
 import ./family { baseline }
-import ./parts { Change }
 import ./runs { Run }
 import ./sheet_cells { read_cells }
-import ./sheet_fixtures { after_day_1, bare_season, sheet_text }
+import ./sheet_fixtures { after_day_1_with_twin, bare_season, sheet_text }
 import ./sheet_import { Refused }
 import ./sheet_rows { read_sheet }
 
@@ -81,10 +80,7 @@ fn mended(season: Season, drawn: [Drawn]) -> List<Drawn> {
 }
 
 fn season_to_import_into(is_new: Bool) -> Season {
-  if is_new { return bare_season() }
-  var season = after_day_1()
-  _ = season.add_config("Twin", baseline, Change { fitted: Set.of(["Fin"]) }, :several)
-  season
+  if is_new { bare_season() } else { after_day_1_with_twin() }
 }
 
 fn parts_of(season: Season, car: ConfigId) -> List<Text> {
@@ -155,35 +151,6 @@ test "however its sessions are split as a sheet grows, each row is logged once a
     == rows.map(row => (row.listed(), "{row.downforce}.00"))
   again = preview(grown, rows)
   expect again.after == grown and again.sessions.sum(it => it.logged_runs) == rows.size
-}
-
-// Each session that rows look logged in, and those rows.
-fn lookalikes(season: Season, rows: [Text]) -> List<Text> {
-  text = "Session,Date,Configuration,Parts,Downforce,Drag\n{rows.join("\n")}"
-  preview_of(season, read_sheet(read_cells(text), "", none, known_parts(season.family))).lookalikes
-    .map(found => "{found.title}: {found.rows.map(row => "{row}").join(" ")}")
-}
-
-test "a row looks logged by its date, parts and both readings, whichever twin it names" {
-  var season = season_to_import_into(false)
-  run = copy season.sessions[0].runs[1]
-  season.amend_run(run, Run { ..run, is_struck_out: each(true, false) })
-  expect lookalikes(season, [
-    "Again,2027-01-04,,fin; WING 1; Nose,401.05,100",
-    "Again,2027-01-04,Twin,,401.05,100",
-    "Again,2027-01-04,Vane,,401.05,100",
-    "Again,2027-01-04,Fin,,401.06,100",
-    "Again,2027-01-04,Fin,,401.05,100.01",
-    "Again,2027-01-05,Fin,,401.05,100",
-  ]) == ["Day 1: 2 3"]
-}
-
-test "the runs past the end of a shorter sheet aren't ones that it counts as logged" {
-  expect lookalikes(after_day_1(), [
-    "Day 1,2027-01-04,Launch car,,400,100",
-    "Again,2027-01-04,Launch car,,400,100",
-    "Again,2027-01-04,Fin,,401.05,100",
-  ]) == ["Day 1: 4"]
 }
 
 test "with no Parent, a new car is built on the nearest in its session, and a new reference on the last" (
