@@ -13,6 +13,42 @@ test "the first visit opens on the example, whose gains don't add up" {
   expect tab.texts(css(".season-bar p")) == ["Kestrel K7 · 52 runs · scatter 0.11 pts"]
 }
 
+test "README.md's example works as it's shown" {
+  set_time_limit(120s)
+  tab = open_tab("/")
+  tab.click("Start your own")
+  tab.type("Title", "My season")
+  tab.click("Start season")
+  tab.click("Import a sheet")
+  tab.type(css("textarea"), """
+    Session,Date,Configuration,Parts,Downforce,Drag
+    Day 1,2027-01-04,Base,Nose,400.00,100.00
+    Day 1,2027-01-04,Fin,Nose; Fin,401.05,100.00
+    Day 1,2027-01-04,Fin,Nose; Fin,401.25,100.00
+    Day 1,2027-01-04,Vane,Nose; Vane,401.10,100.00
+    Day 1,2027-01-04,Both,Nose; Vane; Fin,401.60,100.00
+    Day 1,2027-01-04,Base,Nose,400.50,100.00
+    """)
+  tab.click("Import")
+  expect tab.texts(css(".runs .figure")) == ["–", "+0.95", "+1.05", "+0.80", "+1.20", "–"]
+  expect tab.has_text(css(".season-bar p"), "scatter 0.10 pts")
+  tab.click("Family tree")
+  tab.click(css(".node text", text: "Both"))
+  tab.click("Adopt")
+  tab.click("Ledger")
+  expect tab.texts(css("h1, .explanation")) == [
+    "The gains don't add up.",
+    "0.60 pts of what the parts promised is missing from the whole car. Scatter could explain only 0.18.",
+  ]
+  expect tab.texts(css(".totals dt, .totals .figure")) == [
+    "Promised by the parts", "+1.80",
+    "Booked step by step", "+1.20",
+    "Measured on the whole car", "+1.20 ± 0.10",
+  ]
+  tab.click("Combinations")
+  expect tab.texts(css(".bars dt, .bars .figure")) == ["Fin alone", "+1.00", "On Vane", "+0.40"]
+}
+
 test "the method is explained from any screen" {
   tab = open_tab("/?view=retests")
   tab.click("How it works")
