@@ -6,8 +6,7 @@ import ./season { Season }
 import ./sheet_reference { previous_reference, settle_reference, with_starting_car }
 import ./sheet_rows { Row, Sheet, SheetSession }
 import ./sheet_spec {
-  covers, has_listed_parts, has_same_heading, holds_rows, is_just_rows, keeps_sessions, only_adds,
-  starts_none_twice,
+  covers, has_listed_parts, holds_rows, is_just_rows, keeps_sessions, only_adds, starts_none_twice,
 }
 
 // Each bad row is here once, in the sheet's order.
